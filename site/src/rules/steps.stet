@@ -1,0 +1,140 @@
+// A trail is a chain of short, straight steps between survey points. This says which are allowed.
+import ./grid { Point, spacing_cm }
+import ./terrain { Terrain }
+
+pub const gentlest_grade = 6
+pub const steepest_grade = 40
+
+// Rise over run, in percent.
+pub type Grade = Int where gentlest_grade <= it <= steepest_grade
+
+// How many points away a step may land. Long steps give a trail many headings to choose from, and
+// it needs those to cross a steep slope at a gentle grade.
+pub const longest_stride = 4
+
+// How far the ground under a step may be above or below its even tread.
+const deepest_cut_cm = 200
+
+pub fn can_step(terrain: Terrain, grade: Grade, from: Point, to: Point) -> Bool {
+  is_within_grade(terrain, grade, from, to)
+    and is_stride(to.x - from.x, to.y - from.y)
+    and is_clear(terrain, from, to)
+    and follows_ground(terrain, from, to)
+}
+
+pub spec fn is_walkable(terrain: Terrain, grade: Grade, trail: [Point]) -> Bool {
+  every i in 1..trail.size { can_step(terrain, grade, trail[i - 1], trail[i]) }
+}
+
+// A step ends at the first survey point that it meets.
+pub fn is_stride(dx: Int, dy: Int) -> Bool {
+  dx.abs() <= longest_stride and dy.abs() <= longest_stride and dx.gcd(dy) == 1
+}
+
+// Both sides are squared, so no square root is rounded.
+fn is_within_grade(terrain: Terrain, grade: Grade, from: Point, to: Point) -> Bool {
+  (dx, dy) = (to.x - from.x, to.y - from.y)
+  rise = terrain.rise(from, to)
+  rise_per_spacing = grade * (spacing_cm / 100)
+  rise * rise <= rise_per_spacing * rise_per_spacing * (dx * dx + dy * dy)
+}
+
+// A step may not touch a square of cliff or water, even at a corner.
+fn is_clear(terrain: Terrain, from: Point, to: Point) -> Bool {
+  claim every square: Point {
+    if result and touches(from, to, square) { terrain.ground.at(square).is_passable }
+  }
+
+  for y in min(from.y, to.y)..=max(from.y, to.y) {
+    for x in min(from.x, to.x)..=max(from.x, to.x) {
+      square = Point { x, y }
+      if not terrain.ground.at(square).is_passable and touches(from, to, square) { return false }
+    }
+  }
+
+  true
+}
+
+// A step touches a square that's between its ends, and close enough to its line.
+fn touches(from: Point, to: Point, square: Point) -> Bool {
+  (dx, dy) = (to.x - from.x, to.y - from.y)
+  offset = dx * (square.y - from.y) - dy * (square.x - from.x)
+  min(from.x, to.x) <= square.x <= max(from.x, to.x)
+    and min(from.y, to.y) <= square.y <= max(from.y, to.y)
+    and 2 * offset.abs() <= dx.abs() + dy.abs()
+}
+
+// Without this, a step whose ends are level could leap a gully or tunnel through a ridge.
+fn follows_ground(terrain: Terrain, from: Point, to: Point) -> Bool {
+  (dx, dy) = (to.x - from.x, to.y - from.y)
+  parts = max(dx.abs(), dy.abs())
+  for part in 1..parts {
+    // This spot is on a grid line, between two points. Everything is multiplied by `parts`.
+    (x, y) = (from.x * parts + dx * part, from.y * parts + dy * part)
+    before = Point { x: x / parts, y: y / parts }
+    after = Point { x: x.ceil_div(parts), y: y.ceil_div(parts) }
+    past = x % parts + y % parts
+    ground = terrain.heights.at(before) * parts + terrain.rise(before, after) * past
+    tread = terrain.heights.at(from) * parts + terrain.rise(from, to) * part
+    if (ground - tread).abs() > deepest_cut_cm * parts { return false }
+  }
+
+  true
+}
+
+// The rest of this file says what a hiker fears, in other terms than the code above uses.
+
+// Whether 100 × rise / run is more than the grade, uphill or down.
+pub spec fn is_too_steep(terrain: Terrain, grade: Grade, from: Point, to: Point) -> Bool {
+  (east, south) = ((to.x - from.x) * spacing_cm, (to.y - from.y) * spacing_cm)
+  rise = terrain.heights.at(to) - terrain.heights.at(from)
+  (100 * rise) * (100 * rise) > grade * grade * (east * east + south * south)
+}
+
+// Whether someone who has gone `part / whole` of the way is in a square, or on its edge.
+pub spec fn is_standing_in(square: Point, from: Point, to: Point, part: Int, whole: Int) -> Bool {
+  east = (from.x - square.x) * whole + (to.x - from.x) * part
+  south = (from.y - square.y) * whole + (to.y - from.y) * part
+  0 <= part <= whole and whole > 0 and 2 * east.abs() <= whole and 2 * south.abs() <= whole
+}
+
+pub proof fn allowed_steps_are_safe(
+  terrain: Terrain,
+  grade: Grade,
+  from: Point,
+  to: Point,
+  square: Point,
+  part: Int,
+  whole: Int,
+) {
+  require can_step(terrain, grade, from, to)
+  claim not is_too_steep(terrain, grade, from, to)
+  claim if is_standing_in(square, from, to, part, whole) {
+    terrain.ground.at(square) is not :cliff | :water
+  }
+
+  if is_standing_in(square, from, to, part, whole) {
+    (dx, dy) = (to.x - from.x, to.y - from.y)
+    stays_between_ends(dx, square.x - from.x, part, whole)
+    stays_between_ends(dy, square.y - from.y, part, whole)
+    stays_near_line(dx, dy, square.x - from.x, square.y - from.y, part, whole)
+    prove touches(from, to, square)
+    prove terrain.ground.at(square).is_passable
+  }
+}
+
+proof fn stays_between_ends(end: Int, square: Int, part: Int, whole: Int) {
+  require 0 <= part <= whole and whole > 0 and 2 * (end * part - square * whole).abs() <= whole
+  claim min(0, end) <= square <= max(0, end)
+}
+
+proof fn stays_near_line(dx: Int, dy: Int, x: Int, y: Int, part: Int, whole: Int) {
+  require whole > 0 and dx.abs() <= longest_stride and dy.abs() <= longest_stride
+  require 2 * (dx * part - x * whole).abs() <= whole and 2 * (dy * part - y * whole).abs() <= whole
+  claim 2 * (dx * y - dy * x).abs() <= dx.abs() + dy.abs()
+
+  (east, south) = (dx * part - x * whole, dy * part - y * whole)
+  prove (dx * y - dy * x) * whole == dy * east - dx * south
+  prove 2 * (dy * east).abs() <= dy.abs() * whole
+  prove 2 * (dx * south).abs() <= dx.abs() * whole
+}

@@ -40,4 +40,14 @@ pub fn Grid.new<T>(value_at: fn(Point) -> T) -> Grid<T> {
 
 pub fn Grid.at(self, point: Point) -> read T { @values[point.index()] }
 
-pub fn Grid.set(edit self, point: Point, take value: T) { @values[point.index()] = value }
+pub fn Grid.set(edit self, point: Point, take value: T) {
+  claim every other: Point {
+    if other == point {
+      identical(@at(other), value)
+    } else {
+      identical(@at(other), (old self).at(other))
+    }
+  }
+
+  @values[point.index()] = value
+}

@@ -13,3 +13,8 @@ pub fn ramp(percent: Int) -> Terrain {
 }
 
 pub fn plain() -> Terrain { ramp(0) }
+
+// A plain that's divided by a cliff from its north edge to its south edge.
+pub fn walled_at(x: Int) -> Terrain {
+  Terrain { ..plain(), ground: Grid<Ground>(point => if point.x == x { :cliff } else { :firm }) }
+}

@@ -1,0 +1,88 @@
+// Where a hiker can get to at all, however long the way.
+import ./grid { Grid, Point, columns, rows }
+import ./steps { Grade, can_step, is_walkable, longest_stride, steepest_grade }
+import ./terrain { Terrain }
+
+// No allowed step leads out of the area from this point.
+spec fn has_no_exit(terrain: Terrain, grade: Grade, area: Grid<Bool>, from: Point) -> Bool {
+  every to: Point {
+    if can_step(terrain, grade, from, to) { area.at(to) }
+  }
+}
+
+spec fn is_closed(terrain: Terrain, grade: Grade, area: Grid<Bool>) -> Bool {
+  every from: Point {
+    if area.at(from) { has_no_exit(terrain, grade, area, from) }
+  }
+}
+
+pub fn reachable(terrain: Terrain, grade: Grade, start: Point) -> Grid<Bool> {
+  claim result.at(start) and is_closed(terrain, grade, result)
+
+  var area = Grid(_ => false)
+  var waiting: List<Point> = [start]
+  area.set(start, true)
+  while waiting.pop() is some(from) {
+    invariant area.at(start)
+    invariant every point: Point {
+      if area.at(point) {
+        waiting.has(point) or has_no_exit(terrain, grade, area, point)
+      }
+    }
+
+    spread(terrain, grade, from, edit area, edit waiting)
+  }
+
+  area
+}
+
+// Adds each point that's one step away, and puts the new ones on the waiting list.
+fn spread(
+  terrain: Terrain,
+  grade: Grade,
+  from: Point,
+  edit area: Grid<Bool>,
+  edit waiting: List<Point>,
+) {
+  claim has_no_exit(terrain, grade, area, from)
+  claim every point: Point {
+    if (old area).at(point) { area.at(point) }
+  }
+
+  claim every point: Point {
+    if (old waiting).has(point) { waiting.has(point) }
+  }
+
+  claim every point: Point {
+    if area.at(point) { (old area).at(point) or waiting.has(point) }
+  }
+
+  for y in max(from.y - longest_stride, 0)..min(from.y + longest_stride + 1, rows) {
+    for x in max(from.x - longest_stride, 0)..min(from.x + longest_stride + 1, columns) {
+      to = Point { x, y }
+      if not area.at(to) and can_step(terrain, grade, from, to) {
+        area.set(to, true)
+        waiting.push(to)
+      }
+    }
+  }
+}
+
+// A place is never called out of reach if there's a trail to it.
+pub proof fn every_trail_ends_in_reach(terrain: Terrain, grade: Grade, trail: [Point]) {
+  require trail.size > 0 and is_walkable(terrain, grade, trail)
+  claim reachable(terrain, grade, trail[0]).at(trail[trail.size - 1])
+
+  if trail.size > 1 {
+    every_trail_ends_in_reach(terrain, grade, trail[..trail.size - 1])
+  }
+}
+
+// The gentlest grade above `too_gentle` at which the goal can be reached, if there's any.
+pub fn grade_needed(terrain: Terrain, too_gentle: Grade, start: Point, goal: Point) -> Grade? {
+  first = too_gentle + 1
+  failures = (steepest_grade - too_gentle).partition_point(
+    extra => not reachable(terrain, first + extra, start).at(goal)
+  )
+  Grade.of(first + failures)
+}

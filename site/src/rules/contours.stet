@@ -1,0 +1,145 @@
+// Traces contour lines by marching squares. nesting.stet proves that they never cross.
+import ./grid { Grid, Point, columns, rows }
+import ./terrain { Height }
+
+pub const interval_cm = 2_000
+
+// Positions are in whole decimeters, and are drawn just as they are, so that no rounding or
+// smoothing can bring two lines together.
+pub const cell_size = 200
+pub data Spot { x: Int, y: Int }
+
+// The square between four survey points, named by its northwest one. There's a border of cells
+// round the map, in which the land drops to zero, so that every line closes into a ring.
+pub data Cell { x: Int, y: Int } where -1 <= x < columns and -1 <= y < rows
+
+// Each side runs clockwise from the corner at (x, y), and faces the cell at (dx, dy).
+pub table Side | x: Int | y: Int | dx: Int | dy: Int {
+  north        | 0      | 0      | 0       | -1
+  east         | 1      | 0      | 1       | 0
+  south        | 1      | 1      | 0       | 1
+  west         | 0      | 1      | -1      | 0
+}
+
+pub table clockwise(side: Side) -> Side {
+  :north => :east
+  :east  => :south
+  :south => :west
+  :west  => :north
+}
+
+pub data Edge { cell: Cell, side: Side }
+
+// The height of the corner at which a side begins.
+pub fn corner(heights: Grid<Height>, cell: Cell, side: Side) -> Height {
+  (x, y) = (cell.x + side.x, cell.y + side.y)
+  if 0 <= x < columns and 0 <= y < rows { heights.at(Point { x, y }) } else { 0 }
+}
+
+// A line enters a cell by a side that falls through its level.
+pub fn is_entrance(heights: Grid<Height>, level: Height, edge: Edge) -> Bool {
+  corner(heights, edge.cell, edge.side) >= level > corner(heights, edge.cell, clockwise(edge.side))
+}
+
+// It leaves by the next side that rises again. So at a saddle, the high ground stays joined.
+pub fn exit(heights: Grid<Height>, level: Height, entrance: Edge) -> Edge {
+  next = clockwise(entrance.side)
+  opposite = clockwise(next)
+  last = clockwise(opposite)
+  if corner(heights, entrance.cell, opposite) >= level { return Edge { ..entrance, side: next } }
+  if corner(heights, entrance.cell, last) >= level { return Edge { ..entrance, side: opposite } }
+  Edge { ..entrance, side: last }
+}
+
+// The same edge, as the neighboring cell sees it.
+fn Edge.flipped(self) -> Edge {
+  Edge {
+    cell: Cell { x: @cell.x + @side.dx, y: @cell.y + @side.dy },
+    side: clockwise(clockwise(@side)),
+  }
+}
+
+// How far from an edge's low end the level is reached. It's never right at an end, where lines
+// from several edges would meet.
+pub fn offset_from_low(low: Height, high: Height, level: Height) -> Int {
+  require low < level <= high
+  claim 0 < result < cell_size
+
+  1 + (level - low) * (cell_size - 2) / (high - low)
+}
+
+// How far clockwise along an edge the level is reached.
+pub fn offset(heights: Grid<Height>, level: Height, edge: Edge) -> Int {
+  first = corner(heights, edge.cell, edge.side)
+  second = corner(heights, edge.cell, clockwise(edge.side))
+  if first < second {
+    offset_from_low(first, second, level)
+  } else {
+    cell_size - offset_from_low(second, first, level)
+  }
+}
+
+pub fn Edge.spot(self, along: Int) -> Spot {
+  (left, top) = (@cell.x * cell_size, @cell.y * cell_size)
+  match @side {
+    :north => Spot { x: left + along, y: top }
+    :east => Spot { x: left + cell_size, y: top + along }
+    :south => Spot { x: left + cell_size - along, y: top + cell_size }
+    :west => Spot { x: left, y: top + cell_size - along }
+  }
+}
+
+pub fn crossing(heights: Grid<Height>, level: Height, edge: Edge) -> Spot {
+  edge.spot(offset(heights, level, edge))
+}
+
+// Whether two spots are the ends of a line's way through one cell.
+pub spec fn is_piece(heights: Grid<Height>, level: Height, from: Spot, to: Spot) -> Bool {
+  any edge: Edge {
+    is_entrance(heights, level, edge)
+      and from == crossing(heights, level, edge)
+      and to == crossing(heights, level, exit(heights, level, edge))
+  }
+}
+
+pub spec fn is_line(heights: Grid<Height>, level: Height, spots: [Spot]) -> Bool {
+  every i in 1..spots.size { is_piece(heights, level, spots[i - 1], spots[i]) }
+}
+
+// The rings round all the land that's at least as high as the level. Each ends on its first spot,
+// and has the higher land on its right.
+pub fn rings(heights: Grid<Height>, level: Height) -> List<List<Spot>> {
+  claim every ring in result { is_line(heights, level, ring) }
+
+  var found = List<List<Spot>>()
+  var traced = Set<Cell>()
+  for y in 0..rows {
+    for x in 0..columns {
+      // Every ring enters some cell from the north.
+      edge = Edge { cell: Cell { x, y }, side: :north }
+      if is_entrance(heights, level, edge) and not traced.has(edge.cell) {
+        found.push(follow(heights, level, edge, edit traced))
+      }
+    }
+  }
+
+  found
+}
+
+fn follow(heights: Grid<Height>, level: Height, first: Edge, edit traced: Set<Cell>) -> List<Spot> {
+  proved require is_entrance(heights, level, first)
+  claim is_line(heights, level, result)
+
+  var edge = first
+  var ring: List<Spot> = [crossing(heights, level, first)]
+  loop {
+    invariant is_entrance(heights, level, edge) and ring.last() == crossing(heights, level, edge)
+    invariant is_line(heights, level, ring)
+
+    if edge.side is :north { traced.add(edge.cell) }
+    way_out = exit(heights, level, edge)
+    ring.push(crossing(heights, level, way_out))
+    edge = way_out.flipped()
+    if edge == first { return ring }
+  }
+}

@@ -79,14 +79,19 @@ pub fn offset(heights: Grid<Height>, level: Height, edge: Edge) -> Int {
   }
 }
 
-pub fn Edge.spot(self, along: Int) -> Spot {
-  (left, top) = (@cell.x * cell_size, @cell.y * cell_size)
-  match @side {
-    :north => Spot { x: left + along, y: top }
-    :east => Spot { x: left + cell_size, y: top + along }
-    :south => Spot { x: left + cell_size - along, y: top + cell_size }
-    :west => Spot { x: left, y: top + cell_size - along }
+// A place on a side, measured from its cell's northwest corner.
+pub fn Side.spot(self, along: Int) -> Spot {
+  match self {
+    :north => Spot { x: along, y: 0 }
+    :east => Spot { x: cell_size, y: along }
+    :south => Spot { x: cell_size - along, y: cell_size }
+    :west => Spot { x: 0, y: cell_size - along }
   }
+}
+
+pub fn Edge.spot(self, along: Int) -> Spot {
+  in_cell = @side.spot(along)
+  Spot { x: @cell.x * cell_size + in_cell.x, y: @cell.y * cell_size + in_cell.y }
 }
 
 pub fn crossing(heights: Grid<Height>, level: Height, edge: Edge) -> Spot {

@@ -1,0 +1,240 @@
+// The proof that contour lines never cross, or even touch, on any terrain. None of this runs.
+import ./contours {
+  Cell, Edge, Side, Spot, cell_size, crossing, exit, interval_cm, is_entrance, offset,
+}
+import ./grid { Grid }
+import ./terrain { Height }
+
+// One line's straight way through one cell. `contours.rings` claims to be made of these.
+pub data Piece { level: Height, entrance: Edge }
+
+spec fn is_contour(heights: Grid<Height>, piece: Piece) -> Bool {
+  piece.level % interval_cm == 0 and is_entrance(heights, piece.level, piece.entrance)
+}
+
+spec fn start(heights: Grid<Height>, piece: Piece) -> Spot {
+  require is_contour(heights, piece)
+
+  crossing(heights, piece.level, piece.entrance)
+}
+
+spec fn end(heights: Grid<Height>, piece: Piece) -> Spot {
+  require is_contour(heights, piece)
+
+  crossing(heights, piece.level, exit(heights, piece.level, piece.entrance))
+}
+
+// Whether s/n of the way from a to b is the same place as t/n of the way from c to d.
+spec fn meet(a: Spot, b: Spot, c: Spot, d: Spot, s: Int, t: Int, n: Int) -> Bool {
+  blend(a.x, b.x, s, n) == blend(c.x, d.x, t, n) and blend(a.y, b.y, s, n) == blend(c.y, d.y, t, n)
+}
+
+// This is multiplied by `whole`, to keep it exact.
+spec fn blend(from: Int, to: Int, part: Int, whole: Int) -> Int {
+  from * (whole - part) + to * part
+}
+
+// Two different pieces have no place in common. A piece's far end is left out, since that's where
+// the next piece of its line starts.
+pub proof fn contours_never_meet(
+  heights: Grid<Height>,
+  one: Piece,
+  other: Piece,
+  s: Int,
+  t: Int,
+  n: Int,
+) {
+  require is_contour(heights, one) and is_contour(heights, other)
+  require one != other and one.level <= other.level and 0 <= s < n and 0 <= t < n
+  claim not meet(
+    start(heights, one),
+    end(heights, one),
+    start(heights, other),
+    end(heights, other),
+    s,
+    t,
+    n,
+  )
+
+  (a, b) = (start(heights, one), end(heights, one))
+  (c, d) = (start(heights, other), end(heights, other))
+  spans_its_cell(heights, one)
+  spans_its_cell(heights, other)
+  if s == 0 and t == 0 {
+    starts_differ(heights, one, other)
+  } else if one.entrance.cell == other.entrance.cell {
+    higher_is_on_the_right(heights, one, other)
+    same_side_never_meets(a, b, c, d, s, t, n)
+  } else if s > 0 {
+    other_cells_never_meet(one.entrance.cell, other.entrance.cell, a, b, c, d, s, t, n)
+  } else {
+    other_cells_never_meet(other.entrance.cell, one.entrance.cell, c, d, a, b, t, s, n)
+  }
+}
+
+// Both ends are in the cell's column or row, and they aren't both on the same border of it.
+spec fn spans(cell: Int, from: Int, to: Int) -> Bool {
+  (low, high) = (cell * cell_size, (cell + 1) * cell_size)
+  low <= from <= high and low <= to <= high and 2 * low < from + to < 2 * high
+}
+
+spec fn is_chord(cell: Cell, from: Spot, to: Spot) -> Bool {
+  spans(cell.x, from.x, to.x) and spans(cell.y, from.y, to.y)
+}
+
+proof fn spans_its_cell(heights: Grid<Height>, piece: Piece) {
+  require is_contour(heights, piece)
+  claim is_chord(piece.entrance.cell, start(heights, piece), end(heights, piece))
+}
+
+proof fn blend_is_inside(cell: Int, from: Int, to: Int, part: Int, whole: Int) {
+  require spans(cell, from, to) and 0 <= part < whole
+
+  spec past = blend(from, to, part, whole) - cell * cell_size * whole
+  claim 0 <= past <= cell_size * whole
+  claim if part > 0 { 0 < past < cell_size * whole }
+}
+
+// Between its ends, a piece is strictly inside its own cell.
+proof fn other_cells_never_meet(
+  cell: Cell,
+  other: Cell,
+  a: Spot,
+  b: Spot,
+  c: Spot,
+  d: Spot,
+  s: Int,
+  t: Int,
+  n: Int,
+) {
+  require cell != other and is_chord(cell, a, b) and is_chord(other, c, d)
+  require 0 < s < n and 0 <= t < n
+  claim not meet(a, b, c, d, s, t, n)
+
+  blend_is_inside(cell.x, a.x, b.x, s, n)
+  blend_is_inside(cell.y, a.y, b.y, s, n)
+  blend_is_inside(other.x, c.x, d.x, t, n)
+  blend_is_inside(other.y, c.y, d.y, t, n)
+}
+
+// Rounding never brings two levels together on an edge, even under the tallest cliff.
+proof fn levels_keep_their_order(low: Height, high: Height, lower: Height, higher: Height) {
+  require low < lower and lower + interval_cm <= higher <= high
+  claim contours.offset_from_low(low, high, lower) < contours.offset_from_low(low, high, higher)
+}
+
+proof fn edge_keeps_order(heights: Grid<Height>, edge: Edge, lower: Height, higher: Height) {
+  spec first = contours.corner(heights, edge.cell, edge.side)
+  spec second = contours.corner(heights, edge.cell, contours.clockwise(edge.side))
+  claim if first < lower and lower + interval_cm <= higher <= second {
+    offset(heights, lower, edge) < offset(heights, higher, edge)
+  }
+
+  claim if second < lower and lower + interval_cm <= higher <= first {
+    offset(heights, lower, edge) > offset(heights, higher, edge)
+  }
+
+  (low, high) = (min(first, second), max(first, second))
+  if low < lower and lower + interval_cm <= higher <= high {
+    levels_keep_their_order(low, high, lower, higher)
+  }
+}
+
+proof fn starts_differ(heights: Grid<Height>, one: Piece, other: Piece) {
+  require is_contour(heights, one) and is_contour(heights, other)
+  require one != other and one.level <= other.level
+  claim start(heights, one) != start(heights, other)
+
+  edge_keeps_order(heights, one.entrance, one.level, other.level)
+}
+
+// This is positive if the spot is on the right of someone who walks from a to b.
+spec fn to_the_right(a: Spot, b: Spot, spot: Spot) -> Int {
+  (b.x - a.x) * (spot.y - a.y) - (b.y - a.y) * (spot.x - a.x)
+}
+
+// How far clockwise round its cell a place on a side is, from the northwest corner.
+spec fn way_round(side: Side, along: Int) -> Int { Int(side) * cell_size + along }
+
+spec fn are_clockwise(a: Int, b: Int, c: Int) -> Bool { a < b < c or b < c < a or c < a < b }
+
+proof fn cell_is_convex(a: Edge, b: Edge, c: Edge, i: Int, j: Int, k: Int) {
+  require a.cell == b.cell and b.cell == c.cell and a.side != b.side
+  require 0 < i < cell_size and 0 < j < cell_size and 0 < k < cell_size
+  require are_clockwise(way_round(a.side, i), way_round(b.side, j), way_round(c.side, k))
+  claim to_the_right(a.spot(i), b.spot(j), c.spot(k)) > 0
+
+  square_is_convex(a.side, b.side, c.side, i, j, k)
+  moving_keeps_sides(
+    a.side.spot(i),
+    b.side.spot(j),
+    c.side.spot(k),
+    a.spot(i),
+    b.spot(j),
+    c.spot(k),
+  )
+}
+
+proof fn square_is_convex(a: Side, b: Side, c: Side, i: Int, j: Int, k: Int) {
+  require a != b and 0 < i < cell_size and 0 < j < cell_size and 0 < k < cell_size
+  require are_clockwise(way_round(a, i), way_round(b, j), way_round(c, k))
+  claim to_the_right(a.spot(i), b.spot(j), c.spot(k)) > 0
+
+  rectangles_have_area(i, j)
+  rectangles_have_area(j, k)
+  rectangles_have_area(k, i)
+  prove to_the_right(a.spot(i), b.spot(j), c.spot(k)) > 0 by {
+    cases a
+    cases b
+    cases c
+  }
+}
+
+// A place inside a cell divides it into four rectangles.
+proof fn rectangles_have_area(x: Int, y: Int) {
+  require 0 < x < cell_size and 0 < y < cell_size
+  claim x * y > 0 and (cell_size - x) * (cell_size - y) > 0
+  claim x * (cell_size - y) > 0 and (cell_size - x) * y > 0
+}
+
+proof fn moving_keeps_sides(a: Spot, b: Spot, c: Spot, new_a: Spot, new_b: Spot, new_c: Spot) {
+  require new_b.x - new_a.x == b.x - a.x and new_b.y - new_a.y == b.y - a.y
+  require new_c.x - new_a.x == c.x - a.x and new_c.y - new_a.y == c.y - a.y
+  claim to_the_right(new_a, new_b, new_c) == to_the_right(a, b, c)
+}
+
+// The cell's border is below a piece's level all the way from its entrance to its exit. So any
+// other crossing at that level or above is on the rest of the border.
+proof fn crossing_is_on_the_right(heights: Grid<Height>, piece: Piece, level: Height, edge: Edge) {
+  spec first = contours.corner(heights, edge.cell, edge.side)
+  spec second = contours.corner(heights, edge.cell, contours.clockwise(edge.side))
+  spec way_out = exit(heights, piece.level, piece.entrance)
+
+  require is_contour(heights, piece) and edge.cell == piece.entrance.cell
+  require min(first, second) < level <= max(first, second)
+  require level >= piece.level + interval_cm
+    or (level == piece.level and edge != piece.entrance and edge != way_out)
+
+  claim to_the_right(start(heights, piece), end(heights, piece), crossing(heights, level, edge)) > 0
+
+  edge_keeps_order(heights, edge, piece.level, level)
+  (i, j) = (offset(heights, piece.level, piece.entrance), offset(heights, piece.level, way_out))
+  cell_is_convex(piece.entrance, way_out, edge, i, j, offset(heights, level, edge))
+}
+
+proof fn higher_is_on_the_right(heights: Grid<Height>, one: Piece, other: Piece) {
+  require is_contour(heights, one) and is_contour(heights, other)
+  require one != other and one.level <= other.level and one.entrance.cell == other.entrance.cell
+  claim to_the_right(start(heights, one), end(heights, one), start(heights, other)) > 0
+  claim to_the_right(start(heights, one), end(heights, one), end(heights, other)) > 0
+
+  crossing_is_on_the_right(heights, one, other.level, other.entrance)
+  crossing_is_on_the_right(heights, one, other.level, exit(heights, other.level, other.entrance))
+}
+
+proof fn same_side_never_meets(a: Spot, b: Spot, c: Spot, d: Spot, s: Int, t: Int, n: Int) {
+  require to_the_right(a, b, c) > 0 and to_the_right(a, b, d) > 0 and 0 <= t < n
+  claim not meet(a, b, c, d, s, t, n)
+
+  prove blend(to_the_right(a, b, c), to_the_right(a, b, d), t, n) > 0
+}

@@ -51,3 +51,5 @@ pub fn Grid.set(edit self, point: Point, take value: T) {
 
   @values[point.index()] = value
 }
+
+pub fn all_points() -> List<Point> { List.filled_by(point_count, index => Point.at_index(index)) }

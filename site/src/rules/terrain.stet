@@ -14,3 +14,7 @@ pub table Ground | is_passable: Bool {
 pub data Terrain { heights: Grid<Height>, ground: Grid<Ground> }
 
 pub fn Terrain.rise(self, from: Point, to: Point) -> Int { @heights.at(to) - @heights.at(from) }
+
+pub fn Terrain.summit(self) -> Point {
+  grid.all_points().max_by(point => @heights.at(point)) else panic("the grid has points")
+}

@@ -1,0 +1,86 @@
+// Measures the trail from one stop to the next.
+import ./grid { Point, distance_cm }
+import ./stops { Stop }
+import ./terrain { Terrain }
+
+// A leg's figures are rounded once, here. Every total is a sum of the rounded figures, so what's
+// printed always adds up. The ascent and descent are in meters.
+pub data Leg {
+  from: Stop,
+  to: Stop,
+  trail: List<Point>,
+  decameters: Int,
+  ascent: Int,
+  descent: Int,
+  minutes: Int,
+  minutes_back: Int,
+  switchbacks: Int,
+  steepest_percent: F64,
+}
+
+pub fn Leg.new(terrain: Terrain, from: Stop, to: Stop, take trail: List<Point>) -> Leg {
+  claim result.from == from and result.to == to and result.trail == trail
+
+  steps = steps_of(trail)
+  Leg {
+    from,
+    to,
+    decameters: rounded(steps.sum(((a, b)) => distance_cm(a, b)), 1_000),
+    ascent: rounded(steps.sum(((a, b)) => max(terrain.rise(a, b), 0)), 100),
+    descent: rounded(steps.sum(((a, b)) => max(terrain.rise(b, a), 0)), 100),
+    minutes: posted_minutes(steps.sum(((a, b)) => step_minutes(terrain, a, b))),
+    minutes_back: posted_minutes(steps.sum(((a, b)) => step_minutes(terrain, b, a))),
+    switchbacks: count_switchbacks(trail),
+    steepest_percent: steps.map(((a, b)) => step_percent(terrain, a, b).abs()).max() else 0.0,
+    trail,
+  }
+}
+
+pub fn Leg.reversed(self) -> Leg {
+  Leg {
+    ..self,
+    from: @to,
+    to: @from,
+    trail: @trail.reversed(),
+    ascent: @descent,
+    descent: @ascent,
+    minutes: @minutes_back,
+    minutes_back: @minutes,
+  }
+}
+
+pub fn steps_of(trail: [Point]) -> List<(Point, Point)> {
+  List.filled_by(max(trail.size - 1, 0), i => (trail[i], trail[i + 1]))
+}
+
+// A step's grade, which is negative downhill.
+pub fn step_percent(terrain: Terrain, from: Point, to: Point) -> F64 {
+  100.0 * F64(terrain.rise(from, to)) / F64(distance_cm(from, to))
+}
+
+// This is Naismith's rule at an easy pace: 15 minutes for a kilometer, 10 more for each 100 m up,
+// and 3 for each 100 m down. A step that starts or ends on scree takes half as long again.
+pub fn step_minutes(terrain: Terrain, from: Point, to: Point) -> F64 {
+  kilometers = F64(distance_cm(from, to)) / 100_000.0
+  hundreds_up = F64(terrain.rise(from, to)) / 10_000.0
+  minutes = 15.0 * kilometers
+    + if hundreds_up > 0.0 { 10.0 * hundreds_up } else { -3.0 * hundreds_up }
+  is_loose = terrain.ground.at(from) is :scree or terrain.ground.at(to) is :scree
+  if is_loose { 1.5 * minutes } else { minutes }
+}
+
+// Signs give times in fives, and err on the long side.
+fn posted_minutes(minutes: F64) -> Int { minutes.round_to(1).ceil().to_int_clamped().round_up(5) }
+
+fn rounded(amount: Int, unit: Int) -> Int { (amount + unit / 2) / unit }
+
+// A switchback is a turn that's sharper than a right angle.
+fn count_switchbacks(trail: [Point]) -> Int {
+  var count = 0
+  for i in 2..trail.size {
+    (a, b, c) = (trail[i - 2], trail[i - 1], trail[i])
+    if (b.x - a.x) * (c.x - b.x) + (b.y - a.y) * (c.y - b.y) < 0 { count += 1 }
+  }
+
+  count
+}

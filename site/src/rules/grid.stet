@@ -32,7 +32,7 @@ pub fn distance_cm(from: Point, to: Point) -> Int {
 }
 
 // A value for every point.
-pub type Grid<T> { values: List<T> } where values.size == point_count
+pub data Grid<T> { values: List<T> } where values.size == point_count
 
 pub fn Grid.new<T>(value_at: fn(Point) -> T) -> Grid<T> {
   Grid { values: List.filled_by(point_count, index => value_at(Point.at_index(index))) }

@@ -1,0 +1,98 @@
+// The sliders that shape the mountain and the walk.
+import ../rules/mountain { Shape }
+import ../rules/plan { Plan }
+import ../rules/steps { gentlest_grade, steepest_grade }
+import ../session
+
+pub view WalkDials() {
+  live plan = session.plan
+
+  <Dial
+    label="Steepest grade"
+    setting={@plan.grade}
+    least={gentlest_grade}
+    most={steepest_grade}
+    reading="{@plan.grade}%"
+    on.turn={session.choose(Plan { ..@plan, grade: value })}
+  />
+  <Dial
+    label="Sharp turns"
+    setting={@plan.dislike}
+    reading={turn_words(@plan.dislike)}
+    on.turn={session.choose(Plan { ..@plan, dislike: value })}
+  />
+}
+
+pub view MountainDials() {
+  live shape = session.plan.shape
+
+  <Dial
+    label="Height"
+    setting={@shape.height}
+    reading={height_words(@shape.height)}
+    on.turn={reshape(Shape { ..@shape, height: value })}
+  />
+  <Dial
+    label="Ridges"
+    setting={@shape.ridges}
+    reading={ridge_words(@shape.ridges)}
+    on.turn={reshape(Shape { ..@shape, ridges: value })}
+  />
+  <Dial
+    label="Cliffs"
+    setting={@shape.cliffs}
+    reading={amount_words(@shape.cliffs)}
+    on.turn={reshape(Shape { ..@shape, cliffs: value })}
+  />
+  <Dial
+    label="Loose rock"
+    setting={@shape.scree}
+    reading={amount_words(@shape.scree)}
+    on.turn={reshape(Shape { ..@shape, scree: value })}
+  />
+}
+
+fn reshape(shape: Shape) { session.choose(Plan { ..session.plan, shape }) }
+
+view Dial(label: Str, setting: Int, reading: Str, least: Int = 0, most: Int = 10, on.turn: Int) {
+  <label class="dial">
+    <span>{label}</span>
+    <span class="reading">{reading}</span>
+    <input
+      type="range"
+      aria-label={label}
+      aria-valuetext={reading}
+      min={least}
+      max={most}
+      value={setting}
+      on.input={on.turn(value)}
+    />
+  </label>
+}
+
+table turn_words(dial: Int) -> Str {
+  0..=1 => "don’t mind"
+  2..=4 => "if they help"
+  5..=7 => "rather not"
+  else  => "go far to avoid"
+}
+
+table height_words(dial: Int) -> Str {
+  0..=2 => "foothill"
+  3..=7 => "alpine"
+  else  => "towering"
+}
+
+table ridge_words(dial: Int) -> Str {
+  0..=1 => "smooth"
+  2..=4 => "rolling"
+  5..=7 => "ribbed"
+  else  => "deeply cut"
+}
+
+table amount_words(dial: Int) -> Str {
+  0     => "none"
+  1..=4 => "here and there"
+  5..=7 => "plenty"
+  else  => "all over"
+}

@@ -10,7 +10,8 @@
   --rule: #d5ccb6;
   --trail: #cf1f25;
   --contour: #a8713a;
-  --rock: #a39a90;
+  --rock: #cfc6ba;
+  --woods: #c3dca0;
   --water: #a9d9ec;
   --water-edge: #2c7fb0;
 }

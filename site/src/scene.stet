@@ -28,7 +28,7 @@ export fn survey(plan: Plan) -> Scene {
   outing = Outing(terrain, plan.grade, plan.dislike, places)
   Scene {
     plan,
-    sheet: Sheet(terrain),
+    sheet: Sheet(terrain, plan.shape.seed),
     signposts: signposts.along(outing.legs),
     terrain,
     places,

@@ -14,7 +14,20 @@ pub fn through(points: [Point]) -> Text { line(points.map(spot_of)) }
 
 pub fn lines(rings: [List<Spot>]) -> Text { rings.map(ring => line(ring)).join("") }
 
-// An outline that runs halfway between the points that are inside and those that aren't.
+// An outline that runs about halfway between the points that are inside and those that aren't.
 pub fn outline(is_inside: fn(Point) -> Bool) -> Text {
-  lines(contours.rings(Grid<Height>(point => if is_inside(point) { 2 } else { 0 }), 1))
+  rings = contours.rings(Grid<Height>(point => if is_inside(point) { 2 } else { 0 }), 1)
+  lines(rings.map(ring => if ring.size > 12 { smoothed(ring) } else { ring }))
+}
+
+// Takes the grid's stair steps out of a line, and leaves its ends. Contours and trails are never
+// smoothed, since the rules are proved for their exact positions.
+pub fn smoothed(spots: [Spot]) -> List<Spot> { averaged(averaged(spots)) }
+
+fn averaged(spots: [Spot]) -> List<Spot> {
+  List.filled_by(spots.size, i => {
+    if i == 0 or i == spots.size - 1 { return spots[i] }
+    (before, spot, after) = (spots[i - 1], spots[i], spots[i + 1])
+    Spot { x: (before.x + 2 * spot.x + after.x) / 4, y: (before.y + 2 * spot.y + after.y) / 4 }
+  })
 }

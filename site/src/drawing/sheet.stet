@@ -1,15 +1,34 @@
 // The printed map, before any trail is drawn on it. Each Text is an SVG path.
+import ../rules/mountain { Seed }
 import ../rules/terrain { Terrain }
 import ./contour_lines { Contours }
+import ./cover
 import ./paths
+import ./relief
+import ./streams
 
-pub data Sheet { contours: Contours, cliffs: Text, scree: Text, water: Text }
+pub data Sheet {
+  tints: List<Text>,
+  shadows: List<Text>,
+  woods: Text,
+  contours: Contours,
+  stones: Text,
+  cliffs: Text,
+  hachures: Text,
+  brooks: Text,
+  water: Text,
+}
 
-pub fn Sheet.new(terrain: Terrain) -> Sheet {
+pub fn Sheet.new(terrain: Terrain, seed: Seed) -> Sheet {
   Sheet {
+    tints: relief.tints(terrain.heights),
+    shadows: relief.shadows(terrain.heights),
+    woods: cover.woods(terrain.heights, seed),
     contours: Contours(terrain.heights),
+    stones: cover.stones(terrain),
     cliffs: paths.outline(point => terrain.ground.at(point) is :cliff),
-    scree: paths.outline(point => terrain.ground.at(point) is :scree),
+    hachures: cover.hachures(terrain),
+    brooks: streams.brooks(terrain.heights),
     water: paths.outline(point => terrain.ground.at(point) is :water),
   }
 }

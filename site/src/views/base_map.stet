@@ -10,10 +10,34 @@ pub view BaseMap(sheet: Sheet) {
     role="img"
     aria-label="Contour map of the mountain"
   >
-    <path class="scree" d={sheet.scree}/>
-    <ContourLines contours={sheet.contours}/>
+    <defs>
+      <filter id="soften"><feGaussianBlur stdDeviation="70"/></filter>
+      <pattern id="trees" width="1100" height="900" patternUnits="userSpaceOnUse">
+        for (x, y) in [(150, 140), (690, 260), (360, 590), (930, 730)] key x {
+          <circle class="tree" cx={x} cy={y} r="60"/>
+        }
+      </pattern>
+    </defs>
+    <g class="tints" filter="url(#soften)">
+      for i, tint in sheet.tints key i { <path d={tint}/> }
+    </g>
+    <path class="woods" d={sheet.woods}/>
+    <path fill="url(#trees)" d={sheet.woods}/>
     <path class="cliffs" d={sheet.cliffs}/>
+    <g class="shadows" filter="url(#soften)">
+      for i, shadow in sheet.shadows key i { <path d={shadow}/> }
+    </g>
+    <path class="stones" d={sheet.stones}/>
+    <path class="hachures" d={sheet.hachures}/>
+    <path class="brooks" d={sheet.brooks}/>
+    <ContourLines contours={sheet.contours}/>
     <path class="water" d={sheet.water}/>
+    <path
+      class="kilometers"
+      d="M10000,0V{map_height}M20000,0V{map_height}M0,2000H{map_width}M0,12000H{map_width}"
+    />
+    // This also hides where the contours close, just off the map.
+    <rect class="neatline" width={map_width} height={map_height}/>
   </svg>
 }
 

@@ -3,6 +3,7 @@ import ./effort { Dislike }
 import ./grid { Point }
 import ./mountain { Shape }
 import ./steps { Grade }
+import ./stops { Stop }
 
 pub data Plan {
   shape: Shape = Shape { seed: 1, height: 5, ridges: 5, cliffs: 4, scree: 4 },
@@ -11,4 +12,23 @@ pub data Plan {
   trailhead: Point = Point { x: 22, y: 96 },
   lake: Point = Point { x: 52, y: 62 },
   hut: Point = Point { x: 98, y: 62 },
+}
+
+// Returns none for the summit, whose place is the mountain's choice.
+pub fn Plan.place_of(self, stop: Stop) -> Point? {
+  match stop {
+    :trailhead => @trailhead
+    :lake => @lake
+    :hut => @hut
+    :summit => none
+  }
+}
+
+pub fn Plan.with_stop(self, stop: Stop, place: Point) -> Plan {
+  match stop {
+    :trailhead => Plan { ..self, trailhead: place }
+    :lake => Plan { ..self, lake: place }
+    :hut => Plan { ..self, hut: place }
+    :summit => self
+  }
 }

@@ -1,5 +1,33 @@
-.layers { position: relative; width: 100%; user-select: none }
-.overlay { position: absolute; inset: 0; width: 100%; stroke-linejoin: round; stroke-linecap: round }
+.map { margin: 0 }
+figcaption { margin-top: 0.35rem; font: italic 0.92rem var(--font-heading); color: var(--muted-foreground); text-align: center }
 
-.casing { fill: none; stroke: #fffdf5; stroke-opacity: 0.8; stroke-width: 150 }
-.trail { fill: none; stroke: var(--trail); stroke-width: 72 }
+.layers { position: relative; width: 100%; user-select: none }
+
+/* On a layer of its own, the overlay can change without the sheet being painted again. */
+.overlay {
+  --line: calc(78px / sqrt(var(--zoom)));
+  position: absolute;
+  inset: 0;
+  width: 100%;
+  fill: none;
+  stroke-linejoin: round;
+  stroke-linecap: round;
+  will-change: opacity;
+}
+
+.casing { stroke: #fffdf5; stroke-opacity: 0.8; stroke-width: calc(2.1 * var(--line)) }
+.pegs { stroke: var(--trail); stroke-width: calc(0.7 * var(--line)); stroke-dasharray: 90 150 }
+.trail { stroke: var(--trail); stroke-width: var(--line) }
+
+@media (prefers-reduced-motion: no-preference) {
+  .trail { animation: grow 0.4s calc(var(--position) * 0.4s) linear backwards }
+}
+
+@keyframes grow {
+  from { stroke-dasharray: 0 2 }
+  to { stroke-dasharray: 1 2 }
+}
+
+@media (width < 40rem) {
+  .overlay { --line: calc(125px / sqrt(var(--zoom))) }
+}

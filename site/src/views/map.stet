@@ -1,16 +1,39 @@
-// The map, with the trails laid over the printed sheet.
+// The map, with the trails and the stops laid over the printed sheet.
+import extra/zoomable { Zoom, Zoomable }
 import ../drawing/paths { map_height, map_width }
+import ../rules/legs { Leg }
+import ../rules/stops { Stop }
 import ../scene { Scene }
 import ./base_map { BaseMap }
+import ./markers { Marker }
 
 pub view HikingMap(scene: Scene) {
-  <div class="layers">
-    <BaseMap sheet={scene.sheet}/>
-    <svg class="overlay" viewBox="0 0 {map_width} {map_height}" role="group" aria-label="Trails">
-      for leg in scene.outing.legs key leg.to {
-        <path class="casing" d={paths.through(leg.trail)}/>
-        <path class="trail" data-to={leg.to.name} d={paths.through(leg.trail)}/>
-      }
-    </svg>
-  </div>
+  var zoom = Zoom.new()
+
+  <figure class="map">
+    <Zoomable label="Hiking map" most={4.0} zoom={edit @zoom}>
+      <div id="map" class="layers" style.--zoom={@zoom.scale}>
+        <BaseMap sheet={scene.sheet}/>
+        <svg class="overlay" viewBox="0 0 {map_width} {map_height}" role="img" aria-label="Trails">
+          for i, leg in scene.outing.legs key paths.through(leg.trail) + leg.to.name {
+            <Trail leg={leg} position={i}/>
+          }
+        </svg>
+        for stop in Stop.all { <Marker scene={scene} stop={stop}/> }
+      </div>
+    </Zoomable>
+    <figcaption id="map-hint">
+      "Drag the trailhead, the lake or the hut to move it, or select one and use the arrow keys."
+    </figcaption>
+  </figure>
+}
+
+// A trail is keyed by its course, so a changed one starts over. It's pegged out at once, and the
+// red line then grows along the pegs.
+view Trail(leg: Leg, position: Int) {
+  live course = paths.through(leg.trail)
+
+  <path class="casing" d={@course}/>
+  <path class="pegs" d={@course}/>
+  <path class="trail" data-to={leg.to.name} d={@course} pathLength="1" style.--position={position}/>
 }

@@ -1,0 +1,64 @@
+.marker { position: absolute; width: 0; height: 0; scale: calc(1 / var(--zoom)) }
+.marker-trailhead { --tint: #2f6b3a }
+.marker-lake { --tint: #1f6c9c }
+.marker-hut { --tint: #8a4518 }
+.marker:focus-within { z-index: 1 }
+
+.handle {
+  position: absolute;
+  display: grid;
+  place-items: center;
+  width: 28px;
+  height: 28px;
+  min-height: 0;
+  padding: 0;
+  translate: -50% -50%;
+  border: 2px solid white;
+  border-radius: 50%;
+  background: var(--tint);
+  color: white;
+  font-size: 14px;
+  box-shadow: 0 1px 4px #0008;
+  cursor: grab;
+  touch-action: none;
+  transition: scale 0.12s;
+}
+
+/* This gives a finger more to aim at. */
+.handle::before { content: ""; position: absolute; inset: -9px; border-radius: 50% }
+.handle:hover, .handle.held { scale: 1.18 }
+.handle.held { cursor: grabbing }
+
+.peak {
+  position: absolute;
+  width: 16px;
+  height: 14px;
+  translate: -50% -60%;
+  background: var(--ink);
+  clip-path: polygon(50% 0, 100% 100%, 0 100%);
+  pointer-events: none;
+}
+
+.caption {
+  position: absolute;
+  left: 18px;
+  display: grid;
+  translate: 0 -50%;
+  padding: 2px 5px;
+  border-radius: 3px;
+  background: #fffdf5cc;
+  font: 12px/1.1 var(--font-heading);
+  white-space: nowrap;
+  pointer-events: none;
+}
+
+.caption b { font-size: 14px }
+.near-east .caption { left: auto; right: 18px; text-align: right }
+.near-north .caption { translate: 0 0 }
+.near-south .caption { translate: 0 -100% }
+
+@media (width < 40rem) {
+  .handle { width: 24px; height: 24px; font-size: 12px }
+  .caption b { font-size: 12px }
+  .altitude { display: none }
+}

@@ -1,0 +1,109 @@
+// The stops on the map. They're HTML, so that they keep their size on any screen and at any zoom.
+import icons { Icon }
+import page
+import ../rules/grid { Point, columns, rows }
+import ../rules/stops { Stop }
+import ../scene { Scene }
+import ../session
+import ../wording
+
+// How many points a marker moves for an arrow key while Shift is held.
+const long_nudge = 5
+
+pub view Marker(scene: Scene, stop: Stop) {
+  // A marker follows the plan, and not the scene, so that it never lags behind the pointer.
+  live place = session.plan.place_of(stop) else scene.places.summit
+
+  <div
+    class="marker marker-{stop.name}"
+    class.near-east={@place.x > columns * 3 / 4}
+    class.near-north={@place.y < 6}
+    class.near-south={@place.y >= rows - 6}
+    style.left="{100.0 * F64(@place.x) / F64(columns - 1)}%"
+    style.top="{100.0 * F64(@place.y) / F64(rows - 1)}%"
+  >
+    if stop is :summit { <span class="peak"></span> } else { <Handle stop={stop} place={@place}/> }
+    <span class="caption">
+      <b>{stop.label}</b>
+      <span class="altitude">{wording.altitude(scene.terrain.heights.at(@place))}</span>
+    </span>
+  </div>
+}
+
+pub view StopIcon(stop: Stop) {
+  match stop {
+    :trailhead => <Icon name={icons.footprints}/>
+    :lake => <Icon name={icons.droplet}/>
+    :hut => <Icon name={icons.house}/>
+    :summit => <Icon name={icons.mountain}/>
+  }
+}
+
+// Where a drag began: the stop's place, and the pointer's position on the grid.
+type Grip { pointer: Int, place: Point, x: F64, y: F64 }
+
+view Handle(stop: Stop, place: Point) {
+  var grip: Grip? = none
+
+  fn move_to(target: Point) { session.choose(session.plan.with_stop(stop, target)) }
+
+  fn grab(event: PointerEvent) {
+    if event.button != 0 or @grip is not none { return }
+    (x, y) = grid_position(event) else return
+    @grip = Grip { pointer: event.id, place, x, y }
+  }
+
+  fn drag(event: PointerEvent) {
+    held = @grip else return
+    if event.id != held.pointer { return }
+    (x, y) = grid_position(event) else return
+    move_to(Point.nearest(F64(held.place.x) + x - held.x, F64(held.place.y) + y - held.y))
+  }
+
+  fn put_back() {
+    if @grip.take() is some(held) { move_to(held.place) }
+  }
+
+  fn press(event: KeyEvent) {
+    if event.key == "Escape" { put_back() }
+    (dx, dy) = arrow(event.key) else return
+    event.prevent_default()
+    event.stop_propagation()
+    distance = if event.shift { long_nudge } else { 1 }
+    move_to(Point.nearest(F64(place.x + dx * distance), F64(place.y + dy * distance)))
+  }
+
+  <button
+    class="plain handle"
+    class.held={@grip is not none}
+    aria-label="Move the {stop.name}"
+    aria-describedby="map-hint"
+    on.pointerdown={
+      // Otherwise the map would pan too.
+      event.stop_propagation()
+      grab(event)
+    }
+    on.pointermove={drag(event)}
+    on.pointerup={@grip = none}
+    on.pointercancel={put_back()}
+    on.keydown={press(event)}
+  >
+    <StopIcon stop={stop}/>
+  </button>
+}
+
+fn grid_position(event: PointerEvent) -> (F64, F64)? {
+  map = try page.rect("#map")
+  (
+    (event.client_x - map.x) / map.width * F64(columns - 1),
+    (event.client_y - map.y) / map.height * F64(rows - 1),
+  )
+}
+
+table arrow(key: Str) -> (Int, Int)? {
+  "ArrowLeft"  => (-1, 0)
+  "ArrowRight" => (1, 0)
+  "ArrowUp"    => (0, -1)
+  "ArrowDown"  => (0, 1)
+  else         => none
+}

@@ -1,0 +1,67 @@
+import test_tabs { BrowserTab, css }
+import ../browsing { open, settle }
+
+with test_tabs
+
+fn end_of_trail(tab: BrowserTab, stop: Stop) -> Text {
+  settle(tab)
+  course = tab.attribute(css(".trail[data-to={stop.name}]"), "d") else ""
+  course.cut_last(' ').1 else ""
+}
+
+fn point_at_place(tab: BrowserTab, x: F64, y: F64) {
+  map = tab.bounding_box(css("#map"))
+  tab.point_at(css("#map"), map.width * x / 150.0, map.height * y / 110.0)
+}
+
+test "the arrow keys move a stop, and its trail follows" {
+  tab = open("/")
+  expect end_of_trail(tab, :hut) == "19600,12400"
+  tab.press_in("Move the hut", "left")
+  tab.press_in("Move the hut", "shift+down")
+  expect end_of_trail(tab, :hut) == "19400,13400"
+}
+
+test "a stop is dragged, and stays where it's dropped" {
+  tab = open("/")
+  point_at_place(tab, 52.0, 62.0)
+  tab.pointer_down()
+  point_at_place(tab, 40.0, 80.0)
+  tab.pointer_up()
+  point_at_place(tab, 41.0, 81.0)
+  expect end_of_trail(tab, :lake) == "8000,16000"
+}
+
+test "Escape puts a dragged stop back" {
+  tab = open("/")
+  point_at_place(tab, 52.0, 62.0)
+  tab.pointer_down()
+  point_at_place(tab, 40.0, 80.0)
+  expect end_of_trail(tab, :lake) == "8000,16000"
+  tab.press("escape")
+  point_at_place(tab, 30.0, 80.0)
+  tab.pointer_up()
+  expect end_of_trail(tab, :lake) == "10400,12400"
+}
+
+test "a touch that's interrupted puts the stop back" {
+  tab = open("/")
+  tab.finger_down("Move the lake", 14.0, 14.0)
+  tab.finger_move(css("#map"), 200.0, 400.0)
+  expect end_of_trail(tab, :lake) != "10400,12400"
+  tab.cancel_touch()
+  expect end_of_trail(tab, :lake) == "10400,12400"
+}
+
+test "on a zoomed map, a stop stays under the pointer and the map stays still" {
+  tab = open("/")
+  tab.click("Zoom in")
+  test_tabs.wait(1s)
+  before = tab.bounding_box(css("#map"))
+  point_at_place(tab, 52.0, 62.0)
+  tab.pointer_down()
+  point_at_place(tab, 60.0, 75.0)
+  tab.pointer_up()
+  expect end_of_trail(tab, :lake) == "12000,15000"
+  expect tab.bounding_box(css("#map")) == before
+}

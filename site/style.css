@@ -18,4 +18,35 @@
 
 body { background: #f1ebdb }
 .page { max-width: 120rem; margin: auto; padding: 0.75rem 1.25rem 2rem; background: none; color: var(--ink) }
-.desk { display: grid; grid-template-columns: 14rem minmax(0, 1fr); gap: 1.25rem; align-items: start }
+
+.masthead {
+  display: flex;
+  flex-wrap: wrap;
+  justify-content: space-between;
+  align-items: end;
+  gap: 0.6rem 2rem;
+  margin-bottom: 0.8rem;
+  padding-bottom: 0.5rem;
+  border-bottom: 3px double var(--rule);
+}
+
+.masthead h1 { margin: 0; font-size: 1.75rem; line-height: 1.15 }
+.masthead p { margin: 0; font: italic 1rem var(--font-heading); color: var(--muted-foreground) }
+
+h2 { margin: 0; font-size: 0.8rem; letter-spacing: 0.12em; text-transform: uppercase; color: #7a2a1d }
+
+.desk {
+  display: grid;
+  grid-template:
+    "controls atlas signs" auto
+    "controls logbook signs" 1fr / 13.5rem minmax(0, 1fr) 15.5rem;
+  gap: 1.25rem;
+  align-items: start;
+}
+
+.desk > * { display: grid; grid-template-columns: minmax(0, 1fr); gap: 0.6rem }
+.controls { grid-area: controls }
+.atlas { grid-area: atlas }
+.signs { grid-area: signs }
+.logbook { grid-area: logbook }
+.waiting { grid-area: atlas; place-items: center; aspect-ratio: 15 / 11; background: var(--paper) }

@@ -1,5 +1,7 @@
 // Steps that the page tests share.
 import test_tabs { BrowserTab, becomes_true, css, open_tab }
+import ./rules/grid { Point }
+import ./rules/stops { Stop }
 
 pub fn settle(tab: BrowserTab) {
   expect becomes_true(30s, () => tab.count(css(".surveying")) == 0)
@@ -14,4 +16,24 @@ pub fn open(address: Str) -> BrowserTab {
 pub fn turn(tab: BrowserTab, dial: Str, setting: Int) {
   tab.type(dial, "{setting}")
   settle(tab)
+}
+
+// The points of the trail that's drawn to a stop.
+pub fn drawn_trail(tab: BrowserTab, stop: Stop) -> List<Point> {
+  settle(tab)
+  course = tab.attribute(css(".trail[data-to={stop.name}]"), "d") else return []
+  pairs(course).map(((x, y)) => Point.nearest(x / 200.0, y / 200.0))
+}
+
+// Reads a path such as "M1,2 3,4".
+pub fn pairs(path: Str) -> List<(F64, F64)> {
+  path[1..].split(' ').list().map(pair => {
+    (x, y) = pair.cut(',')
+    (x.to_float() else panic("no x"), y?.to_float() else panic("no y"))
+  })
+}
+
+// The texts down a column of the table of legs, counting from 1.
+pub fn column(tab: BrowserTab, number: Int) -> List<Text> {
+  tab.texts(css(".logbook tbody tr > :nth-child({number})"))
 }

@@ -5,4 +5,16 @@ pub fn meters(amount: Int) -> Text { "{amount.with_commas()} m" }
 
 pub fn altitude(height: Height) -> Text { meters((height + 50) / 100) }
 
+// This is exact, so printed distances add up as the numbers behind them do.
+pub fn kilometers(decameters: Int) -> Text {
+  "{decameters / 100}.{(decameters % 100).zero_pad(2)} km"
+}
+
+pub fn walking_time(minutes: Int) -> Text {
+  (hours, rest) = (minutes / 60, minutes % 60)
+  if hours == 0 { "{rest} min" } else if rest == 0 { "{hours} h" } else { "{hours} h {rest} min" }
+}
+
 expect altitude(231_950) == "2,320 m"
+expect [0, 7, 1_230].map(kilometers) == ["0.00 km", "0.07 km", "12.30 km"]
+expect [0, 55, 60, 125].map(walking_time) == ["0 min", "55 min", "1 h", "2 h 5 min"]

@@ -9,7 +9,7 @@ const scree_surcharge_percent = 60
 
 // At a fixed grade, every way up is about as long as any other. A surcharge for straying from the
 // straight line breaks that tie, so that a trail zigzags up one face and doesn't roam the map.
-const straying_cm_per_percent = 400
+const straying_cm_per_percent = 900
 
 // How much further she would walk to be spared one complete about-turn.
 pub fn hairpin_cost(dislike: Dislike) -> Int { 1_000 + dislike * dislike * 600 }

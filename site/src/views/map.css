@@ -1,7 +1,7 @@
-.map { margin: 0 }
+.map { margin: 0; container-type: inline-size }
 figcaption { margin-top: 0.35rem; font: italic 0.92rem var(--font-heading); color: var(--muted-foreground); text-align: center }
 
-.layers { position: relative; width: 100%; user-select: none }
+.layers { position: relative; width: 100cqw; user-select: none }
 
 /* On a layer of its own, the overlay can change without the sheet being painted again. */
 .overlay {

@@ -1,0 +1,68 @@
+// The walk in figures: its totals, and a table of its legs.
+import fields
+import extra/data_table
+import ../rules/legs { Leg }
+import ../wording
+
+pub view Totals(legs: [Leg]) {
+  <dl class="totals">
+    <div><dt>"Distance"</dt><dd>{wording.kilometers(legs.sum(leg => leg.decameters))}</dd></div>
+    <div><dt>"Climb"</dt><dd>{wording.meters(legs.sum(leg => leg.ascent))}</dd></div>
+    <div><dt>"Walking time"</dt><dd>{wording.walking_time(legs.sum(leg => leg.minutes))}</dd></div>
+    <div><dt>"Switchbacks"</dt><dd>{legs.sum(leg => leg.switchbacks)}</dd></div>
+  </dl>
+}
+
+pub data Row {
+  name: Text,
+  distance: Text,
+  up: Text,
+  down: Text,
+  steepest: Text,
+  switchbacks: Int,
+  time: Text,
+}
+
+pub Row is fields.Fields
+
+fn Row.new(number: Int, leg: Leg) -> Row {
+  Row {
+    name: "{number}. {leg.from.label} → {leg.to.label}",
+    distance: wording.kilometers(leg.decameters),
+    up: wording.meters(leg.ascent),
+    down: wording.meters(leg.descent),
+    steepest: "{leg.steepest_percent.to_fixed(1)}%",
+    switchbacks: leg.switchbacks,
+    time: wording.walking_time(leg.minutes),
+  }
+}
+
+// The legs only make sense in the order that they're walked, so no column sorts.
+fn figure(field: Str, label: Str) -> data_table.Column {
+  data_table.column(field, label, sortable: false, numeric: true)
+}
+
+pub view LegTable(legs: [Leg]) {
+  live columns = [
+    data_table.column("name", "Leg", sortable: false),
+    figure("distance", "Distance"),
+    figure("up", "Up"),
+    figure("down", "Down"),
+    figure("steepest", "Steepest step"),
+    figure("switchbacks", "Switchbacks"),
+    figure("time", "Time"),
+  ]
+  live rows = List.filled_by(legs.size, i => Row(i + 1, legs[i]))
+  live table = data_table.table(@rows, row => row.name, @columns)
+
+  <data_table.Table
+    class="leg-table"
+    table={@table}
+    label="Legs of the walk"
+    empty="There are no legs, since no stop is within reach."
+  />
+  <p class="pace">
+    "Times allow 15 minutes a kilometer, plus 10 for each 100 m up and 3 for each 100 m down, and "
+    "half as long again on loose rock. A switchback is a turn that’s sharper than a right angle."
+  </p>
+}

@@ -1,0 +1,65 @@
+// These work out each figure afresh, from the line that's drawn on the map.
+import test_tabs { css }
+import ../browsing { column, drawn_trail, open, turn }
+import ../rules/grid { Point }
+import ../rules/mountain
+import ../rules/plan { Plan }
+import ../rules/stops { Stop }
+import ../rules/terrain { Terrain }
+
+with test_tabs
+
+type Tally {
+  length: F64 = 0.0,
+  up: F64 = 0.0,
+  down: F64 = 0.0,
+  steepest: F64 = 0.0,
+  minutes: F64 = 0.0,
+  turns: Int = 0,
+}
+
+fn tally(land: Terrain, trail: [Point]) -> Tally {
+  var sum = Tally {}, last_bearing = 0.0
+  for i in 1..trail.size {
+    (from, to) = (trail[i - 1], trail[i])
+    (east, south) = (20.0 * F64(to.x - from.x), 20.0 * F64(to.y - from.y))
+    (run, rise) = (east.hypot(south), F64(land.heights.at(to) - land.heights.at(from)) / 100.0)
+    slowness = if [from, to].any(point => land.ground.at(point) is :scree) { 1.5 } else { 1.0 }
+    sum.length += run
+    sum.up += max(rise, 0.0)
+    sum.down += max(-rise, 0.0)
+    sum.steepest = max(sum.steepest, 100.0 * rise.abs() / run)
+    sum.minutes += slowness * (0.015 * run + max(0.1 * rise, -0.03 * rise))
+    if i > 1 and (south.atan2(east) - last_bearing).cos() < -0.001 { sum.turns += 1 }
+    last_bearing = south.atan2(east)
+  }
+
+  sum
+}
+
+fn whole(amount: F64) -> Int { amount.round().to_int_clamped() }
+
+fn in_fives(minutes: F64) -> Int { 5 * whole((minutes / 5.0).ceil()) }
+
+test "the table and the totals describe the trails that are drawn" {
+  grade = each(13, 27)
+  tab = open("/")
+  turn(tab, "Steepest grade", grade)
+  land = mountain.raise(Plan {}.shape, Plan {}.lake)
+  legs = [Stop.lake, Stop.hut, Stop.summit].map(stop => tally(land, drawn_trail(tab, stop)))
+
+  expect legs.all(leg => 0.0 < leg.steepest <= F64(grade))
+  expect column(tab, 1) == ["1. Trailhead → Lake", "2. Lake → Hut", "3. Hut → Summit"]
+  expect column(tab, 2) == legs.map(leg => "{(leg.length / 1_000.0).to_fixed(2)} km")
+  expect column(tab, 3) == legs.map(leg => "{whole(leg.up)} m")
+  expect column(tab, 4) == legs.map(leg => "{whole(leg.down)} m")
+  expect column(tab, 5) == legs.map(leg => "{leg.steepest.to_fixed(1)}%")
+  expect column(tab, 6) == legs.map(leg => "{leg.turns}")
+  expect column(tab, 7) == legs.map(leg => wording.walking_time(in_fives(leg.minutes)))
+  expect tab.texts(css(".totals dd")) == [
+    wording.kilometers(legs.sum(leg => whole(leg.length / 10.0))),
+    "{legs.sum(leg => whole(leg.up))} m",
+    wording.walking_time(legs.sum(leg => in_fives(leg.minutes))),
+    "{legs.sum(leg => leg.turns)}",
+  ]
+}

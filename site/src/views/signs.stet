@@ -1,0 +1,35 @@
+// The yellow signposts.
+import ../rules/signposts { Finger }
+import ../scene { Scene }
+import ../wording
+
+pub view Signposts(scene: Scene) {
+  <div class="posts">
+    for post in scene.signposts {
+      <article class="post" data-at={post.at.name}>
+        <h3>
+          "{post.at.label} "
+          <span>{wording.altitude(scene.terrain.heights.at(scene.places.at(post.at)))}</span>
+        </h3>
+        <ul>
+          for finger in post.fingers { <FingerBoard finger={finger}/> }
+        </ul>
+        if post.fingers.is_empty() { <p>"No trail leaves from here."</p> }
+      </article>
+    }
+  </div>
+}
+
+view FingerBoard(finger: Finger) {
+  <li class="finger" class.back={finger.points_back}>
+    <b class="place">{finger.to.label}</b>
+    <b class="time">{wording.walking_time(finger.minutes)}</b>
+    <span class="legs">{leg_numbers(finger)}</span>
+    <span class="distance">{wording.kilometers(finger.decameters)}</span>
+  </li>
+}
+
+fn leg_numbers(finger: Finger) -> Text {
+  numbers = List.filled_by(finger.end - finger.start, i => "{finger.start + i + 1}")
+  "{if numbers.size == 1 { "leg" } else { "legs" }} {numbers.join(" + ")}"
+}

@@ -1,4 +1,6 @@
+import icons { Icon }
 import site
+import widgets/toasts
 import ./views/logbook { LegTable, Totals }
 import ./views/signs { Signposts }
 import ./session
@@ -6,6 +8,16 @@ import ./views/dials { MountainDials, WalkDials }
 import ./views/map { HikingMap }
 
 const config = site.Config { wasm: ["site/src/scene"] }
+
+action copy_link() {
+  skip if running
+
+  if await Clipboard.write(Window.address()) {
+    toasts.show("The link is copied.", kind: :success)
+  } else {
+    toasts.show("This browser wouldn’t copy it. The link is in the address bar.", kind: :error)
+  }
+}
 
 view Page() {
   <div class="page light">
@@ -16,12 +28,18 @@ view Page() {
       </hgroup>
       if session.scene is some(scene) { <Totals legs={scene.outing.legs}/> }
     </header>
+    if session.is_link_broken {
+      <p class="alert warning" role="alert">
+        "That link is damaged, so here’s the first mountain instead."
+      </p>
+    }
     <main class="desk" class.surveying={session.is_surveying}>
       <section class="controls" aria-label="Dials">
         <h2>"Your walk"</h2>
         <WalkDials/>
         <h2>"Your mountain"</h2>
         <MountainDials/>
+        <button on.click={copy_link()}><Icon name={icons.link}/>"Copy a link to this walk"</button>
       </section>
       if session.scene is some(scene) {
         <div class="atlas"><HikingMap scene={scene}/></div>
@@ -37,5 +55,6 @@ view Page() {
         <p class="waiting" role="status">"Surveying the mountain…"</p>
       }
     </main>
+    <toasts.ToastList/>
   </div>
 }

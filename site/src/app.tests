@@ -1,5 +1,5 @@
 import test_tabs { css }
-import ./browsing { open, turn }
+import ./browsing { open, settle, turn }
 
 with test_tabs
 
@@ -9,4 +9,52 @@ test "the page opens on a map with three trails, which regrow when the grade cha
   before = tab.attribute(css(".trail[data-to=summit]"), "d")
   turn(tab, "Steepest grade", 30)
   expect tab.attribute(css(".trail[data-to=summit]"), "d") != before
+}
+
+test "each dial changes the map, and the change survives a reload" {
+  dial = each("Steepest grade", "Sharp turns", "Height", "Ridges", "Cliffs", "Loose rock")
+  tab = open("/")
+  before = tab.texts(css(".totals"))
+  turn(tab, dial, 9)
+  after = tab.texts(css(".totals"))
+  expect after != before
+    and tab.address().replace("-", ".").split('.').list().count(part => part == "9") == 1
+
+  tab.reload()
+  settle(tab)
+  expect tab.value(dial) == "9" and tab.texts(css(".totals")) == after
+}
+
+test "a flurry of changes ends on the map for the last of them" {
+  tab = open("/")
+  for grade in ["30", "12", "22"] { tab.type("Steepest grade", grade) }
+  turn(tab, "Cliffs", 2)
+  expect tab.value("Steepest grade") == "22"
+  expect tab.screen() == open(tab.address()).screen()
+}
+
+test "Back returns from another mountain to the one before" {
+  tab = open("/")
+  first = tab.texts(css(".marker-summit"))
+  tab.click("Another mountain")
+  settle(tab)
+  expect tab.texts(css(".marker-summit")) != first
+  tab.back()
+  settle(tab)
+  expect tab.texts(css(".marker-summit")) == first
+}
+
+test "the copied link has the walk in it" {
+  tab = open("/")
+  turn(tab, "Ridges", 2)
+  tab.click("Copy a link to this walk")
+  expect tab.is_visible("The link is copied.")
+  expect tab.copied()?.ends_with(tab.address()) == true
+}
+
+test "a damaged link is explained, until the next change replaces it" {
+  tab = open("/?plan=1.5.6")
+  expect tab.count(css(".alert")) == 1 and tab.count(css(".trail")) == 3
+  turn(tab, "Ridges", 2)
+  expect tab.count(css(".alert")) == 0
 }

@@ -1,15 +1,21 @@
 // The page's state: the plan, and the scene that was last worked out from it.
+import router
 import worker
+import ./link
 import ./rules/plan { Plan }
 import ./scene { Scene, survey }
 
-pub var plan = Plan {}
+// The plan is kept in the address. So it survives a reload, it can be sent to a friend, and the
+// browser's Back button undoes a change.
+live code = router.query("plan") else link.write(Plan {})
+pub live plan = link.read(@code) else Plan {}
+pub live is_link_broken = link.read(@code) is none
 
 // This is replaced whole, so the map, the trails and the figures always agree with one another.
 pub var scene: Scene? = none
 pub live is_surveying = @scene?.plan != @plan
 
-pub fn choose(wanted: Plan) { @plan = wanted }
+pub fn choose(wanted: Plan) { router.step("?plan={link.write(wanted)}", name: "plan") }
 
 // A survey is left to finish even if the plan changes, so that the map keeps up with a long drag.
 task keep_up {

@@ -69,8 +69,8 @@ pub fn step_minutes(terrain: Terrain, from: Point, to: Point) -> F64 {
   if is_loose { 1.5 * minutes } else { minutes }
 }
 
-// Signs give times in fives, and err on the long side.
-fn posted_minutes(minutes: F64) -> Int { minutes.round_to(1).ceil().to_int_clamped().round_up(5) }
+// Signs give times in fives, and err on the long side. The first rounding only removes float noise.
+fn posted_minutes(minutes: F64) -> Int { minutes.round_to(6).ceil().to_int_clamped().round_up(5) }
 
 fn rounded(amount: Int, unit: Int) -> Int { (amount + unit / 2) / unit }
 

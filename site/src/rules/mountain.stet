@@ -4,11 +4,14 @@ import extra/perlin { Noise }
 import ./grid { Grid, Point, spacing_m }
 import ./terrain { Ground, Height, Terrain }
 
-pub type Seed = Int where 0 <= it <= 999_999
+pub const seed_count = 1_000_000
+
+pub type Seed = Int where 0 <= it < seed_count
 pub type Dial = Int where 0 <= it <= 10
 pub data Shape { seed: Seed, height: Dial, ridges: Dial, cliffs: Dial, scree: Dial }
 
-pub const valley_floor = 1_500.0
+const valley_floor = 1_500.0
+const crown_radius = 150.0
 const lake_radius = 95.0
 
 // Cliffs follow layers of hard rock, which lie this far above one another.
@@ -90,13 +93,13 @@ fn Land.noise(self, feature: Feature, x: F64, y: F64) -> F64 {
 fn Land.body(self, x: F64, y: F64) -> F64 {
   east = x - @peak_x + 110.0 * @noise(:bend_east, x, y)
   south = y - @peak_y + 110.0 * @noise(:bend_south, x, y)
-  distance = east.hypot(south).hypot(90.0)
+  distance = east.hypot(south).hypot(crown_radius)
 
   // The spurs depend only on the bearing from the peak, so they radiate from it.
-  ridges = share(@shape.ridges) * ease(distance, 60.0, 520.0)
+  ridges = share(@shape.ridges) * ease(distance, crown_radius, 520.0)
   valley = @noise(:spurs, east / distance, south / distance).hypot(0.12) - 0.4
   rib = 0.3 - @noise(:ribs, x, y).hypot(0.1)
-  cone = (-(distance - 90.0) * (1.0 + 0.8 * ridges * valley) / 1_150.0).exp()
+  cone = (-(distance - crown_radius) * (1.0 + 0.8 * ridges * valley) / 1_080.0).exp()
 
   relief = 450.0 + 700.0 * share(@shape.height)
   valley_floor + relief * (cone + 0.09 * ridges * rib + 0.012 * @noise(:bumps, x, y))

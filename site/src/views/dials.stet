@@ -1,4 +1,5 @@
 // The sliders that shape the mountain and the walk.
+import icons { Icon }
 import ../rules/mountain { Shape }
 import ../rules/plan { Plan }
 import ../rules/steps { gentlest_grade, steepest_grade }
@@ -50,6 +51,11 @@ pub view MountainDials() {
     reading={amount_words(@shape.scree)}
     on.turn={reshape(Shape { ..@shape, scree: value })}
   />
+  <button on.click={raise_another()}><Icon name={icons.dices}/>"Another mountain"</button>
+}
+
+fn raise_another() {
+  reshape(Shape { ..session.plan.shape, seed: Random.below(mountain.seed_count) })
 }
 
 fn reshape(shape: Shape) { session.choose(Plan { ..session.plan, shape }) }

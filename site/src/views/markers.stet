@@ -3,6 +3,7 @@ import icons { Icon }
 import page
 import ../rules/grid { Point, columns, rows }
 import ../rules/stops { Stop }
+import ../names
 import ../scene { Scene }
 import ../session
 import ../wording
@@ -24,7 +25,9 @@ pub view Marker(scene: Scene, stop: Stop) {
   >
     if stop is :summit { <span class="peak"></span> } else { <Handle stop={stop} place={@place}/> }
     <span class="caption">
-      <b>{stop.label}</b>
+      <b>
+        if stop is :summit { {names.of_mountain(scene.plan.shape.seed)} } else { {stop.label} }
+      </b>
       <span class="altitude">{wording.altitude(scene.terrain.heights.at(@place))}</span>
     </span>
   </div>

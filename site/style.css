@@ -9,6 +9,7 @@
   --ink: #2b2823;
   --rule: #d5ccb6;
   --trail: #cf1f25;
+  --beyond: #7a2f77;
   --contour: #a8713a;
   --rock: #cfc6ba;
   --woods: #c3dca0;

@@ -2,6 +2,7 @@ import icons { Icon }
 import site
 import widgets/toasts
 import ./views/logbook { LegTable, Totals }
+import ./views/notices { Notices }
 import ./views/signs { Signposts }
 import ./session
 import ./views/dials { MountainDials, WalkDials }
@@ -44,6 +45,7 @@ view Page() {
       if session.scene is some(scene) {
         <div class="atlas"><HikingMap scene={scene}/></div>
         <section class="signs" aria-label="Signposts">
+          <Notices scene={scene}/>
           <h2>"Signposts"</h2>
           <Signposts scene={scene}/>
         </section>

@@ -1,6 +1,8 @@
 // Steps that the page tests share.
 import test_tabs { BrowserTab, becomes_true, css, open_tab }
 import ./rules/grid { Point }
+import ./link
+import ./rules/plan { Plan }
 import ./rules/stops { Stop }
 
 pub fn settle(tab: BrowserTab) {
@@ -12,6 +14,8 @@ pub fn open(address: Str) -> BrowserTab {
   settle(tab)
   tab
 }
+
+pub fn open_plan(plan: Plan) -> BrowserTab { open("/?plan={link.write(plan)}") }
 
 pub fn turn(tab: BrowserTab, dial: Str, setting: Int) {
   tab.type(dial, "{setting}")

@@ -1,19 +1,25 @@
 // Works out all that the page shows for a plan. This is the slow part, so it runs in a worker.
+import ./drawing/captions
+import ./drawing/paths
 import ./drawing/sheet { Sheet }
 import ./rules/mountain
-import ./rules/outing { Outing }
+import ./rules/outing { Miss, Outing, bad_footing }
 import ./rules/plan { Plan }
+import ./rules/reach
 import ./rules/signposts { Signpost }
-import ./rules/stops { Places }
+import ./rules/stops { Places, Stop }
 import ./rules/terrain { Terrain }
 
+// `beyond_reach` outlines the land that no trail can get to, but only if a stop has been missed.
 pub data Scene {
   plan: Plan,
   terrain: Terrain,
-  sheet: Sheet,
   places: Places,
   outing: Outing,
   signposts: List<Signpost>,
+  sheet: Sheet,
+  captions: Map<Stop, captions.Side>,
+  beyond_reach: Text,
 }
 
 export fn survey(plan: Plan) -> Scene {
@@ -27,11 +33,24 @@ export fn survey(plan: Plan) -> Scene {
 
   outing = Outing(terrain, plan.grade, plan.dislike, places)
   Scene {
-    plan,
-    sheet: Sheet(terrain, plan.shape.seed),
     signposts: signposts.along(outing.legs),
+    sheet: Sheet(terrain, plan.shape.seed),
+    captions: captions.arrange(terrain, places, outing.legs),
+    beyond_reach: if outing.misses.is_empty() { "" } else { outline_beyond_reach(terrain, plan) },
+    plan,
     terrain,
     places,
     outing,
   }
+}
+
+fn outline_beyond_reach(terrain: Terrain, plan: Plan) -> Text {
+  area = reach.reachable(terrain, plan.grade, plan.trailhead)
+  paths.outline(point => not area.at(point))
+}
+
+// The stops that were missed, after the trailhead itself if nobody could stand there.
+pub fn Scene.problems(self) -> List<Miss> {
+  obstacle = bad_footing(@terrain, @places.trailhead) else return @outing.misses
+  [Miss { stop: :trailhead, obstacle }] + @outing.misses
 }

@@ -60,14 +60,19 @@ fn ease(value: F64, low: F64, high: F64) -> F64 {
 
 fn share(dial: Dial) -> F64 { F64(dial) / 10.0 }
 
-type Land { shape: Shape, peak_x: F64, peak_y: F64 }
+type Land { shape: Shape, peak_x: F64, peak_y: F64, uplift: F64 }
 
 // `rubble` is high at the foot of a cliff, and `lake_distance` is 1 at the water's edge.
 type Sample { height: F64, is_rock: Bool, rubble: F64, lake_distance: F64 }
 
 fn Land.new(shape: Shape) -> Land {
   var rng = random.new(u64(shape.seed))
-  Land { shape, peak_x: 1_650.0 + 350.0 * rng.float(), peak_y: 650.0 + 250.0 * rng.float() }
+  Land {
+    shape,
+    peak_x: 1_650.0 + 350.0 * rng.float(),
+    peak_y: 650.0 + 250.0 * rng.float(),
+    uplift: 140.0 * rng.float() - 70.0,
+  }
 }
 
 // Each feature has noise of its own, with bumps that are about `size` apart.
@@ -122,7 +127,7 @@ fn Land.sample(self, lake: Lake, point: Point) -> Sample {
   wall = outcrop * 0.22 * layer_gap * (ease(in_layer, 0.4, 0.6) - in_layer)
 
   Sample {
-    height: smooth + wall + ease(lake_distance, 1.0, 1.3),
+    height: smooth + wall + @uplift + ease(lake_distance, 1.0, 1.3),
     is_rock: (in_layer - 0.5).abs() < 0.17 * outcrop - 0.05,
     rubble: if in_layer < 0.5 { outcrop * ease(in_layer, 0.0, 0.4) } else { 0.0 },
     lake_distance,

@@ -6,7 +6,7 @@ import ./steps { Grade }
 import ./stops { Stop }
 
 pub data Plan {
-  shape: Shape = Shape { seed: 1, height: 5, ridges: 6, cliffs: 5, scree: 4 },
+  shape: Shape = Shape { seed: 3, height: 5, ridges: 6, cliffs: 5, scree: 4 },
   grade: Grade = 16,
   dislike: Dislike = 3,
   trailhead: Point = Point { x: 22, y: 96 },

@@ -5,7 +5,7 @@ figcaption { margin-top: 0.35rem; font: italic 0.92rem var(--font-heading); colo
 
 /* On a layer of its own, the overlay can change without the sheet being painted again. */
 .overlay {
-  --line: calc(78px / sqrt(var(--zoom)));
+  --line: calc(88px / sqrt(var(--zoom)));
   position: absolute;
   inset: 0;
   width: 100%;
@@ -14,6 +14,9 @@ figcaption { margin-top: 0.35rem; font: italic 0.92rem var(--font-heading); colo
   stroke-linecap: round;
   will-change: opacity;
 }
+
+.wash { fill: var(--beyond); fill-opacity: 0.12 }
+.stripe { fill: var(--beyond); fill-opacity: 0.4 }
 
 .casing { stroke: #fffdf5; stroke-opacity: 0.8; stroke-width: calc(2.1 * var(--line)) }
 .pegs { stroke: var(--trail); stroke-width: calc(0.7 * var(--line)); stroke-dasharray: 90 150 }

@@ -2,7 +2,6 @@
 import extra/zoomable { Zoom, Zoomable }
 import ../drawing/paths { map_height, map_width }
 import ../rules/legs { Leg }
-import ../rules/stops { Stop }
 import ../scene { Scene }
 import ./base_map { BaseMap }
 import ./markers { Marker }
@@ -15,11 +14,22 @@ pub view HikingMap(scene: Scene) {
       <div id="map" class="layers" style.--zoom={@zoom.scale}>
         <BaseMap sheet={scene.sheet}/>
         <svg class="overlay" viewBox="0 0 {map_width} {map_height}" role="img" aria-label="Trails">
+          <pattern
+            id="hatching"
+            width="240"
+            height="240"
+            patternUnits="userSpaceOnUse"
+            patternTransform="rotate(45)"
+          >
+            <rect class="wash" width="240" height="240"/>
+            <rect class="stripe" width="50" height="240"/>
+          </pattern>
+          <path class="beyond" fill="url(#hatching)" d={scene.beyond_reach}/>
           for i, leg in scene.outing.legs key paths.through(leg.trail) + leg.to.name {
             <Trail leg={leg} position={i}/>
           }
         </svg>
-        for stop in Stop.all { <Marker scene={scene} stop={stop}/> }
+        for stop, side in scene.captions { <Marker scene={scene} stop={stop} side={side}/> }
       </div>
     </Zoomable>
     <figcaption id="map-hint">

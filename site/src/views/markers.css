@@ -41,9 +41,7 @@
 
 .caption {
   position: absolute;
-  left: 18px;
   display: grid;
-  translate: 0 -50%;
   padding: 2px 5px;
   border-radius: 3px;
   background: #fffdf5cc;
@@ -53,9 +51,14 @@
 }
 
 .caption b { font-size: 14px }
-.near-east .caption { left: auto; right: 18px; text-align: right }
-.near-north .caption { translate: 0 0 }
-.near-south .caption { translate: 0 -100% }
+.caption-right { left: 17px; translate: 0 -50% }
+.caption-left { right: 17px; translate: 0 -50%; text-align: right }
+.caption-above { bottom: 16px; translate: -50%; text-align: center }
+.caption-below { top: 16px; translate: -50%; text-align: center }
+
+.missed { --tint: var(--beyond) }
+.missed .handle { border-style: dashed }
+.missed .caption { background: var(--beyond); color: white }
 
 @media (width < 40rem) {
   .handle { width: 24px; height: 24px; font-size: 12px }

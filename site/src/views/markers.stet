@@ -3,6 +3,7 @@ import icons { Icon }
 import page
 import ../rules/grid { Point, columns, rows }
 import ../rules/stops { Stop }
+import ../drawing/captions { Side }
 import ../names
 import ../scene { Scene }
 import ../session
@@ -11,24 +12,24 @@ import ../wording
 // How many points a marker moves for an arrow key while Shift is held.
 const long_nudge = 5
 
-pub view Marker(scene: Scene, stop: Stop) {
+pub view Marker(scene: Scene, stop: Stop, side: Side) {
   // A marker follows the plan, and not the scene, so that it never lags behind the pointer.
   live place = session.plan.place_of(stop) else scene.places.summit
+  live is_missed = scene.problems().any(miss => miss.stop == stop)
 
   <div
     class="marker marker-{stop.name}"
-    class.near-east={@place.x > columns * 3 / 4}
-    class.near-north={@place.y < 6}
-    class.near-south={@place.y >= rows - 6}
+    class.missed={@is_missed}
     style.left="{100.0 * F64(@place.x) / F64(columns - 1)}%"
     style.top="{100.0 * F64(@place.y) / F64(rows - 1)}%"
   >
     if stop is :summit { <span class="peak"></span> } else { <Handle stop={stop} place={@place}/> }
-    <span class="caption">
+    <span class="caption caption-{side.name}">
       <b>
         if stop is :summit { {names.of_mountain(scene.plan.shape.seed)} } else { {stop.label} }
       </b>
       <span class="altitude">{wording.altitude(scene.terrain.heights.at(@place))}</span>
+      if @is_missed { <i>"out of reach"</i> }
     </span>
   </div>
 }

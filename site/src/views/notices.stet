@@ -1,0 +1,35 @@
+// Says which stops are out of reach, and what would help.
+import ../rules/outing { Miss, Obstacle }
+import ../rules/plan { Plan }
+import ../rules/steps { Grade, steepest_grade }
+import ../scene { Scene }
+import ../session
+
+pub view Notices(scene: Scene) {
+  <div class="notices" role="status">
+    for miss in scene.problems() { <Notice miss={miss} grade={scene.plan.grade}/> }
+  </div>
+}
+
+view Notice(miss: Miss, grade: Grade) {
+  <div class="notice">
+    <h3>"The {miss.stop.name} is out of reach"</h3>
+    <p>{advice(miss.obstacle, grade)}</p>
+    if miss.obstacle is :too_steep(needs) {
+      <button class="small" on.click={session.choose(Plan { ..session.plan, grade: needs })}>
+        "Allow {needs}% for the {miss.stop.name}"
+      </button>
+    }
+  </div>
+}
+
+fn advice(obstacle: Obstacle, grade: Grade) -> Text {
+  match obstacle {
+    :on_cliff => "It’s on a cliff. Move it off, or turn the cliffs down."
+    :under_water => "It’s in the lake. Move it to dry land."
+    :no_start => "No trail can leave the trailhead."
+    :too_steep(needs) => "Every way there is steeper than {grade}%. The gentlest needs {needs}%."
+    :cut_off =>
+      "There’s no way there, even at {steepest_grade}%. Move a stop, or turn the cliffs down."
+  }
+}

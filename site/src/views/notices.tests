@@ -1,0 +1,44 @@
+import test_tabs { css }
+import ../browsing { column, open_plan, settle, turn }
+import ../rules/grid { Point }
+import ../rules/mountain
+import ../rules/terrain { Ground }
+
+with test_tabs
+
+fn somewhere_on(ground: Ground) -> Point {
+  land = mountain.raise(Plan {}.shape, Plan {}.lake)
+  grid.all_points().first_where(point => land.ground.at(point) == ground) else panic("there's none")
+}
+
+test "a hut on a cliff or in the lake is marked, and the walk goes on without it" {
+  (ground, reason) = each((Ground.cliff, "It’s on a cliff."), (Ground.water, "It’s in the lake."))
+  tab = open_plan(Plan { hut: somewhere_on(ground) })
+  expect tab.texts(css(".notice h3")) == ["The hut is out of reach"]
+  expect tab.has_text(css(".notice"), reason)
+  expect tab.texts(css(".marker.missed b")) == ["Hut"] and tab.is_visible("out of reach")
+  expect column(tab, 1) == ["1. Trailhead → Lake", "2. Lake → Summit"]
+  expect tab.texts(css("[data-at=trailhead] .place")) == ["Lake", "Summit"]
+}
+
+test "a trailhead on a cliff leaves nothing to walk" {
+  tab = open_plan(Plan { trailhead: somewhere_on(:cliff) })
+  expect tab.texts(css(".notice h3"))[0] == "The trailhead is out of reach"
+  expect tab.count(css(".marker.missed")) == 4 and tab.count(css(".trail")) == 0
+  expect tab.texts(css(".totals dd")) == ["0.00 km", "0 m", "0 min", "0"]
+  expect tab.is_visible("No trail leaves from here.")
+}
+
+test "the grade that's offered reaches the summit, and one percent less doesn't" {
+  tab = open_plan(Plan { grade: 6 })
+  expect tab.count(css(".marker-summit.missed")) == 1
+  expect tab.attribute(css(".beyond"), "d") != ""
+
+  tab.click(css(".notice:last-child button"))
+  settle(tab)
+  expect tab.count(css(".notice")) == 0 and tab.count(css(".trail[data-to=summit]")) == 1
+  expect tab.attribute(css(".beyond"), "d") == ""
+
+  turn(tab, "Steepest grade", (tab.value("Steepest grade").to_int() else 0) - 1)
+  expect tab.is_visible("The summit is out of reach")
+}

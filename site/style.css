@@ -17,6 +17,11 @@
   --water-edge: #2c7fb0;
 }
 
+.marker-trailhead, .stop-trailhead { --tint: #2f6b3a }
+.marker-lake, .stop-lake { --tint: #1f6c9c }
+.marker-hut, .stop-hut { --tint: #8a4518 }
+.marker-summit, .stop-summit { --tint: var(--ink) }
+
 body { background: #f1ebdb }
 .page { max-width: 120rem; margin: auto; padding: 0.75rem 1.25rem 2rem; background: none; color: var(--ink) }
 

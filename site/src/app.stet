@@ -1,6 +1,7 @@
 import icons { Icon }
 import site
 import widgets/toasts
+import ./views/height_profile { HeightProfile }
 import ./views/logbook { LegTable, Totals }
 import ./views/notices { Notices }
 import ./views/signs { Signposts }
@@ -43,7 +44,10 @@ view Page() {
         <button on.click={copy_link()}><Icon name={icons.link}/>"Copy a link to this walk"</button>
       </section>
       if session.scene is some(scene) {
-        <div class="atlas"><HikingMap scene={scene}/></div>
+        <div class="atlas">
+          <HikingMap scene={scene}/>
+          <HeightProfile profile={scene.profile}/>
+        </div>
         <section class="signs" aria-label="Signposts">
           <Notices scene={scene}/>
           <h2>"Signposts"</h2>

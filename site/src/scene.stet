@@ -5,6 +5,7 @@ import ./drawing/sheet { Sheet }
 import ./rules/mountain
 import ./rules/outing { Miss, Outing, bad_footing }
 import ./rules/plan { Plan }
+import ./rules/profile { Profile }
 import ./rules/reach
 import ./rules/signposts { Signpost }
 import ./rules/stops { Places, Stop }
@@ -17,6 +18,7 @@ pub data Scene {
   places: Places,
   outing: Outing,
   signposts: List<Signpost>,
+  profile: Profile?,
   sheet: Sheet,
   captions: Map<Stop, captions.Side>,
   beyond_reach: Text,
@@ -34,6 +36,7 @@ export fn survey(plan: Plan) -> Scene {
   outing = Outing(terrain, plan.grade, plan.dislike, places)
   Scene {
     signposts: signposts.along(outing.legs),
+    profile: profile.unroll(terrain, outing.legs),
     sheet: Sheet(terrain, plan.shape.seed),
     captions: captions.arrange(terrain, places, outing.legs),
     beyond_reach: if outing.misses.is_empty() { "" } else { outline_beyond_reach(terrain, plan) },

@@ -1,7 +1,4 @@
 .marker { position: absolute; width: 0; height: 0; scale: calc(1 / var(--zoom)) }
-.marker-trailhead { --tint: #2f6b3a }
-.marker-lake { --tint: #1f6c9c }
-.marker-hut { --tint: #8a4518 }
 .marker:focus-within { z-index: 1 }
 
 .handle {
@@ -34,7 +31,7 @@
   width: 16px;
   height: 14px;
   translate: -50% -60%;
-  background: var(--ink);
+  background: var(--tint);
   clip-path: polygon(50% 0, 100% 100%, 0 100%);
   pointer-events: none;
 }
@@ -56,7 +53,7 @@
 .caption-above { bottom: 16px; translate: -50%; text-align: center }
 .caption-below { top: 16px; translate: -50%; text-align: center }
 
-.missed { --tint: var(--beyond) }
+.marker.missed { --tint: var(--beyond) }
 .missed .handle { border-style: dashed }
 .missed .caption { background: var(--beyond); color: white }
 

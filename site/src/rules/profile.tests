@@ -1,0 +1,24 @@
+import ./landscapes { at, ramp }
+
+fn straight(from: Stop, to: Stop, west: Int, east: Int) -> Leg {
+  Leg(ramp(10), from, to, List.filled_by(east - west + 1, i => at(west + i, 7)))
+}
+
+test "a kilometer up a 10% ramp, and half of it down again" {
+  legs = [straight(:trailhead, :lake, 0, 50), straight(:hut, :lake, 25, 50).reversed()]
+  profile = unroll(ramp(10), legs) else panic("there's a walk")
+  expect profile.stops.map(((stop, it)) => (stop, it.walked, it.height, it.minutes)) == [
+    (:trailhead, 0.0, 1_000.0, 0.0), (:lake, 1_000.0, 1_100.0, 25.0),
+    (:hut, 1_500.0, 1_050.0, 35.0),
+  ]
+
+  here = profile.after(1_105.0)
+  figures = [here.x, here.y, here.height, here.minutes, here.percent]
+  expect figures.map(figure => figure.round_to(6)) == [44.75, 7.0, 1_089.5, 27.1, -10.0]
+  expect profile.after(-1.0).x == 0.0 and profile.after(9_999.0).x == 25.0
+}
+
+test "a walk that goes nowhere has no profile" {
+  expect unroll(ramp(10), []) is none
+  expect unroll(ramp(10), [straight(:trailhead, :hut, 4, 4)]) is none
+}

@@ -9,6 +9,7 @@
   --ink: #2b2823;
   --rule: #d5ccb6;
   --trail: #cf1f25;
+  --sign: #f8c915;
   --beyond: #7a2f77;
   --contour: #a8713a;
   --rock: #cfc6ba;
@@ -21,6 +22,21 @@
 .marker-lake, .stop-lake { --tint: #1f6c9c }
 .marker-hut, .stop-hut { --tint: #8a4518 }
 .marker-summit, .stop-summit { --tint: var(--ink) }
+
+/* She's drawn on both the map and the profile. */
+.hiker {
+  position: absolute;
+  z-index: 2;
+  width: 15px;
+  height: 15px;
+  translate: -50% -50%;
+  scale: calc(1 / var(--zoom, 1));
+  border: 2.5px solid var(--ink);
+  border-radius: 50%;
+  background: var(--sign);
+  box-shadow: 0 0 0 4px #fff9;
+  pointer-events: none;
+}
 
 body { background: #f1ebdb }
 .page { max-width: 120rem; margin: auto; padding: 0.75rem 1.25rem 2rem; background: none; color: var(--ink) }

@@ -20,6 +20,11 @@ pub fn walking_time(minutes: Int) -> Text {
   if hours == 0 { "{rest} min" } else if rest == 0 { "{hours} h" } else { "{hours} h {rest} min" }
 }
 
+pub fn slope(percent: Int) -> Text {
+  if percent == 0 { "level" } else if percent > 0 { "{percent}% up" } else { "{-percent}% down" }
+}
+
+expect [-4, 0, 12].map(slope) == ["4% down", "level", "12% up"]
 expect [50, 1_500, 2_000].map(short_kilometers) == ["0.05 km", "1.5 km", "2 km"]
 expect altitude(231_950) == "2,320 m"
 expect [0, 7, 1_230].map(kilometers) == ["0.00 km", "0.07 km", "12.30 km"]

@@ -1,9 +1,13 @@
 .profile { padding: 0.4rem 0.75rem 0; border: 1px solid var(--rule); background: var(--paper) }
 header { display: flex; flex-wrap: wrap; align-items: center; gap: 0.2rem 0.9rem; min-height: 1.8rem }
+header button { min-width: 5.4rem }
+.readout { flex: 1; margin: 0; font: italic 0.95rem var(--font-heading); font-variant-numeric: lining-nums tabular-nums; white-space: nowrap }
 .no-walk { display: grid; place-items: center; height: 7rem; margin: 0; font: italic 1rem var(--font-heading) }
 
 .chart { position: relative; height: 6rem; margin: 0.6rem 0.9rem 1.5rem 3.8rem }
 .chart > svg { position: absolute; width: 100%; height: 100%; overflow: visible }
+.chart input { position: absolute; width: 100%; height: 100%; margin: 0; opacity: 0; cursor: crosshair }
+.chart:has(:focus-visible) { outline: 2px solid var(--ring); outline-offset: 3px }
 .ground { fill: #b3c98a; fill-opacity: 0.55 }
 .skyline { fill: none; stroke: var(--trail); stroke-width: 2.2; stroke-linejoin: round; vector-effect: non-scaling-stroke }
 

@@ -1,6 +1,8 @@
 // The chart stretches to fit its box, so its words and badges are HTML, which keeps its shape.
+import icons { Icon }
 import ../drawing/axes { Axes }
-import ../rules/profile { Profile }
+import ../hiker
+import ../rules/profile { Position, Profile }
 import ../wording
 import ./markers { StopIcon }
 
@@ -8,6 +10,25 @@ pub view HeightProfile(profile: Profile?) {
   <section class="profile" aria-label="Height profile">
     <header>
       <h2>"Height profile"</h2>
+      if profile is not none {
+        <p class="readout">
+          if hiker.position is some(here) {
+            {describe(here)}
+          } else {
+            "Point at it to find the place on the map."
+          }
+        </p>
+        <button
+          class="small"
+          on.click={if hiker.is_walking { hiker.rest() } else { hiker.set_off() }}
+        >
+          if hiker.is_walking {
+            <Icon name={icons.pause}/>"Rest"
+          } else {
+            <Icon name={icons.play}/>"Walk it"
+          }
+        </button>
+      }
     </header>
     if profile is some(walk) {
       <Chart profile={walk}/>
@@ -42,8 +63,39 @@ view Chart(profile: Profile) {
         <StopIcon stop={stop}/>
       </span>
     }
+    if hiker.position is some(here) {
+      <span
+        class="hiker"
+        style.left="{@axes.across(here.walked)}%"
+        style.top="{@axes.down(here.height)}%"
+      ></span>
+    }
+    <Scrubber length={@axes.length}/>
   </div>
 }
+
+// An unseen slider lies over the chart, so that keys and fingers can move the hiker too.
+view Scrubber(length: Int) {
+  <input
+    type="range"
+    aria-label="Place along the walk"
+    aria-valuetext={hiker.position.map(here => describe(here))}
+    min="0"
+    max={length}
+    step="10"
+    value={(hiker.walked else 0.0).to_int_clamped().round_down(10)}
+    on.input={hiker.stand_at(F64(value))}
+    on.pointermove={if not hiker.is_walking { hiker.stand_at(F64(length) * event.x / event.width) }}
+  />
+}
+
+fn describe(here: Position) -> Text {
+  distance = wording.kilometers(rounded(here.walked / 10.0))
+  time = wording.walking_time(rounded(here.minutes))
+  "{distance} · {time} · {wording.meters(rounded(here.height))} · {wording.slope(rounded(here.percent))}"
+}
+
+fn rounded(amount: F64) -> Int { amount.round().to_int_clamped() }
 
 view Ticks(axes: Axes) {
   for height in axes.height_ticks() {

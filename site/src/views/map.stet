@@ -4,7 +4,7 @@ import ../drawing/paths { map_height, map_width }
 import ../rules/legs { Leg }
 import ../scene { Scene }
 import ./base_map { BaseMap }
-import ./markers { Marker }
+import ./markers { Hiker, Marker }
 
 pub view HikingMap(scene: Scene) {
   var zoom = Zoom.new()
@@ -30,6 +30,7 @@ pub view HikingMap(scene: Scene) {
           }
         </svg>
         for stop, side in scene.captions { <Marker scene={scene} stop={stop} side={side}/> }
+        <Hiker/>
       </div>
     </Zoomable>
     <figcaption id="map-hint">

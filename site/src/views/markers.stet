@@ -4,6 +4,7 @@ import page
 import ../rules/grid { Point, columns, rows }
 import ../rules/stops { Stop }
 import ../drawing/captions { Side }
+import ../hiker
 import ../names
 import ../scene { Scene }
 import ../session
@@ -20,8 +21,8 @@ pub view Marker(scene: Scene, stop: Stop, side: Side) {
   <div
     class="marker marker-{stop.name}"
     class.missed={@is_missed}
-    style.left="{100.0 * F64(@place.x) / F64(columns - 1)}%"
-    style.top="{100.0 * F64(@place.y) / F64(rows - 1)}%"
+    style.left="{percent_across(F64(@place.x))}%"
+    style.top="{percent_down(F64(@place.y))}%"
   >
     if stop is :summit { <span class="peak"></span> } else { <Handle stop={stop} place={@place}/> }
     <span class="caption caption-{side.name}">
@@ -33,6 +34,20 @@ pub view Marker(scene: Scene, stop: Stop, side: Side) {
     </span>
   </div>
 }
+
+pub view Hiker() {
+  if hiker.position is some(here) {
+    <span
+      class="hiker"
+      style.left="{percent_across(here.x)}%"
+      style.top="{percent_down(here.y)}%"
+    ></span>
+  }
+}
+
+fn percent_across(x: F64) -> F64 { 100.0 * x / F64(columns - 1) }
+
+fn percent_down(y: F64) -> F64 { 100.0 * y / F64(rows - 1) }
 
 pub view StopIcon(stop: Stop) {
   match stop {

@@ -30,7 +30,7 @@ ul { display: grid; gap: 3px; width: min(100%, 17rem); margin: 0; padding: 0; fi
   grid-template-columns: 1fr auto;
   margin: 0 0 0 22px;
   padding: 3px 34px 3px 9px;
-  background: var(--blaze) right / 26px 100% no-repeat, #f8c915;
+  background: var(--blaze) right / 26px 100% no-repeat, var(--sign);
   clip-path: polygon(0 0, calc(100% - 17px) 0, 100% 50%, calc(100% - 17px) 100%, 0 100%);
   color: #1c1a14;
   font-size: 0.85rem;

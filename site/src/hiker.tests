@@ -1,0 +1,58 @@
+import test_tabs { BrowserTab, css, wait }
+import ./browsing { column, open, turn }
+
+with test_tabs
+
+fn readout(tab: BrowserTab) -> List<Text> {
+  tab.texts(css(".readout"))[0].split_text(" · ").list().map(part => Text(part))
+}
+
+fn middle(tab: BrowserTab, selector: Str) -> (F64, F64) {
+  box = tab.bounding_box(css(selector))
+  ((box.x + box.width / 2.0).round(), (box.y + box.height / 2.0).round())
+}
+
+test "after the first leg, she's at the lake on the map and on the profile" {
+  tab = open("/")
+  distance = column(tab, 2)[0]
+  tab.type("Place along the walk", distance.replace(".", "").replace(" km", "0"))
+  expect readout(tab)[..3]
+    == [distance, column(tab, 7)[0], tab.texts(css(".marker-lake .altitude"))[0]]
+  expect middle(tab, "#map .hiker") == middle(tab, ".marker-lake .handle")
+  expect middle(tab, ".chart .hiker") == middle(tab, ".stop-lake")
+}
+
+test "pointing at the profile puts her under the pointer" {
+  tab = open("/")
+  tab.point_at(css(".chart"), 200.0, 20.0)
+  expect middle(tab, ".chart .hiker").0.is_near(tab.bounding_box(css(".chart")).x + 200.0, 1.0)
+}
+
+test "she walks, rests, arrives at the totals, and starts again from the trailhead" {
+  tab = open("/")
+  tab.set_frame_rate(5)
+  tab.click("Walk it")
+  wait(8s)
+  tab.click("Rest")
+  halfway = readout(tab)
+  wait(2s)
+  expect readout(tab) == halfway
+
+  tab.click("Walk it")
+  wait(9s)
+  totals = tab.texts(css(".totals dd"))
+  expect readout(tab)[..2] == [totals[0], totals[2]] and halfway[0] != totals[0]
+
+  tab.click("Walk it")
+  expect readout(tab)[0] == "0.00 km"
+}
+
+test "a change of plan takes her off the trail" {
+  tab = open("/")
+  tab.click("Walk it")
+  wait(1s)
+  expect tab.count(css(".hiker")) == 2
+  turn(tab, "Steepest grade", 30)
+  wait(1s)
+  expect tab.count(css(".hiker")) == 0 and tab.is_visible("Walk it")
+}

@@ -28,7 +28,7 @@ view Page() {
         <h1>"Switchbacks to the Summit"</h1>
         <p>"Shape a mountain, say how steep a walk you can bear, and watch the trails regrow."</p>
       </hgroup>
-      if session.scene is some(scene) { <Totals legs={scene.outing.legs}/> }
+      if session.scene is some(scene) { <Totals legs={scene.itinerary}/> }
     </header>
     if session.is_link_broken {
       <p class="alert warning" role="alert">
@@ -55,7 +55,7 @@ view Page() {
         </section>
         <section class="logbook" aria-label="Legs">
           <h2>"Leg by leg"</h2>
-          <LegTable legs={scene.outing.legs}/>
+          <LegTable legs={scene.itinerary}/>
         </section>
       } else {
         <p class="waiting" role="status">"Surveying the mountain…"</p>

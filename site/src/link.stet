@@ -8,18 +8,19 @@ import ./rules/steps { Grade }
 pub fn write(plan: Plan) -> Text {
   shape = plan.shape
   dials = "{shape.seed}.{shape.height}.{shape.ridges}.{shape.cliffs}.{shape.scree}"
-  walk = "{plan.grade}.{plan.dislike}"
+  walk = "{plan.grade}.{plan.dislike}.{if plan.is_round_trip { 1 } else { 0 }}"
   places = [plan.trailhead, plan.lake, plan.hut].map(point => "{point.x}.{point.y}")
   "{dials}-{walk}-{places.join("-")}"
 }
 
 pub fn read(code: Str) -> Plan? {
   [dials, walk, trailhead, lake, hut] = code.split('-').list() else return none
-  [grade, dislike] = (try numbers(walk)) else return none
+  [grade, dislike, round_trip] = (try numbers(walk)) else return none
   Plan {
     shape: try read_shape(dials),
     grade: try Grade.of(grade),
     dislike: try Dislike.of(dislike),
+    is_round_trip: round_trip != 0,
     trailhead: try read_point(trailhead),
     lake: try read_point(lake),
     hut: try read_point(hut),

@@ -2,6 +2,7 @@
 import ./drawing/captions
 import ./drawing/paths
 import ./drawing/sheet { Sheet }
+import ./rules/legs { Leg }
 import ./rules/mountain
 import ./rules/outing { Miss, Outing, bad_footing }
 import ./rules/plan { Plan }
@@ -11,12 +12,14 @@ import ./rules/signposts { Signpost }
 import ./rules/stops { Places, Stop }
 import ./rules/terrain { Terrain }
 
+// `itinerary` has the outing's legs, and then those of the way back if it's a round trip.
 // `beyond_reach` outlines the land that no trail can get to, but only if a stop has been missed.
 pub data Scene {
   plan: Plan,
   terrain: Terrain,
   places: Places,
   outing: Outing,
+  itinerary: List<Leg>,
   signposts: List<Signpost>,
   profile: Profile?,
   sheet: Sheet,
@@ -34,9 +37,10 @@ export fn survey(plan: Plan) -> Scene {
   }
 
   outing = Outing(terrain, plan.grade, plan.dislike, places)
+  itinerary = if plan.is_round_trip { legs.there_and_back(outing.legs) } else { outing.legs }
   Scene {
     signposts: signposts.along(outing.legs),
-    profile: profile.unroll(terrain, outing.legs),
+    profile: profile.unroll(terrain, itinerary),
     sheet: Sheet(terrain, plan.shape.seed),
     captions: captions.arrange(terrain, places, outing.legs),
     beyond_reach: if outing.misses.is_empty() { "" } else { outline_beyond_reach(terrain, plan) },
@@ -44,6 +48,7 @@ export fn survey(plan: Plan) -> Scene {
     terrain,
     places,
     outing,
+    itinerary,
   }
 }
 

@@ -49,6 +49,10 @@ pub fn Leg.reversed(self) -> Leg {
   }
 }
 
+pub fn there_and_back(there: [Leg]) -> List<Leg> {
+  there + there.reversed().map(leg => leg.reversed())
+}
+
 pub fn steps_of(trail: [Point]) -> List<(Point, Point)> {
   List.filled_by(max(trail.size - 1, 0), i => (trail[i], trail[i + 1]))
 }

@@ -9,6 +9,7 @@ pub data Plan {
   shape: Shape = Shape { seed: 3, height: 5, ridges: 6, cliffs: 5, scree: 4 },
   grade: Grade = 16,
   dislike: Dislike = 3,
+  is_round_trip: Bool = false,
   trailhead: Point = Point { x: 22, y: 96 },
   lake: Point = Point { x: 52, y: 62 },
   hut: Point = Point { x: 98, y: 62 },

@@ -1,6 +1,6 @@
 // These work out each figure afresh, from the line that's drawn on the map.
 import test_tabs { css }
-import ../browsing { column, drawn_trail, open, turn }
+import ../browsing { column, drawn_trail, open, settle, turn }
 import ../rules/grid { Point }
 import ../rules/mountain
 import ../rules/plan { Plan }
@@ -41,6 +41,15 @@ fn whole(amount: F64) -> Int { amount.round().to_int_clamped() }
 
 fn in_fives(minutes: F64) -> Int { 5 * whole((minutes / 5.0).ceil()) }
 
+fn totals(legs: [Tally]) -> List<Text> {
+  [
+    wording.kilometers(legs.sum(leg => whole(leg.length / 10.0))),
+    "{legs.sum(leg => whole(leg.up))} m",
+    wording.walking_time(legs.sum(leg => in_fives(leg.minutes))),
+    "{legs.sum(leg => leg.turns)}",
+  ]
+}
+
 test "the table and the totals describe the trails that are drawn" {
   grade = each(13, 27)
   tab = open("/")
@@ -56,10 +65,20 @@ test "the table and the totals describe the trails that are drawn" {
   expect column(tab, 5) == legs.map(leg => "{leg.steepest.to_fixed(1)}%")
   expect column(tab, 6) == legs.map(leg => "{leg.turns}")
   expect column(tab, 7) == legs.map(leg => wording.walking_time(in_fives(leg.minutes)))
-  expect tab.texts(css(".totals dd")) == [
-    wording.kilometers(legs.sum(leg => whole(leg.length / 10.0))),
-    "{legs.sum(leg => whole(leg.up))} m",
-    wording.walking_time(legs.sum(leg => in_fives(leg.minutes))),
-    "{legs.sum(leg => leg.turns)}",
-  ]
+  expect tab.texts(css(".totals dd")) == totals(legs)
+}
+
+test "the way back is listed and profiled, and takes as long as the signposts say" {
+  tab = open("/")
+  tab.click("Walk back the same way")
+  settle(tab)
+  expect column(tab, 1)[3..] == ["4. Summit → Hut", "5. Hut → Lake", "6. Lake → Trailhead"]
+  expect column(tab, 2) == column(tab, 2).reversed() and column(tab, 3) == column(tab, 4).reversed()
+  expect column(tab, 7)[3] == tab.texts(css("[data-at=summit] .time"))[0]
+  expect tab.count(css(".chart .stop")) == 7
+
+  land = mountain.raise(Plan {}.shape, Plan {}.lake)
+  trails = [Stop.lake, Stop.hut, Stop.summit].map(stop => drawn_trail(tab, stop))
+  legs = (trails + trails.map(trail => trail.reversed())).map(trail => tally(land, trail))
+  expect tab.texts(css(".totals dd")) == totals(legs)
 }

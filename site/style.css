@@ -39,7 +39,9 @@
 }
 
 body { background: #f1ebdb }
-.page { max-width: 120rem; margin: auto; padding: 0.75rem 1.25rem 2rem; background: none; color: var(--ink) }
+
+/* The width is tied to the height, so that the map and its profile fit on one screen. */
+.page { max-width: max(76rem, 131vh + 11rem); margin: auto; padding: 0.75rem 1.25rem 2rem; background: none; color: var(--ink) }
 
 .masthead {
   display: flex;
@@ -72,3 +74,29 @@ h2 { margin: 0; font-size: 0.8rem; letter-spacing: 0.12em; text-transform: upper
 .signs { grid-area: signs }
 .logbook { grid-area: logbook }
 .waiting { grid-area: atlas; place-items: center; aspect-ratio: 15 / 11; background: var(--paper) }
+
+.controls h2:not(:first-child) { margin-top: 0.6rem }
+.controls button, .profile button, .notice button { border: 1px solid #b9ad91; background: var(--paper) }
+:is(.controls, .profile, .notice) button:hover { background: white; border-color: var(--ink) }
+
+.surveying { cursor: progress }
+
+@media (width < 70rem) {
+  .masthead hgroup { flex-basis: 100% }
+
+  .desk {
+    grid-template:
+      "controls atlas"
+      "signs signs"
+      "logbook logbook" / 13.5rem minmax(0, 1fr);
+  }
+}
+
+/* On a phone, the dials go two abreast, so that the map can be seen while they're turned. */
+@media (width < 48rem) {
+  .page { padding-inline: 0.75rem }
+  .masthead h1 { font-size: 1.55rem }
+  .desk { grid-template: "atlas" "controls" "signs" "logbook" / minmax(0, 1fr); gap: 1rem }
+  .desk > .controls { grid-template-columns: 1fr 1fr; column-gap: 1rem }
+  .controls > :not(.dial) { grid-column: 1 / -1 }
+}

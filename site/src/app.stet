@@ -2,6 +2,7 @@ import icons { Icon }
 import site
 import widgets/toasts
 import ./views/height_profile { HeightProfile }
+import ./views/legend { Legend }
 import ./views/logbook { LegTable, Totals }
 import ./views/notices { Notices }
 import ./views/signs { Signposts }
@@ -42,6 +43,8 @@ view Page() {
         <h2>"Your mountain"</h2>
         <MountainDials/>
         <button on.click={copy_link()}><Icon name={icons.link}/>"Copy a link to this walk"</button>
+        <h2>"Key"</h2>
+        <Legend/>
       </section>
       if session.scene is some(scene) {
         <div class="atlas">

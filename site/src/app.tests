@@ -58,3 +58,10 @@ test "a damaged link is explained, until the next change replaces it" {
   turn(tab, "Ridges", 2)
   expect tab.count(css(".alert")) == 0
 }
+
+test "the page fits the window, and the map fills its frame" {
+  tab = open("/")
+  tab.resize(each(360, 800, 1130), 800)
+  expect not tab.overflows_horizontally(css("html"))
+  expect tab.bounding_box(css("#map")).width == tab.bounding_box(css(".map")).width
+}

@@ -1,11 +1,11 @@
 /* Lengths are in the map's decimeters. About 35 of them make a pixel on a laptop. */
 .sheet { display: block; width: 100%; background: #ecf0c8; stroke-linejoin: round; stroke-linecap: round }
 
-.contour { fill: none; stroke: var(--contour); stroke-width: 17; stroke-opacity: 0.75 }
-.contour.index { stroke-width: 36; stroke-opacity: 0.9 }
+.contour { fill: none; stroke: var(--contour); stroke-width: 21; stroke-opacity: 0.75 }
+.contour.index { stroke-width: 42; stroke-opacity: 0.9 }
 
 .contour-label {
-  font: italic 370px var(--font-heading);
+  font: italic 430px var(--font-heading);
   text-anchor: middle;
   dominant-baseline: central;
   fill: #7c4c1e;

@@ -2,6 +2,7 @@
 import ../drawing/contour_lines { Contours }
 import ../drawing/paths { map_height, map_width }
 import ../drawing/sheet { Sheet }
+import ./legend { ScaleBar }
 
 pub view BaseMap(sheet: Sheet) {
   <svg
@@ -36,6 +37,7 @@ pub view BaseMap(sheet: Sheet) {
       class="kilometers"
       d="M10000,0V{map_height}M20000,0V{map_height}M0,2000H{map_width}M0,12000H{map_width}"
     />
+    <ScaleBar/>
     // This also hides where the contours close, just off the map.
     <rect class="neatline" width={map_width} height={map_height}/>
   </svg>

@@ -88,7 +88,7 @@ table turn_words(dial: Int) -> Str {
   0..=1 => "don’t mind"
   2..=4 => "if they help"
   5..=7 => "rather not"
-  else  => "go far to avoid"
+  else  => "hate them"
 }
 
 table height_words(dial: Int) -> Str {
@@ -106,7 +106,7 @@ table ridge_words(dial: Int) -> Str {
 
 table amount_words(dial: Int) -> Str {
   0     => "none"
-  1..=4 => "here and there"
+  1..=4 => "some"
   5..=7 => "plenty"
   else  => "all over"
 }

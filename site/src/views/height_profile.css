@@ -30,3 +30,8 @@ header button { min-width: 5.4rem }
   color: white;
   font-size: 11px;
 }
+
+@media (width < 58rem) {
+  header { justify-content: space-between }
+  .readout { order: 1; flex-basis: 100% }
+}

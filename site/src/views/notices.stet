@@ -7,7 +7,10 @@ import ../session
 
 pub view Notices(scene: Scene) {
   <div class="notices" role="status">
-    for miss in scene.problems() { <Notice miss={miss} grade={scene.plan.grade}/> }
+    // If there's no way to start, the trailhead's own notice says it all.
+    for miss in scene.problems() if miss.obstacle is not :no_start {
+      <Notice miss={miss} grade={scene.plan.grade}/>
+    }
   </div>
 }
 

@@ -23,7 +23,7 @@ test "a hut on a cliff or in the lake is marked, and the walk goes on without it
 
 test "a trailhead on a cliff leaves nothing to walk" {
   tab = open_plan(Plan { trailhead: somewhere_on(:cliff) })
-  expect tab.texts(css(".notice h3"))[0] == "The trailhead is out of reach"
+  expect tab.texts(css(".notice h3")) == ["The trailhead is out of reach"]
   expect tab.count(css(".marker.missed")) == 4 and tab.count(css(".trail")) == 0
   expect tab.texts(css(".totals dd")) == ["0.00 km", "0 m", "0 min", "0"]
   expect tab.is_visible("No trail leaves from here.")

@@ -1,5 +1,18 @@
 .map { margin: 0; container-type: inline-size }
-figcaption { margin-top: 0.35rem; font: italic 0.92rem var(--font-heading); color: var(--muted-foreground); text-align: center }
+.map :global(.zoomable) { box-shadow: 0 0 0 1px var(--ink) }
+
+/* The buttons go under the map, so that a stop can't be dropped behind them and lost. */
+.map :global(.zoomable-buttons) { inset: calc(100% + 4px) 0 auto auto }
+.map :global(.zoomable-buttons button) { border: 1px solid #b9ad91; background: var(--paper) }
+
+figcaption {
+  display: flex;
+  align-items: center;
+  min-height: 2rem;
+  margin: 3px 8.5rem 0 0;
+  font: italic 0.92rem/1.2 var(--font-heading);
+  color: var(--muted-foreground);
+}
 
 .layers { position: relative; width: 100cqw; user-select: none }
 

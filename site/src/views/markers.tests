@@ -65,3 +65,18 @@ test "on a zoomed map, a stop stays under the pointer and the map stays still" {
   expect end_of_trail(tab, :lake) == "12000,15000"
   expect tab.bounding_box(css("#map")) == before
 }
+
+test "a stop that's dragged off the map stays in the corner, and can be picked up again" {
+  tab = open("/")
+  point_at_place(tab, 52.0, 62.0)
+  tab.pointer_down()
+  point_at_place(tab, 160.0, 120.0)
+  tab.pointer_up()
+  expect tab.address().contains("-150.110-")
+
+  point_at_place(tab, 149.0, 109.0)
+  tab.pointer_down()
+  point_at_place(tab, 51.0, 61.0)
+  tab.pointer_up()
+  expect end_of_trail(tab, :lake) == "10400,12400"
+}

@@ -65,3 +65,8 @@ test "the page fits the window, and the map fills its frame" {
   expect not tab.overflows_horizontally(css("html"))
   expect tab.bounding_box(css("#map")).width == tab.bounding_box(css(".map")).width
 }
+
+test "the page survives being poked at" {
+  set_time_limit(3m)
+  open("/").run_random_steps(40)
+}

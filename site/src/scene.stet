@@ -4,7 +4,7 @@ import ./drawing/paths
 import ./drawing/sheet { Sheet }
 import ./rules/legs { Leg }
 import ./rules/mountain
-import ./rules/outing { Miss, Outing, bad_footing }
+import ./rules/outing { Miss, Outing, bad_footing, is_honest }
 import ./rules/plan { Plan }
 import ./rules/profile { Profile }
 import ./rules/reach
@@ -28,6 +28,15 @@ pub data Scene {
 }
 
 export fn survey(plan: Plan) -> Scene {
+  claim result.plan == plan
+  claim every stop: Stop {
+    if plan.place_of(stop) is some(place) { result.places.at(stop) == place }
+  }
+
+  claim is_honest(result.terrain, plan.grade, result.places, result.outing)
+  claim signposts.are_exact(result.outing.legs, result.signposts)
+  claim every i, leg in result.outing.legs { identical(result.itinerary.get(i), some(leg)) }
+
   terrain = mountain.raise(plan.shape, plan.lake)
   places = Places {
     trailhead: plan.trailhead,

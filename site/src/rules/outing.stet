@@ -25,19 +25,24 @@ pub spec fn is_chain(legs: [Leg]) -> Bool {
   }
 }
 
-pub fn Outing.arrives_at(self, stop: Stop) -> Bool { @legs.any(leg => leg.to == stop) }
+spec fn Outing.arrives_at(self, stop: Stop) -> Bool { @legs.any(leg => leg.to == stop) }
 
-pub fn Outing.has_missed(self, stop: Stop) -> Bool { @misses.any(miss => miss.stop == stop) }
+spec fn Outing.has_missed(self, stop: Stop) -> Bool { @misses.any(miss => miss.stop == stop) }
+
+// Each stop after the trailhead is either walked to or missed, and only missed if it's out of
+// reach.
+pub spec fn is_honest(terrain: Terrain, grade: Grade, places: Places, outing: Outing) -> Bool {
+  in_reach = reach.reachable(terrain, grade, places.trailhead)
+  is_chain(outing.legs)
+    and (every leg in outing.legs { is_sound(terrain, grade, places, leg) })
+    and (every stop: Stop {
+      stop is :trailhead or outing.arrives_at(stop) != outing.has_missed(stop)
+    })
+    and (every miss in outing.misses { not in_reach.at(places.at(miss.stop)) })
+}
 
 pub fn Outing.new(terrain: Terrain, grade: Grade, dislike: Dislike, places: Places) -> Outing {
-  spec in_reach = reach.reachable(terrain, grade, places.trailhead)
-  claim every leg in result.legs { is_sound(terrain, grade, places, leg) }
-  claim is_chain(result.legs)
-  claim every stop: Stop {
-    if stop is not :trailhead { result.arrives_at(stop) != result.has_missed(stop) }
-  }
-
-  claim every miss in result.misses { not in_reach.at(places.at(miss.stop)) }
+  claim is_honest(terrain, grade, places, result)
 
   area = reach.reachable(terrain, grade, places.trailhead)
   var outing = Outing { legs: [], misses: [] }

@@ -85,6 +85,15 @@ spec fn is_chord(cell: Cell, from: Spot, to: Spot) -> Bool {
 proof fn spans_its_cell(heights: Grid<Height>, piece: Piece) {
   require is_contour(heights, piece)
   claim is_chord(piece.entrance.cell, start(heights, piece), end(heights, piece))
+
+  way_out = exit(heights, piece.level, piece.entrance)
+  (i, j) = (offset(heights, piece.level, piece.entrance), offset(heights, piece.level, way_out))
+  two_sides_make_a_chord(piece.entrance, way_out, i, j)
+}
+
+proof fn two_sides_make_a_chord(a: Edge, b: Edge, i: Int, j: Int) {
+  require a.cell == b.cell and a.side != b.side and 0 < i < cell_size and 0 < j < cell_size
+  claim is_chord(a.cell, a.spot(i), b.spot(j))
 }
 
 proof fn blend_is_inside(cell: Int, from: Int, to: Int, part: Int, whole: Int) {

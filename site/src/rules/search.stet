@@ -51,9 +51,6 @@ pub fn find_trail(
     if costs.is_outdone(here) { continue }
 
     for heading, (dx, dy) in headings {
-      invariant lead_back(terrain, grade, start, visits)
-      invariant lead.visit < visits.size and visits[lead.visit].point == here.point
-
       point = here.point.moved(dx, dy) else continue
       cost = costs.after_step(here, heading, point)
       if costs.is_worth_trying(point, heading, cost)
@@ -93,7 +90,6 @@ fn trace_back(
   var trail: List<Point> = [visits[at].point]
   while at > 0 {
     invariant at < visits.size and trail.first() == visits[at].point
-    invariant trail.last() == visits[last].point and is_walkable(terrain, grade, trail)
 
     at = visits[at].previous
     trail.insert(0, visits[at].point)

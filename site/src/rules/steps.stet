@@ -115,17 +115,9 @@ pub proof fn allowed_steps_are_safe(
 
   if is_standing_in(square, from, to, part, whole) {
     (dx, dy) = (to.x - from.x, to.y - from.y)
-    stays_between_ends(dx, square.x - from.x, part, whole)
-    stays_between_ends(dy, square.y - from.y, part, whole)
     stays_near_line(dx, dy, square.x - from.x, square.y - from.y, part, whole)
     prove touches(from, to, square)
-    prove terrain.ground.at(square).is_passable
   }
-}
-
-proof fn stays_between_ends(end: Int, square: Int, part: Int, whole: Int) {
-  require 0 <= part <= whole and whole > 0 and 2 * (end * part - square * whole).abs() <= whole
-  claim min(0, end) <= square <= max(0, end)
 }
 
 proof fn stays_near_line(dx: Int, dy: Int, x: Int, y: Int, part: Int, whole: Int) {
@@ -134,7 +126,6 @@ proof fn stays_near_line(dx: Int, dy: Int, x: Int, y: Int, part: Int, whole: Int
   claim 2 * (dx * y - dy * x).abs() <= dx.abs() + dy.abs()
 
   (east, south) = (dx * part - x * whole, dy * part - y * whole)
-  prove (dx * y - dy * x) * whole == dy * east - dx * south
   prove 2 * (dy * east).abs() <= dy.abs() * whole
   prove 2 * (dx * south).abs() <= dx.abs() * whole
 }

@@ -1,5 +1,8 @@
 import test_tabs { BrowserTab, css, wait }
-import ./browsing { column, open, turn }
+import ./browsing { column, drawn_trail, open, turn }
+import ./rules/grid
+import ./rules/mountain
+import ./rules/plan { Plan }
 
 with test_tabs
 
@@ -20,6 +23,15 @@ test "after the first leg, she's at the lake on the map and on the profile" {
     == [distance, column(tab, 7)[0], tab.texts(css(".marker-lake .altitude"))[0]]
   expect middle(tab, "#map .hiker") == middle(tab, ".marker-lake .handle")
   expect middle(tab, ".chart .hiker") == middle(tab, ".stop-lake")
+}
+
+test "she gives the grade of the step that took her to the summit" {
+  tab = open("/")
+  [top, below, ..] = drawn_trail(tab, :summit).reversed() else panic("there's a trail")
+  rise = mountain.raise(Plan {}.shape, Plan {}.lake).rise(below, top)
+  percent = (100.0 * F64(rise) / F64(grid.distance_cm(below, top))).to_fixed(0)
+  tab.type("Place along the walk", tab.attribute("Place along the walk", "max") else "")
+  expect readout(tab)[3] == "{percent}% up"
 }
 
 test "pointing at the profile puts her under the pointer" {

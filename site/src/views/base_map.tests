@@ -30,6 +30,16 @@ test "a drawn contour keeps to its height, and passes each place once" {
   }
 }
 
+test "each layer of the sheet is drawn in its own style" {
+  tab = open("/")
+  sheet = Sheet(mountain.raise(Plan {}.shape, Plan {}.lake), Plan {}.shape.seed)
+  drawn = ["cliffs", "hachures", "stones", "water", "brooks", "woods"].map(
+    layer => tab.attribute(css(".{layer}"), "d") else ""
+  )
+  expect drawn
+    == [sheet.cliffs, sheet.hachures, sheet.stones, sheet.water, sheet.brooks, sheet.woods]
+}
+
 test "the markers give their heights, and the summit's is the greatest on the map" {
   land = mountain.raise(Plan {}.shape, Plan {}.lake)
   heights = [Plan {}.trailhead, Plan {}.lake, Plan {}.hut].map(point => land.heights.at(point))

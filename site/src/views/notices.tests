@@ -34,8 +34,11 @@ test "the grade that's offered reaches the summit, and one percent less doesn't"
   expect tab.count(css(".marker-summit.missed")) == 1
   expect tab.attribute(css(".beyond"), "d") != ""
 
+  offer = tab.texts(css(".notice:last-child p"))
   tab.click(css(".notice:last-child button"))
   settle(tab)
+  expect offer
+    == ["Every way there is steeper than 6%. The gentlest needs {tab.value("Steepest grade")}%."]
   expect tab.count(css(".notice")) == 0 and tab.count(css(".trail[data-to=summit]")) == 1
   expect tab.attribute(css(".beyond"), "d") == ""
 

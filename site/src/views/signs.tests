@@ -23,6 +23,7 @@ test "each signpost's distances are the sums of the legs in the table" {
 
 test "a signpost gives its leg's time, a different one for the way down, and the map's height" {
   tab = open("/")
+  expect tab.texts(css("[data-at=lake] .back .place")) == ["Trailhead"]
   times = tab.texts(css("[data-at=lake] .time"))
   expect times[0] == column(tab, 7)[1] and times[2] != column(tab, 7)[0]
   expect tab.texts(css("[data-at=lake] h3 span")) == tab.texts(css(".marker-lake .altitude"))

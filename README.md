@@ -16,7 +16,7 @@ It's a page of HTML and SVG, written in Stet. Stet's pages are experimental, and
 - **Drag the trailhead, the lake and the hut.** Escape cancels a drag. The arrow keys move them too, and further with Shift. The walk goes to the lower of the lake and the hut, then to the other, and then to the summit. It can come back the same way.
 - **A stop that's out of reach** turns purple, and the land that you can't get to is hatched. If a steeper grade would get you there, the page offers it.
 - **Point at the height profile** to find that place on the map, or press **Walk it**.
-- The whole plan is in the address, so you can bookmark or share it, and Back undoes a change.
+- The whole plan is in the address, so you can bookmark or share it, and Back undoes the last click or drag.
 
 ## The rules
 
@@ -33,7 +33,7 @@ These are proved for any terrain, of every survey that finishes.
 
 The search isn't proved to succeed. If it missed a stop that's within reach, the page would report an error. Tests compare it with a slow search, and run it on 40 random plans.
 
-Everything else is only tested, including the mountain's shape, the walking times, the totals, the profile and all that the views draw. That gentler grades make more switchbacks is a tendency, and not a rule. The strokes that show a cliff overhang its squares a little, so a trail along its foot may brush them.
+The mountain's shape, the walking times, the totals, the profile and the views are only tested. That gentler grades make more switchbacks is a tendency, and not a rule. The strokes that show a cliff overhang its squares a little, so a trail along its foot may brush them.
 
 ## The code
 

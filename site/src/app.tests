@@ -33,15 +33,21 @@ test "a flurry of changes ends on the map for the last of them" {
   expect tab.screen() == open(tab.address()).screen()
 }
 
-test "Back returns from another mountain to the one before" {
+test "Back returns from another mountain to the one before, whether it was clicked or keyed" {
   tab = open("/")
   first = tab.texts(css(".marker-summit"))
   tab.click("Another mountain")
   settle(tab)
-  expect tab.texts(css(".marker-summit")) != first
-  tab.back()
+  second = tab.texts(css(".marker-summit"))
+  tab.press_in("Another mountain", "enter")
   settle(tab)
-  expect tab.texts(css(".marker-summit")) == first
+  expect second != first and tab.texts(css(".marker-summit")) != second
+
+  for earlier in [second, first] {
+    tab.back()
+    settle(tab)
+    expect tab.texts(css(".marker-summit")) == earlier
+  }
 }
 
 test "the copied link has the walk in it" {

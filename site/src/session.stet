@@ -15,7 +15,11 @@ pub live is_link_broken = link.read(@code) is none
 pub var scene: Scene? = none
 pub live is_surveying = @scene?.plan != @plan
 
-pub fn choose(wanted: Plan) { router.step("?plan={link.write(wanted)}", name: "plan") }
+// Changes with one name share a step of the history until the pointer is next pressed. So a drag is
+// one step, and each new mountain is one too, even from the keyboard.
+pub fn choose(wanted: Plan) {
+  router.step("?plan={link.write(wanted)}", name: "mountain {wanted.shape.seed}")
+}
 
 // A survey is left to finish even if the plan changes, so that the map keeps up with a long drag.
 task keep_up {

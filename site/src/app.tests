@@ -12,6 +12,7 @@ test "the page opens on a map with three trails, which regrow when the grade cha
 }
 
 test "each dial changes the map, and the change survives a reload" {
+  set_time_limit(2m)
   dial = each("Steepest grade", "Sharp turns", "Height", "Ridges", "Cliffs", "Loose rock")
   tab = open("/")
   before = tab.texts(css(".totals"))

@@ -1,4 +1,5 @@
 import ./landscapes { at, plain, ramp, walled_at }
+import ./terrain { Ground }
 
 fn places(lake_x: Int, hut_x: Int) -> Places {
   Places { trailhead: at(0, 9), lake: at(lake_x, 9), hut: at(hut_x, 9), summit: at(30, 9) }
@@ -33,4 +34,12 @@ test "nothing can be reached from a flooded trailhead" {
   land.ground.set(at(0, 9), :water)
   outing = Outing(land, 20, 5, places(10, 25))
   expect outing.legs.is_empty() and outing.misses.all(miss => miss.obstacle is :no_start)
+}
+
+test "a hut that shares the trailhead's square of cliff or water is missed" {
+  (ground, obstacle) = each((Ground.cliff, Obstacle.on_cliff), (Ground.water, Obstacle.under_water))
+  var land = plain()
+  land.ground.set(at(0, 9), ground)
+  outing = Outing(land, 20, 5, places(10, 0))
+  expect outing.legs.is_empty() and outing.misses.has(Miss { stop: :hut, obstacle })
 }

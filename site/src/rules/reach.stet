@@ -17,9 +17,11 @@ spec fn is_closed(terrain: Terrain, grade: Grade, area: Grid<Bool>) -> Bool {
 }
 
 pub fn reachable(terrain: Terrain, grade: Grade, start: Point) -> Grid<Bool> {
-  claim result.at(start) and is_closed(terrain, grade, result)
+  claim result.at(start) == terrain.can_stand_at(start) and is_closed(terrain, grade, result)
 
   var area = Grid(_ => false)
+  if not terrain.can_stand_at(start) { return area }
+
   var waiting: List<Point> = [start]
   area.set(start, true)
   while waiting.pop() is some(from) {

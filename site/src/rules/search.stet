@@ -40,6 +40,8 @@ pub fn find_trail(
     trail.first() == start and trail.last() == goal and is_walkable(terrain, grade, trail)
   }
 
+  if not terrain.can_stand_at(start) { return none }
+
   var costs = Costs(terrain, dislike, start, goal)
   var visits: List<Visit> = [Visit { point: start, heading: none, previous: 0, cost: 0 }]
   var frontier = Heap.of([Lead { visit: 0, estimate: 0 }], is_more_promising)
@@ -83,6 +85,7 @@ fn trace_back(
   last: Size,
 ) -> List<Point> {
   proved require lead_back(terrain, grade, start, visits) and last < visits.size
+  proved require terrain.can_stand_at(start)
   claim result.first() == start and result.last() == visits[last].point
   claim is_walkable(terrain, grade, result)
 

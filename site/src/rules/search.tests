@@ -8,6 +8,10 @@ test "a trail on a plain goes straight, and one to its own start has no steps" {
   expect find_trail(plain(), 6, 5, at(5, 5), at(5, 5)) == [at(5, 5)]
 }
 
+test "no trail starts on a cliff, even to stay there" {
+  expect find_trail(walled_at(5), 40, 5, at(5, 5), at(5, 5)) is none
+}
+
 test "a trail finds the only gap in a cliff" {
   var land = walled_at(8)
   expect find_trail(land, 20, 3, at(5, 5), at(11, 5)) is none

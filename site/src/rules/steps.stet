@@ -16,14 +16,18 @@ pub const longest_stride = 4
 const deepest_cut_cm = 200
 
 pub fn can_step(terrain: Terrain, grade: Grade, from: Point, to: Point) -> Bool {
+  claim if result { terrain.can_stand_at(from) and terrain.can_stand_at(to) }
+
   is_within_grade(terrain, grade, from, to)
     and is_stride(to.x - from.x, to.y - from.y)
     and is_clear(terrain, from, to)
     and follows_ground(terrain, from, to)
 }
 
+// A trail of one point has no steps, and still needs somewhere to stand.
 pub spec fn is_walkable(terrain: Terrain, grade: Grade, trail: [Point]) -> Bool {
-  every i in 1..trail.size { can_step(terrain, grade, trail[i - 1], trail[i]) }
+  (every point in trail { terrain.can_stand_at(point) })
+    and every i in 1..trail.size { can_step(terrain, grade, trail[i - 1], trail[i]) }
 }
 
 // A step ends at the first survey point that it meets.
@@ -42,13 +46,13 @@ fn is_within_grade(terrain: Terrain, grade: Grade, from: Point, to: Point) -> Bo
 // A step may not touch a square of cliff or water, even at a corner.
 fn is_clear(terrain: Terrain, from: Point, to: Point) -> Bool {
   claim every square: Point {
-    if result and touches(from, to, square) { terrain.ground.at(square).is_passable }
+    if result and touches(from, to, square) { terrain.can_stand_at(square) }
   }
 
   for y in min(from.y, to.y)..=max(from.y, to.y) {
     for x in min(from.x, to.x)..=max(from.x, to.x) {
       square = Point { x, y }
-      if not terrain.ground.at(square).is_passable and touches(from, to, square) { return false }
+      if not terrain.can_stand_at(square) and touches(from, to, square) { return false }
     }
   }
 

@@ -15,6 +15,8 @@ pub data Terrain { heights: Grid<Height>, ground: Grid<Ground> }
 
 pub fn Terrain.rise(self, from: Point, to: Point) -> Int { @heights.at(to) - @heights.at(from) }
 
+pub fn Terrain.can_stand_at(self, point: Point) -> Bool { @ground.at(point).is_passable }
+
 pub fn Terrain.summit(self) -> Point {
   grid.all_points().max_by(point => @heights.at(point)) else panic("the grid has points")
 }

@@ -1,5 +1,5 @@
 import test_tabs { css }
-import ../browsing { column, open_plan, settle, turn }
+import ../browsing { column, open, open_plan, settle, turn }
 import ../rules/grid { Point }
 import ../rules/mountain
 import ../rules/terrain { Ground }
@@ -27,6 +27,14 @@ test "a trailhead on a cliff leaves nothing to walk" {
   expect tab.count(css(".marker.missed")) == 4 and tab.count(css(".trail")) == 0
   expect tab.texts(css(".totals dd")) == ["0.00 km", "0 m", "0 min", "0"]
   expect tab.is_visible("No trail leaves from here.")
+}
+
+test "a hut on the trailhead's own square of cliff is marked too, and gets no leg" {
+  tab = open("/?plan=3.5.6.5.4-16.3.0-80.42-52.62-80.42")
+  expect tab.texts(css(".notice h3"))
+    == ["The trailhead is out of reach", "The hut is out of reach"]
+  expect tab.count(css(".marker-hut.missed")) == 1 and tab.count(css(".trail")) == 0
+  expect tab.count(css(".post")) == 1
 }
 
 test "the grade that's offered reaches the summit, and one percent less doesn't" {

@@ -2,13 +2,15 @@
 import ./drawing/captions
 import ./drawing/paths
 import ./drawing/sheet { Sheet }
+import ./rules/itinerary { is_itinerary }
 import ./rules/legs { Leg }
 import ./rules/mountain
-import ./rules/outing { Miss, Outing, bad_footing, is_honest }
+import ./rules/outing { Miss, Outing, bad_footing, is_chain, is_honest, is_sound }
 import ./rules/plan { Plan }
 import ./rules/profile { Profile }
 import ./rules/reach
 import ./rules/signposts { Signpost }
+import ./rules/steps
 import ./rules/stops { Places, Stop }
 import ./rules/terrain { Terrain }
 
@@ -35,7 +37,13 @@ export fn survey(plan: Plan) -> Scene {
 
   claim is_honest(result.terrain, plan.grade, result.places, result.outing)
   claim signposts.are_exact(result.outing.legs, result.signposts)
-  claim every i, leg in result.outing.legs { identical(result.itinerary.get(i), some(leg)) }
+  claim is_itinerary(result.outing.legs, plan.is_round_trip, result.itinerary)
+  claim is_chain(result.itinerary)
+  claim every leg in result.itinerary { is_sound(result.terrain, plan.grade, result.places, leg) }
+
+  // Whatever the rules above allow, she's never sent anywhere dangerous, or left on the mountain.
+  claim every leg in result.itinerary { steps.is_safe(result.terrain, plan.grade, leg.trail) }
+  claim if plan.is_round_trip and result.itinerary.last() is some(leg) { leg.to is :trailhead }
 
   terrain = mountain.raise(plan.shape, plan.lake)
   places = Places {
@@ -46,10 +54,17 @@ export fn survey(plan: Plan) -> Scene {
   }
 
   outing = Outing(terrain, plan.grade, plan.dislike, places)
-  itinerary = if plan.is_round_trip { legs.there_and_back(outing.legs) } else { outing.legs }
+  walk = itinerary.of(outing.legs, plan.is_round_trip)
+  proof itinerary.keeps_the_rules(
+    terrain, plan.grade, places, outing.legs, plan.is_round_trip, walk,
+  )
+  prove every leg in walk { steps.is_safe(terrain, plan.grade, leg.trail) } by {
+    steps.walkable_trails_are_safe(terrain, plan.grade, leg.trail)
+  }
+
   Scene {
     signposts: signposts.along(outing.legs),
-    profile: profile.unroll(terrain, itinerary),
+    profile: profile.unroll(terrain, walk),
     sheet: Sheet(terrain, plan.shape.seed),
     captions: captions.arrange(terrain, places, outing.legs),
     beyond_reach: if outing.misses.is_empty() { "" } else { outline_beyond_reach(terrain, plan) },
@@ -57,7 +72,7 @@ export fn survey(plan: Plan) -> Scene {
     terrain,
     places,
     outing,
-    itinerary,
+    itinerary: walk,
   }
 }
 

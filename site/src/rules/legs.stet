@@ -36,7 +36,13 @@ pub fn Leg.new(terrain: Terrain, from: Stop, to: Stop, take trail: List<Point>) 
   }
 }
 
+pub spec fn Leg.retraces(self, other: Leg) -> Bool {
+  @from == other.to and @to == other.from and @trail == other.trail.reversed()
+}
+
 pub fn Leg.reversed(self) -> Leg {
+  claim result.retraces(self)
+
   Leg {
     ..self,
     from: @to,
@@ -47,10 +53,6 @@ pub fn Leg.reversed(self) -> Leg {
     minutes: @minutes_back,
     minutes_back: @minutes,
   }
-}
-
-pub fn there_and_back(there: [Leg]) -> List<Leg> {
-  there + there.reversed().map(leg => leg.reversed())
 }
 
 pub fn steps_of(trail: [Point]) -> List<(Point, Point)> {

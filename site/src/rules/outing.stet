@@ -12,7 +12,7 @@ pub type Obstacle = on_cliff | under_water | no_start | too_steep(needs: Grade) 
 pub data Miss { key stop: Stop, obstacle: Obstacle }
 pub data Outing { legs: List<Leg>, misses: List<Miss> }
 
-spec fn is_sound(terrain: Terrain, grade: Grade, places: Places, leg: Leg) -> Bool {
+pub spec fn is_sound(terrain: Terrain, grade: Grade, places: Places, leg: Leg) -> Bool {
   leg.trail.first() == places.at(leg.from)
     and leg.trail.last() == places.at(leg.to)
     and is_walkable(terrain, grade, leg.trail)

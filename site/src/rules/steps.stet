@@ -45,8 +45,8 @@ fn is_within_grade(terrain: Terrain, grade: Grade, from: Point, to: Point) -> Bo
 
 // A step may not touch a square of cliff or water, even at a corner.
 fn is_clear(terrain: Terrain, from: Point, to: Point) -> Bool {
-  claim every square: Point {
-    if result and touches(from, to, square) { terrain.can_stand_at(square) }
+  claim result == every square: Point {
+    if touches(from, to, square) { terrain.can_stand_at(square) }
   }
 
   for y in min(from.y, to.y)..=max(from.y, to.y) {
@@ -70,20 +70,59 @@ fn touches(from: Point, to: Point, square: Point) -> Bool {
 
 // Without this, a step whose ends are level could leap a gully or tunnel through a ridge.
 fn follows_ground(terrain: Terrain, from: Point, to: Point) -> Bool {
-  (dx, dy) = (to.x - from.x, to.y - from.y)
-  parts = max(dx.abs(), dy.abs())
-  for part in 1..parts {
-    // This spot is on a grid line, between two points. Everything is multiplied by `parts`.
-    (x, y) = (from.x * parts + dx * part, from.y * parts + dy * part)
-    before = Point { x: x / parts, y: y / parts }
-    after = Point { x: x.ceil_div(parts), y: y.ceil_div(parts) }
-    past = x % parts + y % parts
-    ground = terrain.heights.at(before) * parts + terrain.rise(before, after) * past
-    tread = terrain.heights.at(from) * parts + terrain.rise(from, to) * part
-    if (ground - tread).abs() > deepest_cut_cm * parts { return false }
+  claim result == every part in 1..span(from, to) { is_near_ground(terrain, from, to, part) }
+
+  for part in 1..span(from, to) {
+    if not is_near_ground(terrain, from, to, part) { return false }
   }
 
   true
+}
+
+// The grid lines across a step's longer direction cut it into this many parts.
+fn span(from: Point, to: Point) -> Int { max((to.x - from.x).abs(), (to.y - from.y).abs()) }
+
+fn is_near_ground(terrain: Terrain, from: Point, to: Point, part: Int) -> Bool {
+  require 0 < part < span(from, to)
+
+  // This spot is on a grid line, between two points. Everything is multiplied by `parts`.
+  parts = span(from, to)
+  (x, y) = (from.x * (parts - part) + to.x * part, from.y * (parts - part) + to.y * part)
+  tread = terrain.heights.at(from) * (parts - part) + terrain.heights.at(to) * part
+  (ground_height(terrain, x, y, parts) - tread).abs() <= deepest_cut_cm * parts
+}
+
+fn ground_height(terrain: Terrain, x: Int, y: Int, parts: Int) -> Int {
+  before = Point { x: x / parts, y: y / parts }
+  after = Point { x: x.ceil_div(parts), y: y.ceil_div(parts) }
+  terrain.heights.at(before) * parts + terrain.rise(before, after) * (x % parts + y % parts)
+}
+
+pub proof fn steps_can_be_retraced(terrain: Terrain, grade: Grade, from: Point, to: Point) {
+  require can_step(terrain, grade, from, to)
+  claim can_step(terrain, grade, to, from)
+
+  strides_can_be_retraced(to.x - from.x, to.y - from.y)
+  prove every part in 1..span(to, from) { is_near_ground(terrain, to, from, part) } by {
+    prove is_near_ground(terrain, from, to, span(from, to) - part)
+  }
+}
+
+proof fn strides_can_be_retraced(dx: Int, dy: Int) {
+  require is_stride(dx, dy)
+  claim is_stride(-dx, -dy)
+
+  spec divisor = (-dx).gcd(-dy)
+  prove dx % divisor == 0 and dy % divisor == 0 by { cases divisor }
+}
+
+pub proof fn trails_can_be_retraced(terrain: Terrain, grade: Grade, trail: [Point]) {
+  require is_walkable(terrain, grade, trail)
+  claim is_walkable(terrain, grade, trail.reversed())
+
+  prove every i in 1..trail.size { can_step(terrain, grade, trail[i], trail[i - 1]) } by {
+    steps_can_be_retraced(terrain, grade, trail[i - 1], trail[i])
+  }
 }
 
 // The rest of this file says what a hiker fears, in other terms than the code above uses.
@@ -102,7 +141,29 @@ pub spec fn is_standing_in(square: Point, from: Point, to: Point, part: Int, who
   0 <= part <= whole and whole > 0 and 2 * east.abs() <= whole and 2 * south.abs() <= whole
 }
 
-pub proof fn allowed_steps_are_safe(
+spec fn is_safe_step(terrain: Terrain, grade: Grade, from: Point, to: Point) -> Bool {
+  not is_too_steep(terrain, grade, from, to) and every square: Point {
+    every part: Int {
+      every whole: Int {
+        if is_standing_in(square, from, to, part, whole) {
+          terrain.ground.at(square) is not :cliff | :water
+        }
+      }
+    }
+  }
+}
+
+pub spec fn is_safe(terrain: Terrain, grade: Grade, trail: [Point]) -> Bool {
+  (every point in trail { terrain.ground.at(point) is not :cliff | :water })
+    and every i in 1..trail.size { is_safe_step(terrain, grade, trail[i - 1], trail[i]) }
+}
+
+pub proof fn walkable_trails_are_safe(terrain: Terrain, grade: Grade, trail: [Point]) {
+  require is_walkable(terrain, grade, trail)
+  claim is_safe(terrain, grade, trail)
+}
+
+proof fn allowed_steps_are_safe(
   terrain: Terrain,
   grade: Grade,
   from: Point,
@@ -112,6 +173,8 @@ pub proof fn allowed_steps_are_safe(
   whole: Int,
 ) {
   require can_step(terrain, grade, from, to)
+
+  about can_step(terrain, grade, from, to), is_standing_in(square, from, to, part, whole)
   claim not is_too_steep(terrain, grade, from, to)
   claim if is_standing_in(square, from, to, part, whole) {
     terrain.ground.at(square) is not :cliff | :water

@@ -10,14 +10,36 @@ spec fn has_no_exit(terrain: Terrain, grade: Grade, area: Grid<Bool>, from: Poin
   }
 }
 
-spec fn is_closed(terrain: Terrain, grade: Grade, area: Grid<Bool>) -> Bool {
+pub spec fn is_closed(terrain: Terrain, grade: Grade, area: Grid<Bool>) -> Bool {
   every from: Point {
     if area.at(from) { has_no_exit(terrain, grade, area, from) }
   }
 }
 
+// Nothing fences these points off from each other: an area with no exit has both or neither.
+pub spec fn are_joined(terrain: Terrain, grade: Grade, one: Point, other: Point) -> Bool {
+  opaque
+  every area: Grid<Bool> {
+    if is_closed(terrain, grade, area) { area.at(one) == area.at(other) }
+  }
+}
+
+proof fn a_step_joins(terrain: Terrain, grade: Grade, start: Point, from: Point, to: Point) {
+  require are_joined(terrain, grade, start, from) and can_step(terrain, grade, from, to)
+
+  about are_joined(terrain, grade, start, from), can_step(terrain, grade, from, to)
+  claim are_joined(terrain, grade, start, to)
+
+  steps.steps_can_be_retraced(terrain, grade, from, to)
+}
+
 pub fn reachable(terrain: Terrain, grade: Grade, start: Point) -> Grid<Bool> {
   claim result.at(start) == terrain.can_stand_at(start) and is_closed(terrain, grade, result)
+  claim every point: Point {
+    if result.at(point) {
+      terrain.can_stand_at(point) and are_joined(terrain, grade, start, point)
+    }
+  }
 
   var area = Grid(_ => false)
   if not terrain.can_stand_at(start) { return area }
@@ -28,6 +50,20 @@ pub fn reachable(terrain: Terrain, grade: Grade, start: Point) -> Grid<Bool> {
     invariant area.at(start)
     invariant every point: Point {
       if area.at(point) {
+        waiting.has(point) or has_no_exit(terrain, grade, area, point)
+      }
+    }
+
+    invariant every point in waiting { area.at(point) }
+    invariant every point: Point {
+      if area.at(point) {
+        terrain.can_stand_at(point) and are_joined(terrain, grade, start, point)
+      }
+    }
+
+    prove area.at(from)
+    prove every point: Point {
+      if area.at(point) and point != from {
         waiting.has(point) or has_no_exit(terrain, grade, area, point)
       }
     }
@@ -56,8 +92,12 @@ fn spread(
   }
 
   claim every point: Point {
-    if area.at(point) { (old area).at(point) or waiting.has(point) }
+    if area.at(point) and not (old area).at(point) {
+      waiting.has(point) and can_step(terrain, grade, from, point)
+    }
   }
+
+  claim every point in waiting { (old waiting).has(point) or area.at(point) }
 
   for y in max(from.y - longest_stride, 0)..min(from.y + longest_stride + 1, rows) {
     for x in max(from.x - longest_stride, 0)..min(from.x + longest_stride + 1, columns) {
@@ -78,6 +118,18 @@ pub proof fn every_trail_ends_in_reach(terrain: Terrain, grade: Grade, trail: [P
   if trail.size > 1 {
     every_trail_ends_in_reach(terrain, grade, trail[..trail.size - 1])
   }
+}
+
+// So a walk can go on from wherever it has got to.
+pub proof fn places_in_reach_are_joined(
+  terrain: Terrain,
+  grade: Grade,
+  start: Point,
+  one: Point,
+  other: Point,
+) {
+  require reachable(terrain, grade, start).at(one) and reachable(terrain, grade, start).at(other)
+  claim reachable(terrain, grade, one).at(other)
 }
 
 // The gentlest grade above `too_gentle` at which the goal can be reached, if there's any.

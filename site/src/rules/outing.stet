@@ -1,8 +1,8 @@
 // Joins the stops into one walk, and accounts for any that it has to leave out.
 import ./effort { Dislike }
-import ./grid { Point }
+import ./grid { Grid, Point }
 import ./legs { Leg }
-import ./reach
+import ./reach { is_in_reach }
 import ./search
 import ./steps { Grade, is_walkable }
 import ./stops { Places, Stop }
@@ -25,20 +25,22 @@ pub spec fn is_chain(legs: [Leg]) -> Bool {
   }
 }
 
-spec fn Outing.arrives_at(self, stop: Stop) -> Bool { @legs.any(leg => leg.to == stop) }
+// How many times a stop is walked to or listed as missed.
+spec fn Outing.mentions(self, stop: Stop) -> Int {
+  @legs.count(leg => leg.to == stop) + @misses.count(miss => miss.stop == stop)
+}
 
-spec fn Outing.has_missed(self, stop: Stop) -> Bool { @misses.any(miss => miss.stop == stop) }
-
-// Each stop after the trailhead is either walked to or missed, and only missed if it's out of
-// reach.
+// Each stop after the trailhead is either walked to or missed, just once, and is only missed if
+// it's out of reach.
 pub spec fn is_honest(terrain: Terrain, grade: Grade, places: Places, outing: Outing) -> Bool {
-  in_reach = reach.reachable(terrain, grade, places.trailhead)
   is_chain(outing.legs)
     and (every leg in outing.legs { is_sound(terrain, grade, places, leg) })
     and (every stop: Stop {
-      stop is :trailhead or outing.arrives_at(stop) != outing.has_missed(stop)
+      outing.mentions(stop) == if stop is :trailhead { 0 } else { 1 }
     })
-    and (every miss in outing.misses { not in_reach.at(places.at(miss.stop)) })
+    and (every miss in outing.misses {
+      not is_in_reach(terrain, grade, places.trailhead, places.at(miss.stop))
+    })
 }
 
 pub fn Outing.new(terrain: Terrain, grade: Grade, dislike: Dislike, places: Places) -> Outing {
@@ -47,17 +49,22 @@ pub fn Outing.new(terrain: Terrain, grade: Grade, dislike: Dislike, places: Plac
   area = reach.reachable(terrain, grade, places.trailhead)
   var outing = Outing { legs: [], misses: [] }
   var from = Stop.trailhead
-  for to in visiting_order(terrain, places) {
-    goal = places.at(to)
-    if area.at(goal) {
-      trail = search.find_trail(terrain, grade, dislike, places.at(from), goal)
-        else panic("steps can be retraced, so two places within reach are joined")
-      outing.legs.push(Leg(terrain, from, to, trail))
+  order = visiting_order(terrain, places)
+  for done, to in order {
+    invariant from == (outing.legs.last()?.to else Stop.trailhead)
+    invariant from is :trailhead or area.at(places.at(from))
+    invariant is_chain(outing.legs)
+    invariant every leg in outing.legs { is_sound(terrain, grade, places, leg) }
+    invariant every miss in outing.misses { not area.at(places.at(miss.stop)) }
+    invariant every stop: Stop { outing.mentions(stop) == order[..done].count_of(stop) }
+
+    if find_leg(terrain, grade, dislike, places, area, from, to) is some(leg) {
+      outing.legs.push(leg)
       from = to
     } else {
       outing.misses.push(Miss {
         stop: to,
-        obstacle: obstacle(terrain, grade, places.trailhead, goal),
+        obstacle: obstacle(terrain, grade, places.trailhead, places.at(to)),
       })
     }
   }
@@ -65,8 +72,35 @@ pub fn Outing.new(terrain: Terrain, grade: Grade, dislike: Dislike, places: Plac
   outing
 }
 
+fn find_leg(
+  terrain: Terrain,
+  grade: Grade,
+  dislike: Dislike,
+  places: Places,
+  area: Grid<Bool>,
+  from: Stop,
+  to: Stop,
+) -> Leg? {
+  proved require reach.is_all_in_reach(terrain, grade, places.trailhead, area)
+  proved require from is :trailhead or area.at(places.at(from))
+  claim (result is not none) == area.at(places.at(to))
+  claim if result is some(leg) {
+    leg.from == from and leg.to == to and is_sound(terrain, grade, places, leg)
+  }
+
+  (start, goal) = (places.at(from), places.at(to))
+  if not area.at(goal) { return none }  // This spares a long search that's bound to fail.
+
+  proof reach.places_in_reach_are_joined(terrain, grade, places.trailhead, start, goal)
+  Leg(terrain, from, to, try search.find_trail(terrain, grade, dislike, start, goal))
+}
+
 // Taking the lower stop first saves climbing the same slope twice.
 fn visiting_order(terrain: Terrain, places: Places) -> [Stop; 3] {
+  claim every stop: Stop {
+    result.count_of(stop) == if stop is :trailhead { 0 } else { 1 }
+  }
+
   if terrain.rise(places.lake, places.hut) >= 0 {
     [:lake, :hut, :summit]
   } else {

@@ -17,7 +17,7 @@ pub spec fn is_closed(terrain: Terrain, grade: Grade, area: Grid<Bool>) -> Bool 
 }
 
 // Nothing fences these points off from each other: an area with no exit has both or neither.
-pub spec fn are_joined(terrain: Terrain, grade: Grade, one: Point, other: Point) -> Bool {
+spec fn are_joined(terrain: Terrain, grade: Grade, one: Point, other: Point) -> Bool {
   opaque
   every area: Grid<Bool> {
     if is_closed(terrain, grade, area) { area.at(one) == area.at(other) }
@@ -33,13 +33,25 @@ proof fn a_step_joins(terrain: Terrain, grade: Grade, start: Point, from: Point,
   steps.steps_can_be_retraced(terrain, grade, from, to)
 }
 
+// This holds just if there's a trail: see `every_trail_ends_in_reach` and `search.find_trail`.
+pub spec fn is_in_reach(terrain: Terrain, grade: Grade, start: Point, goal: Point) -> Bool {
+  terrain.can_stand_at(start)
+    and terrain.can_stand_at(goal)
+    and are_joined(terrain, grade, start, goal)
+}
+
+pub spec fn is_all_in_reach(
+  terrain: Terrain,
+  grade: Grade,
+  start: Point,
+  area: Grid<Bool>,
+) -> Bool {
+  every point: Point { area.at(point) == is_in_reach(terrain, grade, start, point) }
+}
+
 pub fn reachable(terrain: Terrain, grade: Grade, start: Point) -> Grid<Bool> {
   claim result.at(start) == terrain.can_stand_at(start) and is_closed(terrain, grade, result)
-  claim every point: Point {
-    if result.at(point) {
-      terrain.can_stand_at(point) and are_joined(terrain, grade, start, point)
-    }
-  }
+  claim is_all_in_reach(terrain, grade, start, result)
 
   var area = Grid(_ => false)
   if not terrain.can_stand_at(start) { return area }
@@ -56,9 +68,7 @@ pub fn reachable(terrain: Terrain, grade: Grade, start: Point) -> Grid<Bool> {
 
     invariant every point in waiting { area.at(point) }
     invariant every point: Point {
-      if area.at(point) {
-        terrain.can_stand_at(point) and are_joined(terrain, grade, start, point)
-      }
+      if area.at(point) { is_in_reach(terrain, grade, start, point) }
     }
 
     prove area.at(from)
@@ -113,11 +123,22 @@ fn spread(
 // A place is never called out of reach if there's a trail to it.
 pub proof fn every_trail_ends_in_reach(terrain: Terrain, grade: Grade, trail: [Point]) {
   require trail.size > 0 and is_walkable(terrain, grade, trail)
-  claim reachable(terrain, grade, trail[0]).at(trail[trail.size - 1])
+  claim is_in_reach(terrain, grade, trail[0], trail[trail.size - 1])
 
   if trail.size > 1 {
     every_trail_ends_in_reach(terrain, grade, trail[..trail.size - 1])
   }
+}
+
+pub proof fn closed_areas_hold_all_in_reach(
+  terrain: Terrain,
+  grade: Grade,
+  area: Grid<Bool>,
+  start: Point,
+  goal: Point,
+) {
+  require is_closed(terrain, grade, area) and area.at(start)
+  claim if is_in_reach(terrain, grade, start, goal) { area.at(goal) }
 }
 
 // So a walk can go on from wherever it has got to.
@@ -128,8 +149,8 @@ pub proof fn places_in_reach_are_joined(
   one: Point,
   other: Point,
 ) {
-  require reachable(terrain, grade, start).at(one) and reachable(terrain, grade, start).at(other)
-  claim reachable(terrain, grade, one).at(other)
+  require is_in_reach(terrain, grade, start, one) and is_in_reach(terrain, grade, start, other)
+  claim is_in_reach(terrain, grade, one, other)
 }
 
 // The gentlest grade above `too_gentle` at which the goal can be reached, if there's any.

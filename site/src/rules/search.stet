@@ -2,15 +2,25 @@
 // search visits each point once for each heading that it can be entered on.
 import ./effort { Dislike }
 import ./grid { Grid, Point, distance_cm, point_count }
+import ./reach { is_in_reach }
 import ./steps { Grade, can_step, is_stride, is_walkable, longest_stride }
 import ./terrain { Terrain }
 
 const headings = all_strides()
+const heading_count = headings.size
+
+type Heading = Int where 0 <= it < heading_count
 
 fn all_strides() -> List<(Int, Int)> {
+  claim has_strides_before(result, -longest_stride, longest_stride + 1)
+
   var strides = List<(Int, Int)>()
-  for dy in -longest_stride..=longest_stride {
-    for dx in -longest_stride..=longest_stride {
+  for dy in -longest_stride..longest_stride + 1 {
+    invariant has_strides_before(strides, -longest_stride, dy)
+
+    for dx in -longest_stride..longest_stride + 1 {
+      invariant has_strides_before(strides, dx, dy)
+
       if is_stride(dx, dy) { strides.push((dx, dy)) }
     }
   }
@@ -18,8 +28,34 @@ fn all_strides() -> List<(Int, Int)> {
   strides
 }
 
+spec fn has_strides_before(strides: [(Int, Int)], column: Int, row: Int) -> Bool {
+  every dy in -longest_stride..=longest_stride {
+    every dx in -longest_stride..=longest_stride {
+      if is_stride(dx, dy) and (dy < row or (dy == row and dx < column)) { strides.has((dx, dy)) }
+    }
+  }
+}
+
+spec fn heading_of(from: Point, to: Point) -> Int {
+  headings.find((to.x - from.x, to.y - from.y)) else heading_count
+}
+
+proof fn every_step_has_a_heading(terrain: Terrain, grade: Grade, from: Point, to: Point) {
+  require can_step(terrain, grade, from, to)
+
+  about can_step(terrain, grade, from, to), heading_of(from, to)
+  claim headings.get(heading_of(from, to)) == some((to.x - from.x, to.y - from.y))
+
+  prove headings.has((to.x - from.x, to.y - from.y))
+}
+
+// What a point costs until a trail to it has been found.
+const unreached = Int.max_value()
+
+type Cost = Int where it < unreached
+
 // The end of a trail that's being tried. `previous` is the position of the visit before it.
-type Visit { point: Point, heading: Size?, previous: Size, cost: Int }
+type Visit { point: Point, heading: Heading?, previous: Size, cost: Cost }
 
 // Each visit is one allowed step from an earlier one, so they all lead back to the start.
 spec fn lead_back(terrain: Terrain, grade: Grade, start: Point, visits: [Visit]) -> Bool {
@@ -40,32 +76,149 @@ pub fn find_trail(
     trail.first() == start and trail.last() == goal and is_walkable(terrain, grade, trail)
   }
 
+  claim if result is none { not is_in_reach(terrain, grade, start, goal) }
+
   if not terrain.can_stand_at(start) { return none }
 
-  var costs = Costs(terrain, dislike, start, goal)
-  var visits: List<Visit> = [Visit { point: start, heading: none, previous: 0, cost: 0 }]
-  var frontier = Heap.of([Lead { visit: 0, estimate: 0 }], is_more_promising)
-  while frontier.pop(is_more_promising) is some(lead) {
-    invariant lead_back(terrain, grade, start, visits)
+  var search = Search(Costs(terrain, dislike, start, goal), start)
+  loop {
+    invariant lead_back(terrain, grade, start, search.visits)
+    invariant search.has_overlooked_nothing(terrain, grade, start, goal)
 
-    here = visits[lead.visit]
-    if here.point == goal { return trace_back(terrain, grade, start, visits, lead.visit) }
-    if costs.is_outdone(here) { continue }
+    next = search.take_next() else break
+    if search.visits[next].point == goal {
+      return trace_back(terrain, grade, start, search.visits, next)
+    }
 
-    for heading, (dx, dy) in headings {
-      point = here.point.moved(dx, dy) else continue
-      cost = costs.after_step(here, heading, point)
-      if costs.is_worth_trying(point, heading, cost)
-          and can_step(terrain, grade, here.point, point) {
-        costs.record(point, heading, cost)
-        estimate = cost + least_cost(terrain, grade, point, goal)
-        frontier.push(Lead { visit: visits.size, estimate }, is_more_promising)
-        visits.push(Visit { point, heading, previous: lead.visit, cost })
-      }
+    search.try_every_step(terrain, grade, goal, next)
+  }
+
+  proof reach.closed_areas_hold_all_in_reach(terrain, grade, search.area(start), start, goal)
+  none
+}
+
+type Search { costs: Costs, visits: List<Visit>, frontier: Heap<Lead> }
+
+spec fn Search.has_reached(self, point: Point) -> Bool { @costs.by_point.at(point) < unreached }
+
+spec fn Search.area(self, start: Point) -> Grid<Bool> {
+  claim every point: Point { result.at(point) == (point == start or @has_reached(point)) }
+
+  Grid(point => point == start or @has_reached(point))
+}
+
+// The cheapest visit to this point is still to be followed up.
+spec fn Search.is_waiting(self, point: Point) -> Bool {
+  any lead in @frontier.items() {
+    lead.visit < @visits.size
+      and @visits[lead.visit].point == point
+      and @costs.is_cheapest(@visits[lead.visit])
+  }
+}
+
+// Each point that's been reached is either waiting, or has had every step from it tried. So once
+// none is waiting, they make an area with no exit, and the goal is outside it.
+spec fn Search.has_overlooked_nothing(
+  self,
+  terrain: Terrain,
+  grade: Grade,
+  start: Point,
+  goal: Point,
+) -> Bool {
+  every point: Point {
+    if (point == start or @has_reached(point)) and not @is_waiting(point) {
+      point != goal and @has_stepped_from(terrain, grade, point)
+    }
+  }
+}
+
+spec fn Search.has_stepped_from(self, terrain: Terrain, grade: Grade, from: Point) -> Bool {
+  every to: Point {
+    if can_step(terrain, grade, from, to) { @has_reached(to) }
+  }
+}
+
+// Nothing has been lost since then, and each point that's new is waiting.
+spec fn Search.extends(self, earlier: Search) -> Bool {
+  every point: Point {
+    (if earlier.has_reached(point) { @has_reached(point) })
+      and (if earlier.is_waiting(point) { @is_waiting(point) })
+      and (if @has_reached(point) { earlier.has_reached(point) or @is_waiting(point) })
+  }
+}
+
+fn Search.new(take costs: Costs, start: Point) -> Search {
+  claim identical(result.costs, costs) and result.is_waiting(start)
+  claim result.visits.size == 1 and result.visits[0].point == start
+
+  Search {
+    costs,
+    visits: [Visit { point: start, heading: none, previous: 0, cost: 0 }],
+    frontier: Heap.of([Lead { visit: 0, estimate: 0 }], is_more_promising),
+  }
+}
+
+// The position of the most promising visit that's still worth following up.
+fn Search.take_next(edit self) -> Size? {
+  claim identical(@costs, old @costs) and identical(@visits, old @visits)
+  claim if result is some(next) { next < @visits.size } else { @frontier.size == 0 }
+  claim every point: Point {
+    if (old self).is_waiting(point) {
+      @is_waiting(point) or (result is some(next) and @visits[next].point == point)
     }
   }
 
+  while @frontier.pop(is_more_promising) is some(lead) {
+    invariant every point: Point {
+      if (old self).is_waiting(point) { @is_waiting(point) }
+    }
+
+    if not @costs.is_outdone(@visits[lead.visit]) { return lead.visit }
+  }
+
   none
+}
+
+fn Search.try_every_step(edit self, terrain: Terrain, grade: Grade, goal: Point, previous: Size) {
+  spec start = (old @visits)[0].point
+
+  proved require previous < @visits.size and lead_back(terrain, grade, start, @visits)
+  claim lead_back(terrain, grade, start, @visits) and @extends(old self)
+  claim @has_stepped_from(terrain, grade, (old @visits)[previous].point)
+
+  here = @visits[previous]
+  for heading, (dx, dy) in headings {
+    invariant lead_back(terrain, grade, start, @visits) and @extends(old self)
+    invariant previous < @visits.size and @visits[previous] == here
+    invariant every to: Point {
+      if can_step(terrain, grade, here.point, to) and heading_of(here.point, to) < heading {
+        @has_reached(to)
+      }
+    }
+
+    point = here.point.moved(dx, dy) else continue
+    cost = @costs.after_step(here, heading, point)
+    if @costs.is_worth_trying(point, heading, cost)
+        and can_step(terrain, grade, here.point, point) {
+      @add(point, heading, previous, cost, cost + least_cost(terrain, grade, point, goal))
+    }
+  }
+}
+
+fn Search.add(
+  edit self,
+  point: Point,
+  heading: Heading,
+  previous: Size,
+  cost: Cost,
+  estimate: Int,
+) {
+  claim @visits == old @visits + [Visit { point, heading, previous, cost }]
+  claim @has_reached(point) and @extends(old self)
+
+  @costs.record(point, heading, cost)
+  @frontier.push(Lead { visit: @visits.size, estimate }, is_more_promising)
+  @visits.push(Visit { point, heading, previous, cost })
 }
 
 type Lead { visit: Size, estimate: Int }
@@ -109,35 +262,56 @@ type Costs {
   by_point: Grid<Int>,
   by_point_and_heading: List<Int>,
 }
+  claim @hairpin > 0 and @by_point_and_heading.size == point_count * heading_count
+  claim every point: Point {
+    every heading: Heading {
+      @by_point.at(point) <= @by_point_and_heading[slot(point, heading)]
+    }
+  }
 
 fn Costs.new(terrain: Terrain, dislike: Dislike, start: Point, goal: Point) -> Costs {
+  claim every point: Point { result.by_point.at(point) == unreached }
+
   Costs {
     tolls: Grid(point => effort.toll_percent(terrain, start, goal, point)),
     turns: headings.map(before => headings.map(after => effort.turn_cost(dislike, before, after))),
     hairpin: effort.hairpin_cost(dislike),
-    by_point: Grid(_ => Int.max_value()),
-    by_point_and_heading: List.filled(point_count * headings.size, Int.max_value()),
+    by_point: Grid(_ => unreached),
+    by_point_and_heading: List.filled(point_count * heading_count, unreached),
   }
 }
 
-fn slot(point: Point, heading: Size) -> Int { point.index() * headings.size + heading }
+fn slot(point: Point, heading: Heading) -> Int { point.index() * heading_count + heading }
 
-fn Costs.after_step(self, from: Visit, heading: Size, to: Point) -> Int {
+fn Costs.after_step(self, from: Visit, heading: Heading, to: Point) -> Cost {
   turn = if from.heading is some(before) { @turns[before][heading] } else { 0 }
   from.cost + turn + distance_cm(from.point, to) * @tolls.at(to) / 100
 }
 
 // No heading is worth more than a hairpin, since the cheapest arrival could turn to it for that.
-fn Costs.is_worth_trying(self, point: Point, heading: Size, cost: Int) -> Bool {
+fn Costs.is_worth_trying(self, point: Point, heading: Heading, cost: Cost) -> Bool {
+  claim if cost < @by_point.at(point) { result }
+
   cost - @hairpin < @by_point.at(point) and cost < @by_point_and_heading[slot(point, heading)]
 }
 
+spec fn Costs.is_cheapest(self, visit: Visit) -> Bool {
+  visit.heading is none or visit.cost <= @by_point.at(visit.point)
+}
+
 fn Costs.is_outdone(self, visit: Visit) -> Bool {
+  claim if @is_cheapest(visit) { not result }
+
   heading = visit.heading else return false
   not @is_worth_trying(visit.point, heading, visit.cost - 1)
 }
 
-fn Costs.record(edit self, point: Point, heading: Size, cost: Int) {
+fn Costs.record(edit self, point: Point, heading: Heading, cost: Cost) {
+  claim @by_point.at(point) == min(cost, (old @by_point).at(point))
+  claim every other: Point {
+    other == point or @by_point.at(other) == (old @by_point).at(other)
+  }
+
   @by_point_and_heading[slot(point, heading)] = cost
   @by_point.set(point, min(cost, @by_point.at(point)))
 }

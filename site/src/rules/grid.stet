@@ -27,8 +27,22 @@ pub fn Point.nearest(x: F64, y: F64) -> Point {
 
 // The distance on the map, to the nearest centimeter.
 pub fn distance_cm(from: Point, to: Point) -> Int {
+  spec east = (to.x - from.x) * spacing_cm
+  spec south = (to.y - from.y) * spacing_cm
+  claim is_nearest_root(result, east * east + south * south)
+
   (dx, dy) = (to.x - from.x, to.y - from.y)
-  (F64(dx * dx + dy * dy).sqrt() * F64(spacing_cm)).round().to_int_clamped()
+  half_cm = (4 * spacing_cm * spacing_cm * (dx * dx + dy * dy)).isqrt()
+  (half_cm + 1) / 2
+}
+
+// The square is between those of root - ½ and root + ½.
+spec fn is_nearest_root(root: Int, square: Int) -> Bool {
+  if square == 0 {
+    root == 0
+  } else {
+    root > 0 and root * root - root < square <= root * root + root
+  }
 }
 
 // A value for every point.

@@ -35,5 +35,6 @@ pub proof fn keeps_the_rules(
 
   prove every i in there.size..walk.size { is_sound(terrain, grade, places, walk[i]) } by {
     steps.trails_can_be_retraced(terrain, grade, there[walk.size - 1 - i].trail)
+    legs.is_as_long_backward(there[walk.size - 1 - i].trail)
   }
 }

@@ -18,10 +18,27 @@ pub data Leg {
   steepest_percent: F64,
 }
 
+spec fn length_cm(trail: [Point]) -> Int {
+  last = trail.size - 1
+  if last < 1 {
+    0
+  } else {
+    length_cm(trail[..last]) + distance_cm(trail[last - 1], trail[last])
+  }
+}
+
+// Its distance is the length of its trail, to the nearest 10 m.
+pub spec fn Leg.is_measured(self) -> Bool { -500 < 1_000 * @decameters - length_cm(@trail) <= 500 }
+
 pub fn Leg.new(terrain: Terrain, from: Stop, to: Stop, take trail: List<Point>) -> Leg {
   claim result.from == from and result.to == to and result.trail == trail
+  claim result.is_measured()
 
   steps = steps_of(trail)
+  prove every n in 0..trail.size {
+    steps[..n].sum(((a, b)) => distance_cm(a, b)) == length_cm(trail[..n + 1])
+  }
+
   Leg {
     from,
     to,
@@ -37,7 +54,27 @@ pub fn Leg.new(terrain: Terrain, from: Stop, to: Stop, take trail: List<Point>) 
 }
 
 pub spec fn Leg.retraces(self, other: Leg) -> Bool {
-  @from == other.to and @to == other.from and @trail == other.trail.reversed()
+  @from == other.to
+    and @to == other.from
+    and @trail == other.trail.reversed()
+    and @decameters == other.decameters
+    and @minutes == other.minutes_back
+}
+
+pub proof fn is_as_long_backward(trail: [Point]) {
+  claim length_cm(trail.reversed()) == length_cm(trail)
+
+  if trail.size > 1 {
+    is_as_long_backward(trail[1..])
+    prove trail.reversed()[..trail.size - 1] == trail[1..].reversed()
+    can_be_measured_from_the_start(trail)
+    prove distance_cm(trail[0], trail[1]) == distance_cm(trail[1], trail[0])
+  }
+}
+
+proof fn can_be_measured_from_the_start(trail: [Point]) {
+  require trail.size > 1
+  claim length_cm(trail) == distance_cm(trail[0], trail[1]) + length_cm(trail[1..])
 }
 
 pub fn Leg.reversed(self) -> Leg {

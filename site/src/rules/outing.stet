@@ -16,6 +16,7 @@ pub spec fn is_sound(terrain: Terrain, grade: Grade, places: Places, leg: Leg) -
   leg.trail.first() == places.at(leg.from)
     and leg.trail.last() == places.at(leg.to)
     and is_walkable(terrain, grade, leg.trail)
+    and leg.is_measured()
 }
 
 // The first leg leaves the trailhead, and each of the others leaves from the end of the one before.

@@ -36,7 +36,8 @@ export fn survey(plan: Plan) -> Scene {
   }
 
   claim is_honest(result.terrain, plan.grade, result.places, result.outing)
-  claim signposts.are_exact(result.outing.legs, result.signposts)
+  claim marks_just_those_out_of_reach(result)
+  claim signposts.are_exact(result.outing.legs, result.signposts) and signs_each_stop_once(result)
   claim is_itinerary(result.outing.legs, plan.is_round_trip, result.itinerary)
   claim is_chain(result.itinerary)
   claim every leg in result.itinerary { is_sound(result.terrain, plan.grade, result.places, leg) }
@@ -62,7 +63,7 @@ export fn survey(plan: Plan) -> Scene {
     steps.walkable_trails_are_safe(terrain, plan.grade, leg.trail)
   }
 
-  Scene {
+  scene = Scene {
     signposts: signposts.along(outing.legs),
     profile: profile.unroll(terrain, walk),
     sheet: Sheet(terrain, plan.shape.seed),
@@ -74,6 +75,9 @@ export fn survey(plan: Plan) -> Scene {
     outing,
     itinerary: walk,
   }
+
+  proof marks_and_signs_follow_the_outing(scene)
+  scene
 }
 
 fn outline_beyond_reach(terrain: Terrain, plan: Plan) -> Text {
@@ -85,4 +89,53 @@ fn outline_beyond_reach(terrain: Terrain, plan: Plan) -> Text {
 pub fn Scene.problems(self) -> List<Miss> {
   obstacle = bad_footing(@terrain, @places.trailhead) else return @outing.misses
   [Miss { stop: :trailhead, obstacle }] + @outing.misses
+}
+
+pub fn Scene.is_missed(self, stop: Stop) -> Bool { @problems().any(miss => miss.stop == stop) }
+
+// The rest of this file is for the claims of `survey`.
+
+spec fn marks_just_those_out_of_reach(scene: Scene) -> Bool {
+  every stop: Stop {
+    scene.is_missed(stop) != reach.is_in_reach(
+      scene.terrain,
+      scene.plan.grade,
+      scene.places.trailhead,
+      scene.places.at(stop),
+    )
+  }
+}
+
+// Each stop on the walk has one post, and one finger on each of the other posts. A stop that's
+// missed has neither.
+spec fn signs_each_stop_once(scene: Scene) -> Bool {
+  every stop: Stop {
+    expected = if stop is :trailhead or not scene.is_missed(stop) { 1 } else { 0 }
+    scene.signposts.count(post => post.at == stop) == expected and every post in scene.signposts {
+      post.fingers.count(finger => finger.to == stop) == if post.at == stop { 0 } else { expected }
+    }
+  }
+}
+
+proof fn is_walked_to_or_marked(scene: Scene, stop: Stop) {
+  require is_honest(scene.terrain, scene.plan.grade, scene.places, scene.outing)
+  claim scene.is_missed(stop) != reach.is_in_reach(
+    scene.terrain,
+    scene.plan.grade,
+    scene.places.trailhead,
+    scene.places.at(stop),
+  )
+  claim scene.outing.legs.count(leg => leg.to == stop)
+    == if stop is :trailhead or scene.is_missed(stop) { 0 } else { 1 }
+}
+
+proof fn marks_and_signs_follow_the_outing(scene: Scene) {
+  require is_honest(scene.terrain, scene.plan.grade, scene.places, scene.outing)
+  require signposts.are_complete(scene.outing.legs, scene.signposts)
+  claim marks_just_those_out_of_reach(scene) and signs_each_stop_once(scene)
+
+  is_walked_to_or_marked(scene, :trailhead)
+  is_walked_to_or_marked(scene, :lake)
+  is_walked_to_or_marked(scene, :hut)
+  is_walked_to_or_marked(scene, :summit)
 }

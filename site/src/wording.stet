@@ -29,3 +29,9 @@ expect [50, 1_500, 2_000].map(short_kilometers) == ["0.05 km", "1.5 km", "2 km"]
 expect altitude(231_950) == "2,320 m"
 expect [0, 7, 1_230].map(kilometers) == ["0.00 km", "0.07 km", "12.30 km"]
 expect [0, 55, 60, 125].map(walking_time) == ["0 min", "55 min", "1 h", "2 h 5 min"]
+
+test "a printed distance reads back exactly" {
+  for decameters in 0..20_000 {
+    expect kilometers(decameters) == "{(F64(decameters) / 100.0).to_fixed(2)} km"
+  }
+}

@@ -31,13 +31,16 @@ spec fn Outing.mentions(self, stop: Stop) -> Int {
   @legs.count(leg => leg.to == stop) + @misses.count(miss => miss.stop == stop)
 }
 
-// Each stop after the trailhead is either walked to or missed, just once, and is only missed if
+// Each stop after the trailhead is either walked to or missed, just once, and is missed just if
 // it's out of reach.
 pub spec fn is_honest(terrain: Terrain, grade: Grade, places: Places, outing: Outing) -> Bool {
   is_chain(outing.legs)
     and (every leg in outing.legs { is_sound(terrain, grade, places, leg) })
     and (every stop: Stop {
       outing.mentions(stop) == if stop is :trailhead { 0 } else { 1 }
+    })
+    and (every leg in outing.legs {
+      is_in_reach(terrain, grade, places.trailhead, places.at(leg.to))
     })
     and (every miss in outing.misses {
       not is_in_reach(terrain, grade, places.trailhead, places.at(miss.stop))
@@ -53,7 +56,7 @@ pub fn Outing.new(terrain: Terrain, grade: Grade, dislike: Dislike, places: Plac
   order = visiting_order(terrain, places)
   for done, to in order {
     invariant from == (outing.legs.last()?.to else Stop.trailhead)
-    invariant from is :trailhead or area.at(places.at(from))
+    invariant every leg in outing.legs { area.at(places.at(leg.to)) }
     invariant is_chain(outing.legs)
     invariant every leg in outing.legs { is_sound(terrain, grade, places, leg) }
     invariant every miss in outing.misses { not area.at(places.at(miss.stop)) }

@@ -36,11 +36,36 @@ pub spec fn are_exact(legs: [Leg], posts: [Signpost]) -> Bool {
   }
 }
 
+// How often the walk is at a stop, counting its start.
+spec fn times_at(legs: [Leg], stop: Stop) -> Int {
+  legs.count(leg => leg.to == stop) + if stop is :trailhead { 1 } else { 0 }
+}
+
+// How often a post names a stop, on its fingers or as its own place.
+spec fn Signpost.mentions(self, stop: Stop) -> Int {
+  @fingers.count(finger => finger.to == stop) + if @at == stop { 1 } else { 0 }
+}
+
+// There's a post wherever the walk stops, and it names every other place where it does.
+pub spec fn are_complete(legs: [Leg], posts: [Signpost]) -> Bool {
+  every stop: Stop {
+    posts.count(post => post.at == stop) == times_at(legs, stop)
+      and every post in posts { post.mentions(stop) == times_at(legs, stop) }
+  }
+}
+
 pub fn along(legs: [Leg]) -> List<Signpost> {
   proved require outing.is_chain(legs)
-  claim are_exact(legs, result)
+  claim are_exact(legs, result) and are_complete(legs, result)
 
-  List.filled_by(legs.size + 1, walked => signpost(legs, walked))
+  posts = List.filled_by(legs.size + 1, walked => signpost(legs, walked))
+  prove every stop: Stop { posts.count(post => post.at == stop) == times_at(legs, stop) } by {
+    prove every walked in 0..=legs.size {
+      posts[..walked + 1].count(post => post.at == stop) == times_at(legs[..walked], stop)
+    }
+  }
+
+  posts
 }
 
 // The signpost that's met after walking so many legs.
@@ -48,9 +73,17 @@ fn signpost(legs: [Leg], walked: Size) -> Signpost {
   proved require outing.is_chain(legs) and walked <= legs.size
   claim result.fingers.size == legs.size
   claim every finger in result.fingers { is_exact(legs, result.at, finger) }
+  claim result.at == if walked == 0 { Stop.trailhead } else { legs[walked - 1].to }
+  claim every stop: Stop { result.mentions(stop) == times_at(legs, stop) }
 
+  at = if walked == 0 { Stop.trailhead } else { legs[walked - 1].to }
   var fingers = List<Finger>()
-  for end in walked + 1..=legs.size {
+  for end in walked + 1..legs.size + 1 {
+    invariant every stop: Stop {
+      fingers.count(finger => finger.to == stop)
+        == times_at(legs[..end - 1], stop) - times_at(legs[..walked], stop)
+    }
+
     ahead = legs[walked..end]
     fingers.push(Finger {
       to: legs[end - 1].to,
@@ -63,6 +96,11 @@ fn signpost(legs: [Leg], walked: Size) -> Signpost {
   }
 
   for start in reverse 0..walked {
+    invariant every stop: Stop {
+      Signpost { at, fingers }.mentions(stop)
+        == times_at(legs, stop) - if start == 0 { 0 } else { times_at(legs[..start - 1], stop) }
+    }
+
     behind = legs[start..walked]
     fingers.push(Finger {
       to: legs[start].from,
@@ -74,5 +112,5 @@ fn signpost(legs: [Leg], walked: Size) -> Signpost {
     })
   }
 
-  Signpost { at: if walked == 0 { :trailhead } else { legs[walked - 1].to }, fingers }
+  Signpost { at, fingers }
 }

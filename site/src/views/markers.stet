@@ -16,7 +16,7 @@ const long_nudge = 5
 pub view Marker(scene: Scene, stop: Stop, side: Side) {
   // A marker follows the plan, and not the scene, so that it never lags behind the pointer.
   live place = session.plan.place_of(stop) else scene.places.summit
-  live is_missed = scene.problems().any(miss => miss.stop == stop)
+  live is_missed = scene.is_missed(stop)
 
   <div
     class="marker marker-{stop.name}"

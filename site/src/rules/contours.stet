@@ -2,6 +2,8 @@
 import ./grid { Grid, Point, columns, rows }
 import ./terrain { Height }
 
+part tracing
+
 pub const interval_cm = 2_000
 
 // Positions are in whole decimeters, and are drawn just as they are, so that no rounding or
@@ -95,6 +97,12 @@ pub fn Edge.spot(self, along: Int) -> Spot {
 }
 
 pub fn crossing(heights: Grid<Height>, level: Height, edge: Edge) -> Spot {
+  spec first = corner(heights, edge.cell, edge.side)
+  spec second = corner(heights, edge.cell, clockwise(edge.side))
+
+  proved require min(first, second) < level <= max(first, second)
+  claim never panics
+
   edge.spot(offset(heights, level, edge))
 }
 
@@ -111,40 +119,113 @@ pub spec fn is_line(heights: Grid<Height>, level: Height, spots: [Spot]) -> Bool
   every i in 1..spots.size { is_piece(heights, level, spots[i - 1], spots[i]) }
 }
 
+// How often the rings pass through a spot. A ring's two ends count as one.
+pub spec fn passes(found: [List<Spot>], spot: Spot) -> Int {
+  claim result >= 0
+
+  found.sum(ring => ring[..max(ring.size - 1, 0)].count_of(spot))
+}
+
+pub spec fn is_ring(heights: Grid<Height>, level: Height, spots: [Spot]) -> Bool {
+  spots.size > 1 and spots.first() == spots.last() and is_line(heights, level, spots)
+}
+
+// These are all the rings at the level, and none is there twice: wherever the land falls through
+// the level between two neighboring points, just one of them passes, once.
+pub spec fn are_all_rings(heights: Grid<Height>, level: Height, found: [List<Spot>]) -> Bool {
+  (every ring in found { is_ring(heights, level, ring) }) and every edge: Edge {
+    if is_entrance(heights, level, edge) { passes(found, crossing(heights, level, edge)) == 1 }
+  }
+}
+
 // The rings round all the land that's at least as high as the level. Each ends on its first spot,
 // and has the higher land on its right.
 pub fn rings(heights: Grid<Height>, level: Height) -> List<List<Spot>> {
-  claim every ring in result { is_line(heights, level, ring) }
+  claim are_all_rings(heights, level, result)
 
   var found = List<List<Spot>>()
   var traced = Set<Cell>()
   for y in 0..rows {
+    invariant is_in_step(heights, level, found, traced) and has_swept(heights, level, traced, 0, y)
+
     for x in 0..columns {
+      invariant is_in_step(heights, level, found, traced)
+        and has_swept(heights, level, traced, x, y)
+
       // Every ring enters some cell from the north.
       edge = Edge { cell: Cell { x, y }, side: :north }
       if is_entrance(heights, level, edge) and not traced.has(edge.cell) {
-        found.push(follow(heights, level, edge, edit traced))
+        add_ring(heights, level, edge, edit found, edit traced)
       }
     }
+  }
+
+  prove every edge: Edge {
+    if is_entrance(heights, level, edge) { passes(found, crossing(heights, level, edge)) == 1 }
+  } by {
+    the_sweep_misses_nothing(heights, level, found, traced, edge)
   }
 
   found
 }
 
-fn follow(heights: Grid<Height>, level: Height, first: Edge, edit traced: Set<Cell>) -> List<Spot> {
+fn add_ring(
+  heights: Grid<Height>,
+  level: Height,
+  first: Edge,
+  edit found: List<List<Spot>>,
+  edit traced: Set<Cell>,
+) {
+  proved require is_in_step(heights, level, found, traced)
   proved require is_entrance(heights, level, first)
-  claim is_line(heights, level, result)
+    and first.side is :north
+    and not traced.has(first.cell)
+  claim is_in_step(heights, level, found, traced) and traced.has(first.cell)
+  claim every cell: Cell {
+    if (old traced).has(cell) { traced.has(cell) }
+  }
 
   var edge = first
-  var ring: List<Spot> = [crossing(heights, level, first)]
+  var ring = List<Spot>()
   loop {
-    invariant is_entrance(heights, level, edge) and ring.last() == crossing(heights, level, edge)
-    invariant is_line(heights, level, ring)
+    invariant is_entrance(heights, level, edge)
+    invariant is_line(heights, level, ring + [crossing(heights, level, edge)])
+    invariant if ring.is_empty() {
+      edge == first
+    } else {
+      ring[0] == crossing(heights, level, first) and traced.has(first.cell)
+    }
 
+    invariant is_partway(heights, level, found, traced, ring, first, edge)
+    invariant uses(heights, level, found, ring, edge) == 0
+    invariant every cell: Cell {
+      if (old traced).has(cell) { traced.has(cell) }
+    }
+
+    spec (was_traced, so_far) = (traced, ring)
     if edge.side is :north { traced.add(edge.cell) }
-    way_out = exit(heights, level, edge)
-    ring.push(crossing(heights, level, way_out))
-    edge = way_out.flipped()
-    if edge == first { return ring }
+    ring.push(crossing(heights, level, edge))
+    proof one_more_piece(heights, level, found, was_traced, traced, so_far, first, edge)
+    edge = onward(heights, level, edge)
+    if edge == first { break }
   }
+
+  proof closing_a_ring(heights, level, found, traced, ring, first)
+  ring.push(ring[0])
+  found.push(ring)
+}
+
+// Where a line enters the next cell.
+fn onward(heights: Grid<Height>, level: Height, entrance: Edge) -> Edge {
+  proved require is_entrance(heights, level, entrance)
+  claim never panics
+  claim is_entrance(heights, level, result)
+  claim is_piece(
+    heights,
+    level,
+    crossing(heights, level, entrance),
+    crossing(heights, level, result),
+  )
+
+  exit(heights, level, entrance).flipped()
 }

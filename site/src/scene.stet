@@ -1,5 +1,6 @@
 // Works out all that the page shows for a plan. This is the slow part, so it runs in a worker.
 import ./drawing/captions
+import ./drawing/contour_lines { are_all_contours }
 import ./drawing/paths
 import ./drawing/sheet { Sheet }
 import ./rules/itinerary { is_itinerary }
@@ -35,6 +36,7 @@ export fn survey(plan: Plan) -> Scene {
     if plan.place_of(stop) is some(place) { result.places.at(stop) == place }
   }
 
+  claim are_all_contours(result.terrain.heights, result.sheet.contours.lines)
   claim is_honest(result.terrain, plan.grade, result.places, result.outing)
   claim marks_just_those_out_of_reach(result)
   claim signposts.are_exact(result.outing.legs, result.signposts) and signs_each_stop_once(result)

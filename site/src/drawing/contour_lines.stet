@@ -1,6 +1,6 @@
 // The map's contour lines, and where their heights are written.
 import ../rules/contours { Spot, interval_cm }
-import ../rules/grid { Grid }
+import ../rules/grid { Grid, Point }
 import ../rules/terrain { Height }
 import ./paths { map_height, map_width }
 
@@ -15,11 +15,46 @@ const label_margin = 900
 // An index contour is heavier than the others, and is labeled.
 pub fn is_index(meters: Int) -> Bool { meters % 100 == 0 }
 
+// Its path draws all the rings at its height, just as they were traced, and nothing else.
+spec fn is_faithful(heights: Grid<Height>, line: Contour) -> Bool {
+  level = Height.of(line.meters * 100) else return false
+  line.meters % 20 == 0 and any rings: List<List<Spot>> {
+    contours.are_all_rings(heights, level, rings) and line.path.bytes == paths.as_strokes(rings)
+  }
+}
+
+spec fn passes_through(heights: Grid<Height>, meters: Int) -> Bool {
+  (any point: Point { heights.at(point) < meters * 100 })
+    and (any point: Point { heights.at(point) >= meters * 100 })
+}
+
+// There's one faithful line for each multiple of 20 m that the land passes through.
+// `nesting.rings_never_meet` proves that such lines can't cross.
+pub spec fn are_all_contours(heights: Grid<Height>, lines: [Contour]) -> Bool {
+  (every line in lines { is_faithful(heights, line) })
+    and (every i in 1..lines.size { lines[i - 1].meters < lines[i].meters })
+    and every meters: Int {
+      if meters % 20 == 0 and passes_through(heights, meters) {
+        lines.any(line => line.meters == meters)
+      }
+    }
+}
+
 pub fn Contours.new(heights: Grid<Height>) -> Contours {
-  all_heights = grid.all_points().map(point => heights.at(point))
-  (lowest, highest) = (all_heights.min() else 0, all_heights.max() else 0)
+  claim are_all_contours(heights, result.lines)
+
+  (lowest, highest) = (heights.values.min() else 0, heights.values.max() else 0)
   var drawn = Contours { lines: [], labels: [] }
-  for level in (lowest + 1).round_up(interval_cm)..=highest by interval_cm {
+  for tier in lowest / interval_cm + 1..highest / interval_cm + 1 {
+    invariant every line in drawn.lines { is_faithful(heights, line) and line.meters < 20 * tier }
+    invariant every i in 1..drawn.lines.size { drawn.lines[i - 1].meters < drawn.lines[i].meters }
+    invariant every below: Int {
+      if below % 20 == 0 and lowest < below * 100 and below < 20 * tier {
+        drawn.lines.any(line => line.meters == below)
+      }
+    }
+
+    level = tier * interval_cm
     meters = level / 100
     rings = contours.rings(heights, level)
     drawn.lines.push(Contour { meters, path: paths.lines(rings) })

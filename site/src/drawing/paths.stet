@@ -8,11 +8,37 @@ pub const map_height = (grid.rows - 1) * cell_size
 
 pub fn spot_of(point: Point) -> Spot { Spot { x: point.x * cell_size, y: point.y * cell_size } }
 
-pub fn line(spots: [Spot]) -> Text { "M" + spots.map(spot => "{spot.x},{spot.y}").join(" ") }
+// In SVG, this moves to the first spot, and then draws straight to each of the others.
+spec fn as_stroke(spots: [Spot]) -> [u8] {
+  last = spots.last() else return "M".bytes
+  as_stroke(spots[..spots.size - 1])
+    + (if spots.size > 1 { " ".bytes } else { [] })
+    + "{last.x},{last.y}".bytes
+}
+
+pub spec fn as_strokes(rings: [List<Spot>]) -> [u8] { rings.flat_map(ring => as_stroke(ring)) }
+
+pub fn line(spots: [Spot]) -> Text {
+  claim result.bytes == as_stroke(spots)
+
+  var path = "M"
+  for i, spot in spots {
+    if i > 0 { path.add(" ") }
+    path.add("{spot.x},{spot.y}")
+  }
+
+  path
+}
 
 pub fn through(points: [Point]) -> Text { line(points.map(spot_of)) }
 
-pub fn lines(rings: [List<Spot>]) -> Text { rings.map(ring => line(ring)).join("") }
+pub fn lines(rings: [List<Spot>]) -> Text {
+  claim result.bytes == as_strokes(rings)
+
+  var path = ""
+  for ring in rings { path.add(line(ring)) }
+  path
+}
 
 // An outline that runs about halfway between the points that are inside and those that aren't.
 pub fn outline(is_inside: fn(Point) -> Bool) -> Text {

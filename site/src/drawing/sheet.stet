@@ -20,6 +20,8 @@ pub data Sheet {
 }
 
 pub fn Sheet.new(terrain: Terrain, seed: Seed) -> Sheet {
+  claim contour_lines.are_all_contours(terrain.heights, result.contours.lines)
+
   Sheet {
     tints: relief.tints(terrain.heights),
     shadows: relief.shadows(terrain.heights),

@@ -34,6 +34,92 @@ spec fn blend(from: Int, to: Int, part: Int, whole: Int) -> Int {
   from * (whole - part) + to * part
 }
 
+// A stretch of a drawn line: the one that ends at `rings[ring][end]`.
+pub data Stretch { level: Height, rings: List<List<Spot>>, ring: Size, end: Size }
+  where ring < rings.size and 0 < end < rings[ring].size
+
+spec fn Stretch.from(self) -> Spot { @rings[@ring][@end - 1] }
+
+spec fn Stretch.to(self) -> Spot { @rings[@ring][@end] }
+
+spec fn is_on_map(heights: Grid<Height>, stretch: Stretch) -> Bool {
+  stretch.level % 2_000 == 0 and contours.are_all_rings(heights, stretch.level, stretch.rings)
+}
+
+// No two stretches meet, whether they're at two levels, on two rings at one level, or on one ring.
+pub proof fn rings_never_meet(
+  heights: Grid<Height>,
+  one: Stretch,
+  other: Stretch,
+  s: Int,
+  t: Int,
+  n: Int,
+) {
+  require is_on_map(heights, one) and is_on_map(heights, other) and 0 <= s < n and 0 <= t < n
+  require one.level < other.level
+    or (one.level == other.level
+      and identical(one.rings, other.rings)
+      and (one.ring, one.end) != (other.ring, other.end))
+  claim not meet(one.from(), one.to(), other.from(), other.to(), s, t, n)
+
+  prove contours.is_piece(heights, one.level, one.from(), one.to())
+  prove contours.is_piece(heights, other.level, other.from(), other.to())
+
+  if one.level == other.level and one.from() == other.from() { is_passed_twice(one, other) }
+  prove every a: Edge {
+    every b: Edge {
+      if enters_by(heights, one, a) and enters_by(heights, other, b) {
+        not meet(one.from(), one.to(), other.from(), other.to(), s, t, n)
+      }
+    }
+  } by {
+    contours_never_meet(
+      heights,
+      Piece { level: one.level, entrance: a },
+      Piece { level: other.level, entrance: b },
+      s,
+      t,
+      n,
+    )
+  }
+}
+
+spec fn enters_by(heights: Grid<Height>, stretch: Stretch, entrance: Edge) -> Bool {
+  piece = Piece { level: stretch.level, entrance }
+  is_contour(heights, piece)
+    and stretch.from() == start(heights, piece)
+    and stretch.to() == end(heights, piece)
+}
+
+proof fn is_passed_twice(one: Stretch, other: Stretch) {
+  require identical(one.rings, other.rings) and (one.ring, one.end) != (other.ring, other.end)
+  require one.from() == other.from()
+  claim contours.passes(one.rings, one.from()) >= 2
+
+  (rings, spot) = (one.rings, one.from())
+  (first, second) = (min(one.ring, other.ring), max(one.ring, other.ring))
+  each_ring_counts(rings, second, spot)
+  if first < second {
+    each_ring_counts(rings.without(second), first, spot)
+    each_start_counts(rings[one.ring], one.end - 1)
+    each_start_counts(rings[other.ring], other.end - 1)
+  } else {
+    each_start_counts(rings[first], max(one.end, other.end) - 1)
+    each_start_counts(rings[first][..max(one.end, other.end)], min(one.end, other.end) - 1)
+  }
+}
+
+proof fn each_ring_counts(rings: [List<Spot>], at: Int, spot: Spot) {
+  require 0 <= at < rings.size and rings[at].size > 0
+  claim contours.passes(rings, spot)
+    == contours.passes(rings.without(at), spot) + rings[at][..rings[at].size - 1].count_of(spot)
+}
+
+proof fn each_start_counts(ring: [Spot], at: Int) {
+  require 0 <= at < ring.size - 1
+  claim ring[..ring.size - 1].count_of(ring[at]) > ring[..at].count_of(ring[at])
+}
+
 // Two different pieces have no place in common. A piece's far end is left out, since that's where
 // the next piece of its line starts.
 pub proof fn contours_never_meet(

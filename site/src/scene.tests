@@ -1,4 +1,5 @@
 import random
+import ./drawing/crossings { find_crossing }
 import ./rules/grid { Point }
 import ./rules/mountain { Shape }
 import ./rules/steps
@@ -44,6 +45,12 @@ test "any plan can be surveyed, and its way back keeps the rules too" {
       expect steps.can_step(scene.terrain, scene.plan.grade, from, to)
     }
   }
+}
+
+test "no two contours cross on any of these mountains" {
+  set_time_limit(2m)
+  lines = survey(random_plan(each(0..8))).sheet.contours.lines
+  expect lines.size > 10 and find_crossing(lines.map(line => line.path)) is none
 }
 
 test "all three stops can be in one place" {

@@ -1,7 +1,8 @@
 import test_tabs { css }
-import ../browsing { open, pairs }
+import ../browsing { open, open_plan, pairs }
+import ../drawing/crossings { find_crossing }
 import ../rules/grid { Point }
-import ../rules/mountain
+import ../rules/mountain { Shape }
 import ../rules/plan { Plan }
 import ../rules/terrain { Terrain }
 import ../wording
@@ -28,6 +29,17 @@ test "a drawn contour keeps to its height, and passes each place once" {
       }
     }
   }
+}
+
+test "every contour is drawn once and unchanged, and none crosses another" {
+  set_time_limit(2m)
+  shape = each(Plan {}.shape, Shape { seed: 8, height: 10, ridges: 10, cliffs: 10, scree: 0 })
+  tab = open_plan(Plan { shape })
+  lines = Contours(mountain.raise(shape, Plan {}.lake).heights).lines
+  drawn =
+    lines.map(line => tab.attribute(css(".contour[data-meters='{line.meters}']"), "d") else "")
+  expect tab.count(css(".contour")) == lines.size and drawn == lines.map(line => line.path)
+  expect drawn.size > 30 and find_crossing(drawn) is none
 }
 
 test "each layer of the sheet is drawn in its own style" {

@@ -32,7 +32,7 @@ spec fn Outing.mentions(self, stop: Stop) -> Int {
 }
 
 // Each stop after the trailhead is either walked to or missed, just once, and is missed just if
-// it's out of reach.
+// it's out of reach. The reason that's given is true.
 pub spec fn is_honest(terrain: Terrain, grade: Grade, places: Places, outing: Outing) -> Bool {
   is_chain(outing.legs)
     and (every leg in outing.legs { is_sound(terrain, grade, places, leg) })
@@ -44,6 +44,7 @@ pub spec fn is_honest(terrain: Terrain, grade: Grade, places: Places, outing: Ou
     })
     and (every miss in outing.misses {
       not is_in_reach(terrain, grade, places.trailhead, places.at(miss.stop))
+        and is_the_reason(terrain, places.trailhead, places.at(miss.stop), miss.obstacle)
     })
 }
 
@@ -59,7 +60,11 @@ pub fn Outing.new(terrain: Terrain, grade: Grade, dislike: Dislike, places: Plac
     invariant every leg in outing.legs { area.at(places.at(leg.to)) }
     invariant is_chain(outing.legs)
     invariant every leg in outing.legs { is_sound(terrain, grade, places, leg) }
-    invariant every miss in outing.misses { not area.at(places.at(miss.stop)) }
+    invariant every miss in outing.misses {
+      not area.at(places.at(miss.stop))
+        and is_the_reason(terrain, places.trailhead, places.at(miss.stop), miss.obstacle)
+    }
+
     invariant every stop: Stop { outing.mentions(stop) == order[..done].count_of(stop) }
 
     if find_leg(terrain, grade, dislike, places, area, from, to) is some(leg) {
@@ -121,7 +126,22 @@ pub fn bad_footing(terrain: Terrain, point: Point) -> Obstacle? {
   }
 }
 
+spec fn is_the_reason(terrain: Terrain, start: Point, goal: Point, reason: Obstacle) -> Bool {
+  match reason {
+    :on_cliff => terrain.ground.at(goal) is :cliff
+    :under_water => terrain.ground.at(goal) is :water
+    :no_start => terrain.ground.at(start) is :cliff | :water
+    :too_steep(needs) => every grade: Grade {
+      is_in_reach(terrain, grade, start, goal) == (grade >= needs)
+    }
+    :cut_off => every grade: Grade { not is_in_reach(terrain, grade, start, goal) }
+  }
+}
+
 fn obstacle(terrain: Terrain, grade: Grade, start: Point, goal: Point) -> Obstacle {
+  proved require not is_in_reach(terrain, grade, start, goal)
+  claim is_the_reason(terrain, start, goal, result)
+
   if bad_footing(terrain, goal) is some(footing) { return footing }
   if bad_footing(terrain, start) is not none { return :no_start }
   needs = reach.grade_needed(terrain, grade, start, goal) else return :cut_off

@@ -153,8 +153,39 @@ pub proof fn places_in_reach_are_joined(
   claim is_in_reach(terrain, grade, one, other)
 }
 
+proof fn steeper_grades_reach_as_far(
+  terrain: Terrain,
+  gentle: Grade,
+  steep: Grade,
+  start: Point,
+  goal: Point,
+) {
+  about is_in_reach(terrain, gentle, start, goal), is_in_reach(terrain, steep, start, goal)
+
+  require gentle < steep and is_in_reach(terrain, gentle, start, goal)
+
+  claim is_in_reach(terrain, steep, start, goal)
+
+  prove every from: Point {
+    every to: Point {
+      if can_step(terrain, gentle, from, to) { can_step(terrain, steep, from, to) }
+    }
+  } by {
+    steps.steeper_grades_allow_as_much(terrain, gentle, steep, from, to)
+  }
+
+  prove every area: Grid<Bool> {
+    if is_closed(terrain, steep, area) { is_closed(terrain, gentle, area) }
+  }
+}
+
 // The gentlest grade above `too_gentle` at which the goal can be reached, if there's any.
 pub fn grade_needed(terrain: Terrain, too_gentle: Grade, start: Point, goal: Point) -> Grade? {
+  proved require not is_in_reach(terrain, too_gentle, start, goal)
+  claim every grade: Grade {
+    is_in_reach(terrain, grade, start, goal) == (result is some(needed) and grade >= needed)
+  }
+
   first = too_gentle + 1
   failures = (steepest_grade - too_gentle).partition_point(
     extra => not reachable(terrain, first + extra, start).at(goal)

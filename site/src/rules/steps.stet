@@ -98,6 +98,31 @@ fn ground_height(terrain: Terrain, x: Int, y: Int, parts: Int) -> Int {
   terrain.heights.at(before) * parts + terrain.rise(before, after) * (x % parts + y % parts)
 }
 
+pub proof fn steeper_grades_allow_as_much(
+  terrain: Terrain,
+  gentle: Grade,
+  steep: Grade,
+  from: Point,
+  to: Point,
+) {
+  require gentle <= steep and can_step(terrain, gentle, from, to)
+  claim can_step(terrain, steep, from, to)
+
+  (dx, dy) = (to.x - from.x, to.y - from.y)
+  squares_keep_their_order(
+    gentle * (spacing_cm / 100),
+    steep * (spacing_cm / 100),
+    dx * dx + dy * dy,
+  )
+}
+
+proof fn squares_keep_their_order(small: Int, large: Int, factor: Int) {
+  require 0 <= small <= large and factor >= 0
+  claim small * small * factor <= large * large * factor
+
+  prove small * small <= large * large
+}
+
 pub proof fn steps_can_be_retraced(terrain: Terrain, grade: Grade, from: Point, to: Point) {
   require can_step(terrain, grade, from, to)
   claim can_step(terrain, grade, to, from)

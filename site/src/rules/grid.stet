@@ -66,4 +66,8 @@ pub fn Grid.set(edit self, point: Point, take value: T) {
   @values[point.index()] = value
 }
 
-pub fn all_points() -> List<Point> { List.filled_by(point_count, index => Point.at_index(index)) }
+pub fn all_points() -> List<Point> {
+  claim every point: Point { result.get(point.index()) == point }
+
+  List.filled_by(point_count, index => Point.at_index(index))
+}

@@ -188,6 +188,38 @@ pub proof fn walkable_trails_are_safe(terrain: Terrain, grade: Grade, trail: [Po
   claim is_safe(terrain, grade, trail)
 }
 
+// A rule that refused every step would be safe too, and would put every stop out of reach.
+pub proof fn safe_steps_are_allowed(terrain: Terrain, grade: Grade, from: Point, to: Point) {
+  spec is_to_neighbor = max((to.x - from.x).abs(), (to.y - from.y).abs()) == 1
+
+  require is_safe_step(terrain, grade, from, to)
+  require is_to_neighbor
+    or (is_stride(to.x - from.x, to.y - from.y) and follows_ground(terrain, from, to))
+
+  claim can_step(terrain, grade, from, to)
+
+  prove every square: Point {
+    if touches(from, to, square) { terrain.can_stand_at(square) }
+  } by {
+    touching_is_standing_in(from, to, square)
+  }
+}
+
+// In 24ths of a step that goes so many columns, when it enters the column that's so many along.
+spec fn entry(length: Int, along: Int) -> Int {
+  if along == 0 or length == 0 { 0 } else { (24 * along.abs() - 12) / length.abs() }
+}
+
+proof fn touching_is_standing_in(from: Point, to: Point, square: Point) {
+  spec dx = to.x - from.x
+  spec dy = to.y - from.y
+  spec part = max(entry(dx, square.x - from.x), entry(dy, square.y - from.y))
+
+  require dx.abs() <= longest_stride and dy.abs() <= longest_stride and touches(from, to, square)
+
+  claim is_standing_in(square, from, to, part, 24) by { cases dx, dy }
+}
+
 proof fn allowed_steps_are_safe(
   terrain: Terrain,
   grade: Grade,

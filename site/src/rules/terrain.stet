@@ -18,5 +18,7 @@ pub fn Terrain.rise(self, from: Point, to: Point) -> Int { @heights.at(to) - @he
 pub fn Terrain.can_stand_at(self, point: Point) -> Bool { @ground.at(point).is_passable }
 
 pub fn Terrain.summit(self) -> Point {
+  claim every point: Point { @heights.at(point) <= @heights.at(result) }
+
   grid.all_points().max_by(point => @heights.at(point)) else panic("the grid has points")
 }

@@ -47,7 +47,6 @@ pub fn Contours.new(heights: Grid<Height>) -> Contours {
   var drawn = Contours { lines: [], labels: [] }
   for tier in lowest / interval_cm + 1..highest / interval_cm + 1 {
     invariant every line in drawn.lines { is_faithful(heights, line) and line.meters < 20 * tier }
-    invariant every i in 1..drawn.lines.size { drawn.lines[i - 1].meters < drawn.lines[i].meters }
     invariant every below: Int {
       if below % 20 == 0 and lowest < below * 100 and below < 20 * tier {
         drawn.lines.any(line => line.meters == below)

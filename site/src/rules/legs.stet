@@ -66,7 +66,6 @@ pub proof fn is_as_long_backward(trail: [Point]) {
 
   if trail.size > 1 {
     is_as_long_backward(trail[1..])
-    prove trail.reversed()[..trail.size - 1] == trail[1..].reversed()
     can_be_measured_from_the_start(trail)
     prove distance_cm(trail[0], trail[1]) == distance_cm(trail[1], trail[0])
   }

@@ -104,7 +104,6 @@ proof fn is_passed_twice(one: Stretch, other: Stretch) {
     each_start_counts(rings[one.ring], one.end - 1)
     each_start_counts(rings[other.ring], other.end - 1)
   } else {
-    each_start_counts(rings[first], max(one.end, other.end) - 1)
     each_start_counts(rings[first][..max(one.end, other.end)], min(one.end, other.end) - 1)
   }
 }
@@ -144,8 +143,8 @@ pub proof fn contours_never_meet(
 
   (a, b) = (start(heights, one), end(heights, one))
   (c, d) = (start(heights, other), end(heights, other))
-  spans_its_cell(heights, one)
-  spans_its_cell(heights, other)
+  spans_its_cell(heights, one)    // Each piece runs from one side of its cell to another,
+  spans_its_cell(heights, other)  // and so stays inside that cell.
   if s == 0 and t == 0 {
     starts_differ(heights, one, other)
   } else if one.entrance.cell == other.entrance.cell {
@@ -231,6 +230,7 @@ proof fn edge_keeps_order(heights: Grid<Height>, edge: Edge, lower: Height, high
 
   (low, high) = (min(first, second), max(first, second))
   if low < lower and lower + interval_cm <= higher <= high {
+    // Both are measured from the low end, whichever way the edge runs.
     levels_keep_their_order(low, high, lower, higher)
   }
 }
@@ -239,8 +239,6 @@ proof fn starts_differ(heights: Grid<Height>, one: Piece, other: Piece) {
   require is_contour(heights, one) and is_contour(heights, other)
   require one != other and one.level <= other.level
   claim start(heights, one) != start(heights, other)
-
-  edge_keeps_order(heights, one.entrance, one.level, other.level)
 }
 
 // This is positive if the spot is on the right of someone who walks from a to b.
@@ -324,6 +322,8 @@ proof fn higher_is_on_the_right(heights: Grid<Height>, one: Piece, other: Piece)
   claim to_the_right(start(heights, one), end(heights, one), end(heights, other)) > 0
 
   crossing_is_on_the_right(heights, one, other.level, other.entrance)
+
+  // The same goes for where it leaves.
   crossing_is_on_the_right(heights, one, other.level, exit(heights, other.level, other.entrance))
 }
 

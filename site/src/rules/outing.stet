@@ -57,14 +57,6 @@ pub fn Outing.new(terrain: Terrain, grade: Grade, dislike: Dislike, places: Plac
   order = visiting_order(terrain, places)
   for done, to in order {
     invariant from == (outing.legs.last()?.to else Stop.trailhead)
-    invariant every leg in outing.legs { area.at(places.at(leg.to)) }
-    invariant is_chain(outing.legs)
-    invariant every leg in outing.legs { is_sound(terrain, grade, places, leg) }
-    invariant every miss in outing.misses {
-      not area.at(places.at(miss.stop))
-        and is_the_reason(terrain, places.trailhead, places.at(miss.stop), miss.obstacle)
-    }
-
     invariant every stop: Stop { outing.mentions(stop) == order[..done].count_of(stop) }
 
     if find_leg(terrain, grade, dislike, places, area, from, to) is some(leg) {
@@ -100,6 +92,7 @@ fn find_leg(
   (start, goal) = (places.at(from), places.at(to))
   if not area.at(goal) { return none }  // This spares a long search that's bound to fail.
 
+  // The search can't fail now, since at worst she could go back by way of the trailhead.
   proof reach.places_in_reach_are_joined(terrain, grade, places.trailhead, start, goal)
   Leg(terrain, from, to, try search.find_trail(terrain, grade, dislike, start, goal))
 }

@@ -16,8 +16,6 @@ fn all_strides() -> List<(Int, Int)> {
 
   var strides = List<(Int, Int)>()
   for dy in -longest_stride..longest_stride + 1 {
-    invariant has_strides_before(strides, -longest_stride, dy)
-
     for dx in -longest_stride..longest_stride + 1 {
       invariant has_strides_before(strides, dx, dy)
 
@@ -82,7 +80,6 @@ pub fn find_trail(
 
   var search = Search(Costs(terrain, dislike, start, goal), start)
   loop {
-    invariant lead_back(terrain, grade, start, search.visits)
     invariant search.has_overlooked_nothing(terrain, grade, start, goal)
 
     next = search.take_next() else break
@@ -188,8 +185,6 @@ fn Search.try_every_step(edit self, terrain: Terrain, grade: Grade, goal: Point,
 
   here = @visits[previous]
   for heading, (dx, dy) in headings {
-    invariant lead_back(terrain, grade, start, @visits) and @extends(old self)
-    invariant previous < @visits.size and @visits[previous] == here
     invariant every to: Point {
       if can_step(terrain, grade, here.point, to) and heading_of(here.point, to) < heading {
         @has_reached(to)

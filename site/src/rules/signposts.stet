@@ -79,11 +79,6 @@ fn signpost(legs: [Leg], walked: Size) -> Signpost {
   at = if walked == 0 { Stop.trailhead } else { legs[walked - 1].to }
   var fingers = List<Finger>()
   for end in walked + 1..legs.size + 1 {
-    invariant every stop: Stop {
-      fingers.count(finger => finger.to == stop)
-        == times_at(legs[..end - 1], stop) - times_at(legs[..walked], stop)
-    }
-
     ahead = legs[walked..end]
     fingers.push(Finger {
       to: legs[end - 1].to,

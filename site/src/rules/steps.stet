@@ -119,8 +119,6 @@ pub proof fn steeper_grades_allow_as_much(
 proof fn squares_keep_their_order(small: Int, large: Int, factor: Int) {
   require 0 <= small <= large and factor >= 0
   claim small * small * factor <= large * large * factor
-
-  prove small * small <= large * large
 }
 
 pub proof fn steps_can_be_retraced(terrain: Terrain, grade: Grade, from: Point, to: Point) {
@@ -138,7 +136,7 @@ proof fn strides_can_be_retraced(dx: Int, dy: Int) {
   claim is_stride(-dx, -dy)
 
   spec divisor = (-dx).gcd(-dy)
-  prove dx % divisor == 0 and dy % divisor == 0 by { cases divisor }
+  prove dx % divisor == 0 and dy % divisor == 0
 }
 
 pub proof fn trails_can_be_retraced(terrain: Terrain, grade: Grade, trail: [Point]) {

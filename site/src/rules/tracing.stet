@@ -79,16 +79,6 @@ proof fn lines_never_merge(heights: Grid<Height>, level: Height, one: Edge, othe
   claim (onward(heights, level, one) == onward(heights, level, other)) == (one == other)
 }
 
-proof fn entrances_have_their_own_spots(
-  heights: Grid<Height>,
-  level: Height,
-  one: Edge,
-  other: Edge,
-) {
-  require is_entrance(heights, level, one) and is_entrance(heights, level, other)
-  claim (crossing(heights, level, one) == crossing(heights, level, other)) == (one == other)
-}
-
 proof fn a_piece_uses_one_entrance(
   heights: Grid<Height>,
   level: Height,
@@ -103,8 +93,6 @@ proof fn a_piece_uses_one_entrance(
 
   claim uses(heights, level, found, longer, other)
     == uses(heights, level, found, begun, other) + if other == edge { 1 } else { 0 }
-
-  entrances_have_their_own_spots(heights, level, edge, other)
 }
 
 proof fn one_more_piece(
@@ -135,7 +123,6 @@ proof fn one_more_piece(
       is_accounted_for(heights, level, found, traced, longer, first, next, other)
     }
   } by {
-    prove is_accounted_for(heights, level, found, was_traced, begun, first, edge, other)
     lines_never_merge(heights, level, edge, other)
     a_piece_uses_one_entrance(heights, level, found, begun, edge, other)
     a_piece_uses_one_entrance(heights, level, found, begun, edge, onward(heights, level, other))
@@ -173,12 +160,10 @@ proof fn the_sweep_misses_nothing(
   decreases (edge.cell.y + 1, room_in_row(edge))
   claim passes(found, crossing(heights, level, edge)) == 1
 
-  prove is_partway(heights, level, found, traced, [], edge, edge)
   prove is_accounted_for(heights, level, found, traced, [], edge, edge, edge)
 
   if edge.side is not :north {
     next = onward(heights, level, edge)
-    prove is_accounted_for(heights, level, found, traced, [], edge, edge, next)
     if next.side is not :north {
       the_sweep_misses_nothing(heights, level, found, traced, next)
     }

@@ -3,6 +3,7 @@ import ./drawing/captions
 import ./drawing/contour_lines { are_all_contours }
 import ./drawing/paths
 import ./drawing/sheet { Sheet }
+import ./rules/grid { Point }
 import ./rules/itinerary { is_itinerary }
 import ./rules/legs { Leg }
 import ./rules/mountain
@@ -14,7 +15,6 @@ import ./rules/signposts { Signpost }
 import ./rules/steps
 import ./rules/stops { Places, Stop }
 import ./rules/terrain { Terrain }
-import ./rules/grid
 
 // `itinerary` has the outing's legs, and then those of the way back if it's a round trip.
 // `beyond_reach` outlines the land that no trail can get to, but only if a stop has been missed.
@@ -37,7 +37,7 @@ export fn survey(plan: Plan) -> Scene {
     if plan.place_of(stop) is some(place) { result.places.at(stop) == place }
   }
 
-  claim every point: grid.Point { result.terrain.rise(point, result.places.summit) >= 0 }
+  claim every point: Point { result.terrain.rise(point, result.places.summit) >= 0 }
   claim are_all_contours(result.terrain.heights, result.sheet.contours.lines)
   claim is_honest(result.terrain, plan.grade, result.places, result.outing)
   claim marks_just_those_out_of_reach(result)

@@ -6,6 +6,8 @@ import ./reach { is_in_reach }
 import ./steps { Grade, can_step, is_stride, is_walkable, longest_stride }
 import ./terrain { Terrain }
 
+part searching
+
 const headings = all_strides()
 const heading_count = headings.size
 
@@ -24,27 +26,6 @@ fn all_strides() -> List<(Int, Int)> {
   }
 
   strides
-}
-
-spec fn has_strides_before(strides: [(Int, Int)], column: Int, row: Int) -> Bool {
-  every dy in -longest_stride..=longest_stride {
-    every dx in -longest_stride..=longest_stride {
-      if is_stride(dx, dy) and (dy < row or (dy == row and dx < column)) { strides.has((dx, dy)) }
-    }
-  }
-}
-
-spec fn heading_of(from: Point, to: Point) -> Int {
-  headings.find((to.x - from.x, to.y - from.y)) else heading_count
-}
-
-proof fn every_step_has_a_heading(terrain: Terrain, grade: Grade, from: Point, to: Point) {
-  require can_step(terrain, grade, from, to)
-
-  about can_step(terrain, grade, from, to), heading_of(from, to)
-  claim headings.get(heading_of(from, to)) == some((to.x - from.x, to.y - from.y))
-
-  prove headings.has((to.x - from.x, to.y - from.y))
 }
 
 // What a point costs until a trail to it has been found.
@@ -95,54 +76,6 @@ pub fn find_trail(
 }
 
 type Search { costs: Costs, visits: List<Visit>, frontier: Heap<Lead> }
-
-spec fn Search.has_reached(self, point: Point) -> Bool { @costs.by_point.at(point) < unreached }
-
-spec fn Search.area(self, start: Point) -> Grid<Bool> {
-  claim every point: Point { result.at(point) == (point == start or @has_reached(point)) }
-
-  Grid(point => point == start or @has_reached(point))
-}
-
-// The cheapest visit to this point is still to be followed up.
-spec fn Search.is_waiting(self, point: Point) -> Bool {
-  any lead in @frontier.items() {
-    lead.visit < @visits.size
-      and @visits[lead.visit].point == point
-      and @costs.is_cheapest(@visits[lead.visit])
-  }
-}
-
-// Each point that's been reached is either waiting, or has had every step from it tried. So once
-// none is waiting, they make an area with no exit, and the goal is outside it.
-spec fn Search.has_overlooked_nothing(
-  self,
-  terrain: Terrain,
-  grade: Grade,
-  start: Point,
-  goal: Point,
-) -> Bool {
-  every point: Point {
-    if (point == start or @has_reached(point)) and not @is_waiting(point) {
-      point != goal and @has_stepped_from(terrain, grade, point)
-    }
-  }
-}
-
-spec fn Search.has_stepped_from(self, terrain: Terrain, grade: Grade, from: Point) -> Bool {
-  every to: Point {
-    if can_step(terrain, grade, from, to) { @has_reached(to) }
-  }
-}
-
-// Nothing has been lost since then, and each point that's new is waiting.
-spec fn Search.extends(self, earlier: Search) -> Bool {
-  every point: Point {
-    (if earlier.has_reached(point) { @has_reached(point) })
-      and (if earlier.is_waiting(point) { @is_waiting(point) })
-      and (if @has_reached(point) { earlier.has_reached(point) or @is_waiting(point) })
-  }
-}
 
 fn Search.new(take costs: Costs, start: Point) -> Search {
   claim identical(result.costs, costs) and result.is_waiting(start)
@@ -288,10 +221,6 @@ fn Costs.is_worth_trying(self, point: Point, heading: Heading, cost: Cost) -> Bo
   claim if cost < @by_point.at(point) { result }
 
   cost - @hairpin < @by_point.at(point) and cost < @by_point_and_heading[slot(point, heading)]
-}
-
-spec fn Costs.is_cheapest(self, visit: Visit) -> Bool {
-  visit.heading is none or visit.cost <= @by_point.at(visit.point)
 }
 
 fn Costs.is_outdone(self, visit: Visit) -> Bool {

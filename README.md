@@ -22,25 +22,27 @@ It's a page of HTML and SVG, written in Stet. Stet's pages are experimental, and
 
 The mountain is a grid of survey points, 20 m apart. A *step* is a straight line from one point to another that's at most 100 m away, on one of 48 headings. Its *grade* is the rise between its ends over its length on the map. A step also has to stay within 2 m of the ground at each point that it passes, so that it can't leap a gully. That part is only tested.
 
-These are proved for any terrain, of every survey that finishes.
+A stop is *in reach* if a chain of allowed steps leads to it from the trailhead. One on a cliff or in the water never is, even if the trailhead is on the same square.
+
+These are proved for any terrain, of every survey that finishes. The proofs end at the scene that `survey` returns, so all that the views do with it is only tested.
 
 | Rule | Proved | Only tested |
 |-|-|-|
-| **No step exceeds the chosen grade or crosses a cliff.** | Each trail runs from one stop to the next. None of its steps is steeper than the grade, up or down, and none touches a square of cliff or water, even at a corner. | That the way back retraces it, and that the search finds the cheapest trail. |
-| **An unreachable stop is marked as such.** | The lake, the hut and the summit each either get a trail or are listed as missed, and never both. One is only missed if no chain of allowed steps leads to it from the trailhead. | The marks on the page, the reason that's given and the grade that's offered. |
-| **Signpost distances are exact sums of the listed legs.** | Each finger's distance and time are the sums over the legs between its post and the stop that it names. | Measuring a leg, whose length is rounded once, to 10 m. Printing the figures, and that a post names each other stop once. |
-| **Contour lines never cross.** | A traced line is made of straight pieces, and no two different pieces, at levels that are multiples of 20 m, have a place in common. A piece's far end counts as the start of the next. | That the map traces those levels, draws each line once and unchanged, and puts it at the right height. |
+| **No step exceeds the chosen grade or crosses a cliff.** | Each leg runs from one stop to the next, and the way back retraces the way out to the trailhead. In both directions, no step is steeper than the grade, and no part of a trail touches a square of cliff or water, even at a corner. | That the map draws a trail through exactly its points, and that the search finds the cheapest one. |
+| **An unreachable stop is marked as such.** | A stop is listed as missed if and only if it's out of reach. Otherwise the lake, the hut and the summit each get one leg of the way out. The reason for missing one of those is true, and a grade that's offered is the gentlest that gets there. A step on one of the headings is only refused if it's too steep, touches a cliff or water, or fails the 2 m check. | The marks, notices and hatching on the page, and the reason that's given for a bad trailhead. |
+| **Signpost distances are exact sums of the listed legs.** | A leg's distance is the sum of its steps' lengths on the map, each to the nearest centimeter, rounded once to 10 m. The trailhead and each stop that's walked to have one post, which names each of the others once, and nothing else. Each finger's distance and time are the sums over the legs between its post and the stop that it names. | Printing the figures on the posts and in the table. |
+| **Contour lines never cross.** | There's one SVG path for each multiple of 20 m that the land passes through. It's made of closed rings, which pass just once between any two neighboring points on either side of that height. No two of their straight pieces have a place in common, at one height or at two. A piece's far end counts as the start of the next. | That the page shows each path once and unchanged, just where a line falls between two points, and the labels. |
 
-The search isn't proved to succeed. If it missed a stop that's within reach, the page would report an error. Tests compare it with a slow search, and run it on 40 random plans.
+It isn't proved that a survey always finishes, or never panics. Indexes, overflow and the ranges of numbers are checked at run time wherever the compiler can't rule out a fault, and the page would report an error. Tests run it on 40 random plans.
 
-The mountain's shape, the walking times, the totals, the profile and the views are only tested. That gentler grades make more switchbacks is a tendency, and not a rule. The strokes that show a cliff overhang its squares a little, so a trail along its foot may brush them.
+The summit is proved to be the highest point. The mountain's shape, a leg's climb, switchbacks and walking time, the totals and the profile are only tested. That gentler grades make more switchbacks is a tendency, and not a rule. The strokes that show a cliff overhang its squares a little, so a trail along its foot may brush them.
 
 ## The code
 
 All of it is in site/src.
 
-- **rules/** has the mountain, the search and the figures, with their claims. Begin with steps.stet. The proof about contours is nesting.stet.
+- **rules/** has the mountain, the search and the figures, with their claims. Begin with steps.stet. The longer proofs are searching.stet, that the search misses nothing, tracing.stet, that every contour is traced once, and nesting.stet, that they never cross.
 - **drawing/** turns a terrain into SVG paths, and **views/** has the markup and its styles.
-- **scene.stet** works out everything for one plan, as Wasm in a worker. **session.stet** and **hiker.stet** hold the page's state.
+- **scene.stet** works out everything for one plan, as Wasm in a worker, and claims the rules of the whole. **session.stet** and **hiker.stet** hold the page's state.
 
 The page uses Stet's look, icons, toasts, extra/zoomable and extra/data_table. It leaves out extra/undo, since Back already does that job, and widgets/shortcuts, since its only keys belong to whichever marker has the focus. It has no extra/panes, since the map's shape is fixed, and no widgets/tooltips, since the dials and buttons beside the map are labeled in words.

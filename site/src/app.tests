@@ -51,12 +51,14 @@ test "Back returns from another mountain to the one before, whether it was click
   }
 }
 
-test "the copied link has the walk in it" {
+test "the copied link is a whole address, with the walk in it" {
   tab = open("/")
   turn(tab, "Ridges", 2)
   tab.click("Copy a link to this walk")
   expect tab.is_visible("The link is copied.")
-  expect tab.copied()?.ends_with(tab.address()) == true
+  copied = tab.copied() else ""
+  expect copied.starts_with("http") and copied.ends_with(tab.address())
+  expect copied.split('/').list() is [_, "", site, _] and site != ""
 }
 
 test "a damaged link is explained, until the next change replaces it" {

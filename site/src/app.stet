@@ -1,4 +1,6 @@
+import browser
 import icons { Icon }
+import router
 import site
 import widgets/toasts
 import ./views/height_profile { HeightProfile }
@@ -15,7 +17,7 @@ const config = site.Config { wasm: ["site/src/scene"] }
 action copy_link() {
   skip if running
 
-  if await Clipboard.write(Window.address()) {
+  if await Clipboard.write(window.origin + router.url) {
     toasts.show("The link is copied.", kind: :success)
   } else {
     toasts.show("This browser wouldn’t copy it. The link is in the address bar.", kind: :error)

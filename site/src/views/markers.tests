@@ -22,6 +22,12 @@ test "the arrow keys move a stop, and its trail follows" {
   expect end_of_trail(tab, :hut) == "19400,13400"
 }
 
+test "Alt+Left, the keyboard's Back, doesn't move the stop that has the focus" {
+  tab = open("/")
+  tab.press_in("Move the hut", "alt+left")
+  expect end_of_trail(tab, :hut) == "19600,12400"
+}
+
 test "a stop is dragged, and stays where it's dropped" {
   tab = open("/")
   point_at_place(tab, 52.0, 62.0)

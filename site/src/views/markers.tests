@@ -22,10 +22,19 @@ test "the arrow keys move a stop, and its trail follows" {
   expect end_of_trail(tab, :hut) == "19400,13400"
 }
 
-test "Alt+Left, the keyboard's Back, doesn't move the stop that has the focus" {
+test "the browser's shortcuts, such as Alt+Left for Back, move neither a stop nor the map" {
   tab = open("/")
-  tab.press_in("Move the hut", "alt+left")
-  expect end_of_trail(tab, :hut) == "19600,12400"
+  tab.click("Zoom in")
+  test_tabs.wait(1s)
+  before = tab.bounding_box(css("#map")).x
+  for stop in ["trailhead", "lake", "hut"] {
+    for held in ["alt", "meta", "ctrl", "shift+alt"] {
+      for key in ["left", "right", "up", "down"] {
+        tab.press_in("Move the {stop}", "{held}+{key}")
+        expect tab.address() == "/" and tab.bounding_box(css("#map")).x == before
+      }
+    }
+  }
 }
 
 test "a stop is dragged, and stays where it's dropped" {

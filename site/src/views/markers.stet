@@ -85,6 +85,7 @@ view Handle(stop: Stop, place: Point) {
 
   fn press(event: KeyEvent) {
     if event.key == "Escape" { put_back() }
+    if event.alt or event.ctrl or event.meta { return }  // These are the browser's, as Back is.
     (dx, dy) = arrow(event.key) else return
     event.prevent_default()
     event.stop_propagation()

@@ -1,5 +1,5 @@
-import test_tabs
-import ./browsing { open }
+import test_tabs { css }
+import ./browsing { open, open_plan }
 
 with test_tabs
 
@@ -10,4 +10,27 @@ test "Back takes back a nudge from the keyboard, and not the click before it" {
   tab.press_in("Move the hut", "up")
   tab.back()
   expect tab.address() == clicked
+}
+
+test "from the keyboard, Back takes back one press of a button, or one run of a dial or a stop" {
+  set_time_limit(3m)
+  tab = open_plan(Plan { grade: 6 })
+  var changes: List<(Text, Text)> = [(css(".notice:last-child button"), "enter")]
+  for dial in tab.texts(css(".dial > :first-child")) { changes.push((dial, "right right")) }
+  for stop in ["trailhead", "lake", "hut"] { changes.push(("Move the {stop}", "up shift+left")) }
+  for button in ["Walk back the same way", "Another mountain"] {
+    for _ in 0..2 { changes.push((button, "space")) }
+  }
+
+  var history = List<Text>()
+  for (control, keys) in changes {
+    history.push(tab.address())
+    for key in keys.split(' ') { tab.press_in(control, key) }
+    expect history.last() != tab.address()
+  }
+
+  for earlier in reverse history {
+    tab.back()
+    expect tab.address() == earlier
+  }
 }

@@ -16,7 +16,7 @@ It's a page of HTML and SVG, written in Stet. Stet's pages are experimental, and
 - **Drag the trailhead, the lake and the hut.** Escape cancels a drag. The arrow keys move them too, and further with Shift. The walk goes to the lower of the lake and the hut, then to the other, and then to the summit. It can come back the same way.
 - **A stop that's out of reach** turns purple, and the land that you can't get to is hatched. If a steeper grade would get you there, the page offers it.
 - **Point at the height profile** to find that place on the map, or press **Walk it**.
-- The whole plan is in the address, so you can bookmark or share it, and Back undoes the last click or drag.
+- The whole plan is in the address, so you can bookmark or share it, and Back undoes the last click or drag, or the last run of keys on one dial or stop.
 
 ## The rules
 

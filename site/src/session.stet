@@ -15,10 +15,13 @@ pub live is_link_broken = link.read(@code) is none
 pub var scene: Scene? = none
 pub live is_surveying = @scene?.plan != @plan
 
-// Changes with one name share a step of the history until the pointer is next pressed. So a drag is
-// one step, and each new mountain is one too, even from the keyboard.
-pub fn choose(wanted: Plan) {
-  router.step("?plan={link.write(wanted)}", name: "mountain {wanted.shape.seed}")
+// For a button, each of whose presses is a step of the history.
+pub fn choose(wanted: Plan) { router.step("?plan={link.write(wanted)}") }
+
+// For a dial or a stop. Its changes share one step, until another control is used or the pointer is
+// next pressed.
+pub fn adjust(control: Str, wanted: Plan) {
+  router.step("?plan={link.write(wanted)}", name: control)
 }
 
 // A survey is left to finish even if the plan changes, so that the map keeps up with a long drag.

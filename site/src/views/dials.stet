@@ -14,13 +14,13 @@ pub view WalkDials() {
     least={gentlest_grade}
     most={steepest_grade}
     reading="{@plan.grade}%"
-    on.turn={session.choose(Plan { ..@plan, grade: value })}
+    on.turn={session.adjust("grade", Plan { ..@plan, grade: value })}
   />
   <Dial
     label="Sharp turns"
     setting={@plan.dislike}
     reading={turn_words(@plan.dislike)}
-    on.turn={session.choose(Plan { ..@plan, dislike: value })}
+    on.turn={session.adjust("dislike", Plan { ..@plan, dislike: value })}
   />
   <label>
     <input
@@ -39,34 +39,35 @@ pub view MountainDials() {
     label="Height"
     setting={@shape.height}
     reading={height_words(@shape.height)}
-    on.turn={reshape(Shape { ..@shape, height: value })}
+    on.turn={reshape("height", Shape { ..@shape, height: value })}
   />
   <Dial
     label="Ridges"
     setting={@shape.ridges}
     reading={ridge_words(@shape.ridges)}
-    on.turn={reshape(Shape { ..@shape, ridges: value })}
+    on.turn={reshape("ridges", Shape { ..@shape, ridges: value })}
   />
   <Dial
     label="Cliffs"
     setting={@shape.cliffs}
     reading={amount_words(@shape.cliffs)}
-    on.turn={reshape(Shape { ..@shape, cliffs: value })}
+    on.turn={reshape("cliffs", Shape { ..@shape, cliffs: value })}
   />
   <Dial
     label="Loose rock"
     setting={@shape.scree}
     reading={amount_words(@shape.scree)}
-    on.turn={reshape(Shape { ..@shape, scree: value })}
+    on.turn={reshape("scree", Shape { ..@shape, scree: value })}
   />
   <button on.click={raise_another()}><Icon name={icons.dices}/>"Another mountain"</button>
 }
 
 fn raise_another() {
-  reshape(Shape { ..session.plan.shape, seed: Random.below(mountain.seed_count) })
+  shape = Shape { ..session.plan.shape, seed: Random.below(mountain.seed_count) }
+  session.choose(Plan { ..session.plan, shape })
 }
 
-fn reshape(shape: Shape) { session.choose(Plan { ..session.plan, shape }) }
+fn reshape(dial: Str, shape: Shape) { session.adjust(dial, Plan { ..session.plan, shape }) }
 
 view Dial(label: Str, setting: Int, reading: Str, least: Int = 0, most: Int = 10, on.turn: Int) {
   <label class="dial">

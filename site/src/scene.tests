@@ -1,5 +1,5 @@
 import random
-import ./drawing/crossings { find_crossing }
+import ./drawing/crossings { find_crossing, first_crossed }
 import ./rules/grid { Point }
 import ./rules/mountain { Shape }
 import ./rules/steps
@@ -51,6 +51,13 @@ test "no two contours cross on any of these mountains" {
   set_time_limit(2m)
   lines = survey(random_plan(each(0..8))).sheet.contours.lines
   expect lines.size > 10 and find_crossing(lines.map(line => line.path)) is none
+}
+
+test "the first mountain's trails aren't drawn through the strokes of a cliff" {
+  scene = survey(Plan {})
+  for leg in scene.outing.legs {
+    expect first_crossed(scene.sheet.hachures, paths.through(leg.trail)) is none
+  }
 }
 
 test "all three stops can be in one place" {

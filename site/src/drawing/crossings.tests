@@ -2,16 +2,23 @@
 
 pub data Stroke { from: (Int, Int), to: (Int, Int) }
 
-// Each line's strokes, from a path such as "M1,2 3,4M5,6 7,8".
-fn lines_in(path: Str) -> List<List<Stroke>> {
-  path[1..].split('M').list().map(line => {
-    spots = line.split(' ').list().map(pair => {
-      (x, y) = pair.cut(',')
-      (x.to_int() else panic("no x"), y?.to_int() else panic("no y"))
-    })
+// Reads a path such as "M1,2 3,4 5,6M7,8l1,1".
+fn strokes_in(path: Str) -> List<Stroke> {
+  path.split('M').list()[1..].flat_map(line => {
+    (start, relative) = line.cut('l')
+    var spots = start.split(' ').list().map(pair => read_pair(pair))
+    if relative is some(pair) {
+      (dx, dy) = read_pair(pair)
+      spots.push((spots[0].0 + dx, spots[0].1 + dy))
+    }
 
     List.filled_by(spots.size - 1, i => Stroke { from: spots[i], to: spots[i + 1] })
   })
+}
+
+fn read_pair(pair: Str) -> (Int, Int) {
+  (x, y) = pair.cut(',')
+  (x.to_int() else panic("no x"), y?.to_int() else panic("no y"))
 }
 
 fn Stroke.side_of(self, spot: (Int, Int)) -> Int {
@@ -43,8 +50,8 @@ fn tiles_between(a: Int, b: Int) -> List<Int> {
 // Two strokes that cross or touch, in any of these closed paths.
 pub fn find_crossing(paths: [Text]) -> (Stroke, Stroke)? {
   var by_tile = Map<(Int, Int), List<Stroke>>()
-  for line in paths.flat_map(path => lines_in(path)) {
-    for stroke in line {
+  for path in paths {
+    for stroke in strokes_in(path) {
       for x in tiles_between(stroke.from.0, stroke.to.0) {
         for y in tiles_between(stroke.from.1, stroke.to.1) {
           edit nearby = by_tile.get_or_insert((x, y), [])
@@ -61,6 +68,12 @@ pub fn find_crossing(paths: [Text]) -> (Stroke, Stroke)? {
   none
 }
 
+// The first stroke of a path that any stroke of the other crosses or touches.
+pub fn first_crossed(path: Str, other: Str) -> Stroke? {
+  others = strokes_in(other)
+  strokes_in(path).first_where(stroke => others.any(it => meet(stroke, it)))
+}
+
 const square = "M0,0 400,0 400,400 0,400 0,0"
 
 test "a crossing, a touch, a repeat and a figure of eight are all found" {
@@ -74,3 +87,5 @@ test "a crossing, a touch, a repeat and a figure of eight are all found" {
 }
 
 expect find_crossing([square, "M1,1 399,1 399,399 1,1"]) is none
+expect first_crossed("M300,200l200,0", square) == Stroke { from: (300, 200), to: (500, 200) }
+expect first_crossed("M300,200l99,0", square) is none

@@ -53,10 +53,13 @@ test "no two contours cross on any of these mountains" {
   expect lines.size > 10 and find_crossing(lines.map(line => line.path)) is none
 }
 
-test "the first mountain's trails aren't drawn through the strokes of a cliff" {
-  scene = survey(Plan {})
+test "no trail is drawn through a cliff's strokes, its outline or the lake's" {
+  set_time_limit(3m)
+  scene = survey(each([Plan {}] + List.filled_by(16, seed => random_plan(seed))))
   for leg in scene.outing.legs {
-    expect first_crossed(scene.sheet.hachures, paths.through(leg.trail)) is none
+    for symbol in [scene.sheet.hachures, scene.sheet.cliffs, scene.sheet.water] {
+      expect first_crossed(symbol, paths.through(leg.trail)) is none
+    }
   }
 }
 

@@ -30,10 +30,27 @@ pub fn stones(terrain: Terrain) -> Text {
 pub fn hachures(terrain: Terrain) -> Text {
   scatter(terrain, :cliff, 3, (point, spot) => {
     (east, south) = mountain.gradient(terrain.heights, point)
-    bearing = south.atan2(east)
-    (dx, dy) = ((95.0 * bearing.cos()).to_int_clamped(), (95.0 * bearing.sin()).to_int_clamped())
-    "M{spot.x - dx},{spot.y - dy}l{2 * dx},{2 * dy}"
+    hachure = Hachure(point, spot, south.atan2(east))
+    paths.line([hachure.from, hachure.to])
   })
+}
+
+// No trail touches a square of cliff, so none is drawn through a stroke that stays inside one.
+type Hachure { square: Point, from: Spot, to: Spot }
+  claim is_inside(@square, @from) and is_inside(@square, @to)
+
+spec fn is_inside(square: Point, spot: Spot) -> Bool {
+  2 * (spot.x - square.x * cell_size).abs() < cell_size
+    and 2 * (spot.y - square.y * cell_size).abs() < cell_size
+}
+
+fn Hachure.new(square: Point, near: Spot, bearing: F64) -> Hachure {
+  (dx, dy) = ((95.0 * bearing.cos()).to_int_clamped(), (95.0 * bearing.sin()).to_int_clamped())
+  Hachure {
+    square,
+    from: Spot { x: near.x - dx, y: near.y - dy },
+    to: Spot { x: near.x + dx, y: near.y + dy },
+  }
 }
 
 // Each square seeds its own marks, so they stay put while the ground round them changes.

@@ -2,23 +2,16 @@
 
 pub data Stroke { from: (Int, Int), to: (Int, Int) }
 
-// Reads a path such as "M1,2 3,4 5,6M7,8l1,1".
+// Reads a path such as "M1,2 3,4 5,6M7,8 9,9".
 fn strokes_in(path: Str) -> List<Stroke> {
   path.split('M').list()[1..].flat_map(line => {
-    (start, relative) = line.cut('l')
-    var spots = start.split(' ').list().map(pair => read_pair(pair))
-    if relative is some(pair) {
-      (dx, dy) = read_pair(pair)
-      spots.push((spots[0].0 + dx, spots[0].1 + dy))
-    }
+    spots = line.split(' ').list().map(pair => {
+      (x, y) = pair.cut(',')
+      (x.to_int() else panic("no x"), y?.to_int() else panic("no y"))
+    })
 
     List.filled_by(spots.size - 1, i => Stroke { from: spots[i], to: spots[i + 1] })
   })
-}
-
-fn read_pair(pair: Str) -> (Int, Int) {
-  (x, y) = pair.cut(',')
-  (x.to_int() else panic("no x"), y?.to_int() else panic("no y"))
 }
 
 fn Stroke.side_of(self, spot: (Int, Int)) -> Int {
@@ -87,5 +80,5 @@ test "a crossing, a touch, a repeat and a figure of eight are all found" {
 }
 
 expect find_crossing([square, "M1,1 399,1 399,399 1,1"]) is none
-expect first_crossed("M300,200l200,0", square) == Stroke { from: (300, 200), to: (500, 200) }
-expect first_crossed("M300,200l99,0", square) is none
+expect first_crossed("M300,200 500,200", square) == Stroke { from: (300, 200), to: (500, 200) }
+expect first_crossed("M300,200 399,200", square) is none

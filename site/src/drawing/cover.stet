@@ -46,11 +46,14 @@ spec fn is_inside(square: Point, spot: Spot) -> Bool {
 
 fn Hachure.new(square: Point, near: Spot, bearing: F64) -> Hachure {
   (dx, dy) = ((95.0 * bearing.cos()).to_int_clamped(), (95.0 * bearing.sin()).to_int_clamped())
-  Hachure {
-    square,
-    from: Spot { x: near.x - dx, y: near.y - dy },
-    to: Spot { x: near.x + dx, y: near.y + dy },
-  }
+  (x, y) = (with_room(square.x, near.x, dx), with_room(square.y, near.y, dy))
+  Hachure { square, from: Spot { x: x - dx, y: y - dy }, to: Spot { x: x + dx, y: y + dy } }
+}
+
+// Slides a stroke's middle until it has room to reach both ways in its column or row.
+fn with_room(line: Int, middle: Int, reach: Int) -> Int {
+  slack = cell_size / 2 - 1 - reach.abs()
+  middle.clamp(line * cell_size - slack, line * cell_size + slack)
 }
 
 // Each square seeds its own marks, so they stay put while the ground round them changes.

@@ -36,6 +36,12 @@ test "a step doesn't leap a gully or tunnel through a ridge" {
   expect not can_step(land, 6, at(5, 5), at(8, 6))
 }
 
+test "a step doesn't leap a gully that runs almost the same way" {
+  var land = plain()
+  for x in 6..=7 { land.heights.set(at(x, 6), 100_000 - 300) }
+  expect not can_step(land, 6, at(5, 5), at(8, 7))
+}
+
 test "a step goes somewhere, and not far" {
   expect not can_step(plain(), 40, at(5, 5), each(at(5, 5), at(7, 5), at(10, 6)))
 }

@@ -64,7 +64,9 @@ type Grip { pointer: Int, place: Point, x: F64, y: F64 }
 view Handle(stop: Stop, place: Point) {
   var grip: Grip? = none
 
-  fn move_to(target: Point) { session.adjust(stop.name, session.plan.with_stop(stop, target)) }
+  fn move_to(target: Point) {
+    session.adjust(stop.name, session.plan.with_stop(stop, target))
+  }
 
   fn grab(event: PointerEvent) {
     if event.button != 0 or @grip is not none { return }

@@ -20,7 +20,7 @@ It's a page of HTML and SVG, written in Stet. Stet's pages are experimental, and
 
 ## The rules
 
-The mountain is a grid of survey points, 20 m apart. A *step* is a straight line from one point to another that's at most 100 m away, on one of 48 headings. Its *grade* is the rise between its ends over its length on the map. A step also has to stay within 2 m of the ground at each point that it passes, so that it can't leap a gully. That part is only tested.
+The mountain is a grid of survey points, 20 m apart. A *step* is a straight line from one point to another that's at most 100 m away, on one of 48 headings. Its *grade* is the rise between its ends over its length on the map. A step also has to stay within 2 m of the ground wherever it crosses a row or a column of the grid, so that it can't leap a gully. That part is only tested.
 
 A stop is *in reach* if a chain of allowed steps leads to it from the trailhead. One on a cliff or in the water never is, even if the trailhead is on the same square.
 

@@ -71,5 +71,12 @@ proof fn every_step_has_a_heading(terrain: Terrain, grade: Grade, from: Point, t
   about can_step(terrain, grade, from, to), heading_of(from, to)
   claim headings.get(heading_of(from, to)) == some((to.x - from.x, to.y - from.y))
 
-  prove headings.has((to.x - from.x, to.y - from.y))
+  every_stride_is_a_heading(to.x - from.x, to.y - from.y)
+}
+
+proof fn every_stride_is_a_heading(dx: Int, dy: Int) {
+  require is_stride(dx, dy)
+  claim headings.has((dx, dy))
+
+  prove every divisor in 2..=longest_stride { dx % divisor != 0 or dy % divisor != 0 }
 }

@@ -70,23 +70,28 @@ fn touches(from: Point, to: Point, square: Point) -> Bool {
 
 // Without this, a step whose ends are level could leap a gully or tunnel through a ridge.
 fn follows_ground(terrain: Terrain, from: Point, to: Point) -> Bool {
-  claim result == every part in 1..span(from, to) { is_near_ground(terrain, from, to, part) }
+  follows_ground_at_lines(terrain, from, to, (to.x - from.x).abs())
+    and follows_ground_at_lines(terrain, from, to, (to.y - from.y).abs())
+}
 
-  for part in 1..span(from, to) {
-    if not is_near_ground(terrain, from, to, part) { return false }
+// The grid's columns, or else its rows, cut a step into this many equal parts.
+type Parts = Int where 0 <= it < max(grid.columns, grid.rows)
+
+fn follows_ground_at_lines(terrain: Terrain, from: Point, to: Point, parts: Parts) -> Bool {
+  claim result == every part in 1..parts { is_near_ground(terrain, from, to, part, parts) }
+  claim never panics
+
+  for part in 1..parts {
+    if not is_near_ground(terrain, from, to, part, parts) { return false }
   }
 
   true
 }
 
-// The grid lines across a step's longer direction cut it into this many parts.
-fn span(from: Point, to: Point) -> Int { max((to.x - from.x).abs(), (to.y - from.y).abs()) }
-
-fn is_near_ground(terrain: Terrain, from: Point, to: Point, part: Int) -> Bool {
-  require 0 < part < span(from, to)
+fn is_near_ground(terrain: Terrain, from: Point, to: Point, part: Int, parts: Parts) -> Bool {
+  require 0 < part < parts
 
   // This spot is on a grid line, between two points. Everything is multiplied by `parts`.
-  parts = span(from, to)
   (x, y) = (from.x * (parts - part) + to.x * part, from.y * (parts - part) + to.y * part)
   tread = terrain.heights.at(from) * (parts - part) + terrain.heights.at(to) * part
   (ground_height(terrain, x, y, parts) - tread).abs() <= deepest_cut_cm * parts
@@ -126,8 +131,16 @@ pub proof fn steps_can_be_retraced(terrain: Terrain, grade: Grade, from: Point, 
   claim can_step(terrain, grade, to, from)
 
   strides_can_be_retraced(to.x - from.x, to.y - from.y)
-  prove every part in 1..span(to, from) { is_near_ground(terrain, to, from, part) } by {
-    prove is_near_ground(terrain, from, to, span(from, to) - part)
+  ground_is_as_near_backward(terrain, from, to, (to.x - from.x).abs())
+  ground_is_as_near_backward(terrain, from, to, (to.y - from.y).abs())
+}
+
+proof fn ground_is_as_near_backward(terrain: Terrain, from: Point, to: Point, parts: Parts) {
+  require follows_ground_at_lines(terrain, from, to, parts)
+  claim follows_ground_at_lines(terrain, to, from, parts)
+
+  prove every part in 1..parts { is_near_ground(terrain, to, from, part, parts) } by {
+    prove is_near_ground(terrain, from, to, parts - part, parts)
   }
 }
 

@@ -78,10 +78,35 @@ pub fn reachable(terrain: Terrain, grade: Grade, start: Point) -> Grid<Bool> {
       }
     }
 
+    spec before = area
     spread(terrain, grade, from, edit area, edit waiting)
+    proof spreading_stays_in_reach(terrain, grade, start, from, before, area)
   }
 
   area
+}
+
+proof fn spreading_stays_in_reach(
+  terrain: Terrain,
+  grade: Grade,
+  start: Point,
+  from: Point,
+  before: Grid<Bool>,
+  after: Grid<Bool>,
+) {
+  require before.at(from) and every point: Point {
+    if before.at(point) { is_in_reach(terrain, grade, start, point) }
+  }
+
+  require every point: Point {
+    if after.at(point) and not before.at(point) { can_step(terrain, grade, from, point) }
+  }
+
+  claim every point: Point {
+    if after.at(point) { is_in_reach(terrain, grade, start, point) }
+  } by {
+    if not before.at(point) { a_step_joins(terrain, grade, start, from, point) }
+  }
 }
 
 // Adds each point that's one step away, and puts the new ones on the waiting list.

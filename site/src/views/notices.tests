@@ -53,3 +53,14 @@ test "the grade that's offered reaches the summit, and one percent less doesn't"
   turn(tab, "Steepest grade", (tab.value("Steepest grade").to_int() else 0) - 1)
   expect tab.is_visible("The summit is out of reach")
 }
+
+test "she isn't told to move the summit, or to turn down cliffs that aren't there" {
+  (code, advised) = each(
+    ("331209.8.7.2.5-17.10.0-83.14-48.1-97.83", "It’s on a cliff. Turn the cliffs down."),
+    (
+      "7089.3.10.0.9-21.10.0-113.53-150.110-0.69",
+      "There’s no way there, even at 40%. Move a stop.",
+    ),
+  )
+  expect open("/?plan={code}").texts(css(".notice p")) == [advised]
+}

@@ -1,7 +1,7 @@
 // Says which stops are out of reach, and what would help.
-import ../rules/outing { Miss, Obstacle }
+import ../rules/outing { Miss }
 import ../rules/plan { Plan }
-import ../rules/steps { Grade, steepest_grade }
+import ../rules/steps { steepest_grade }
 import ../scene { Scene }
 import ../session
 
@@ -9,15 +9,15 @@ pub view Notices(scene: Scene) {
   <div class="notices" role="status">
     // If there's no way to start, the trailhead's own notice says it all.
     for miss in scene.problems() if miss.obstacle is not :no_start {
-      <Notice miss={miss} grade={scene.plan.grade}/>
+      <Notice miss={miss} plan={scene.plan}/>
     }
   </div>
 }
 
-view Notice(miss: Miss, grade: Grade) {
+view Notice(miss: Miss, plan: Plan) {
   <div class="notice">
     <h3>"The {miss.stop.name} is out of reach"</h3>
-    <p>{advice(miss.obstacle, grade)}</p>
+    <p>{advice(miss, plan)}</p>
     if miss.obstacle is :too_steep(needs) {
       <button class="small" on.click={session.choose(Plan { ..session.plan, grade: needs })}>
         "Allow {needs}% for the {miss.stop.name}"
@@ -26,12 +26,13 @@ view Notice(miss: Miss, grade: Grade) {
   </div>
 }
 
-fn advice(obstacle: Obstacle, grade: Grade) -> Text {
-  match obstacle {
+fn advice(miss: Miss, plan: Plan) -> Text {
+  match miss.obstacle {
     :on_cliff => "It’s on a cliff. Move it off, or turn the cliffs down."
     :under_water => "It’s in the lake. Move it to dry land."
     :no_start => "No trail can leave the trailhead."
-    :too_steep(needs) => "Every way there is steeper than {grade}%. The gentlest needs {needs}%."
+    :too_steep(needs) =>
+      "Every way there is steeper than {plan.grade}%. The gentlest needs {needs}%."
     :cut_off =>
       "There’s no way there, even at {steepest_grade}%. Move a stop, or turn the cliffs down."
   }

@@ -1,7 +1,9 @@
 import test_tabs { css }
 import ../browsing { column, open, open_plan, settle, turn }
 import ../rules/grid { Point }
-import ../rules/mountain
+import ../rules/mountain { Shape }
+import ../rules/outing { Obstacle }
+import ../rules/stops { Stop }
 import ../rules/terrain { Ground }
 
 with test_tabs
@@ -63,4 +65,15 @@ test "she isn't told to move the summit, or to turn down cliffs that aren't ther
     ),
   )
   expect open("/?plan={code}").texts(css(".notice p")) == [advised]
+}
+
+test "a notice only advises what the page lets her do" (obstacle: Obstacle) {
+  for cliffs in [0, 1] {
+    plan = Plan { shape: Shape { ..Plan {}.shape, cliffs } }
+    for stop in Stop.all {
+      words = advice(Miss { stop, obstacle }, plan)
+      if words.contains("Move it") { expect plan.place_of(stop) is not none }
+      if words.contains("the cliffs down") { expect cliffs > 0 or obstacle is :on_cliff }
+    }
+  }
 }

@@ -28,11 +28,15 @@ view Notice(miss: Miss, plan: Plan) {
 
 fn advice(miss: Miss, plan: Plan) -> Text {
   match miss.obstacle {
+    :on_cliff if miss.stop is :summit => "It’s on a cliff. Turn the cliffs down."
     :on_cliff => "It’s on a cliff. Move it off, or turn the cliffs down."
+    :under_water if miss.stop is :summit => "It’s in the lake. Move the lake."
     :under_water => "It’s in the lake. Move it to dry land."
     :no_start => "No trail can leave the trailhead."
     :too_steep(needs) =>
       "Every way there is steeper than {plan.grade}%. The gentlest needs {needs}%."
+    :cut_off if plan.shape.cliffs == 0 =>
+      "There’s no way there, even at {steepest_grade}%. Move a stop."
     :cut_off =>
       "There’s no way there, even at {steepest_grade}%. Move a stop, or turn the cliffs down."
   }

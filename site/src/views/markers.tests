@@ -1,4 +1,4 @@
-import test_tabs { BrowserTab, css }
+import test_tabs { BoundingBox, BrowserTab, css }
 import ../browsing { open, settle }
 
 with test_tabs
@@ -94,4 +94,17 @@ test "a stop that's dragged off the map stays in the corner, and can be picked u
   point_at_place(tab, 51.0, 61.0)
   tab.pointer_up()
   expect end_of_trail(tab, :lake) == "10400,12400"
+}
+
+// This allows half a pixel for rounding.
+fn is_within(inner: BoundingBox, outer: BoundingBox) -> Bool {
+  (left, top) = (inner.x - outer.x, inner.y - outer.y)
+  margins = [left, top, outer.width - inner.width - left, outer.height - inner.height - top]
+  margins.all(margin => margin > -0.5)
+}
+
+test "on a phone, a stop near the map's edge still says that it's out of reach" {
+  tab = open("/?plan=3.10.10.10.4-6.3.0-22.96-52.62-128.104")
+  tab.resize(360, 700)
+  expect is_within(tab.bounding_box(css(".marker-hut i")), tab.bounding_box(css("#map")))
 }

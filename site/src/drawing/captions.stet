@@ -5,11 +5,12 @@ import ../rules/stops { Places, Stop }
 import ../rules/terrain { Terrain }
 
 // Each side's offset is to the middle of the caption, in survey points, on a map of ordinary size.
-pub table Side | dx: Int | dy: Int {
-  right        | 11      | 0
-  left         | -11     | 0
-  above        | 0       | -7
-  below        | 0       | 7
+// Its room is the offset to the caption's far end on the smallest phone.
+pub table Side | dx: Int | dy: Int | room_x: Int | room_y: Int {
+  right        | 11      | 0       | 52          | 0
+  left         | -11     | 0       | -52         | 0
+  above        | 0       | -7      | 0           | -25
+  below        | 0       | 7       | 0           | 25
 }
 
 const half_width = 8
@@ -22,9 +23,9 @@ pub fn arrange(terrain: Terrain, places: Places, legs: [Leg]) -> Map<Stop, Side>
   var sides = Map<Stop, Side>()
   for stop in Stop.all {
     place = places.at(stop)
-    best = Side.all.min_by(
-      side => covered(place, side).sum(point => clutter(terrain, taken, point))
-    ) else :right
+    roomy = Side.all.filter(side => place.moved(side.room_x, side.room_y) is not none)
+    best = roomy.min_by(side => covered(place, side).sum(point => clutter(terrain, taken, point)))
+      else panic("a place is near two edges at most")
     sides[stop] = best
     take_up(edit taken, covered(place, best))
   }

@@ -1,4 +1,12 @@
-.marker { position: absolute; width: 0; height: 0; scale: calc(1 / var(--zoom)) }
+.marker {
+  position: absolute;
+  left: calc(var(--across) * 1%);
+  top: calc(var(--down) * 1%);
+  width: 0;
+  height: 0;
+  scale: calc(1 / var(--zoom));
+}
+
 .marker:focus-within { z-index: 1 }
 
 .handle {
@@ -36,7 +44,12 @@
   pointer-events: none;
 }
 
+/* It's centered on its marker, unless it has to slide to stay on the map, which is 15 by 11. */
 .caption {
+  --unit-x: calc(1cqw * var(--zoom));
+  --unit-y: calc(var(--unit-x) * 11 / 15);
+  --slide-x: clamp(-1 * var(--across) * var(--unit-x), -50%, (100 - var(--across)) * var(--unit-x) - 100%);
+  --slide-y: clamp(-1 * var(--down) * var(--unit-y), -50%, (100 - var(--down)) * var(--unit-y) - 100%);
   position: absolute;
   display: grid;
   padding: 2px 5px;
@@ -48,10 +61,10 @@
 }
 
 .caption b { font-size: 14px }
-.caption-right { left: 17px; translate: 0 -50% }
-.caption-left { right: 17px; translate: 0 -50%; text-align: right }
-.caption-above { bottom: 16px; translate: -50%; text-align: center }
-.caption-below { top: 16px; translate: -50%; text-align: center }
+.caption-right { left: 17px; translate: 0 var(--slide-y) }
+.caption-left { right: 17px; translate: 0 var(--slide-y); text-align: right }
+.caption-above { bottom: 16px; translate: var(--slide-x); text-align: center }
+.caption-below { top: 16px; translate: var(--slide-x); text-align: center }
 
 .marker.missed { --tint: var(--beyond) }
 .missed .handle { border-style: dashed }

@@ -21,8 +21,8 @@ pub view Marker(scene: Scene, stop: Stop, side: Side) {
   <div
     class="marker marker-{stop.name}"
     class.missed={@is_missed}
-    style.left="{percent_across(F64(@place.x))}%"
-    style.top="{percent_down(F64(@place.y))}%"
+    style.--across={percent_across(F64(@place.x))}
+    style.--down={percent_down(F64(@place.y))}
   >
     if stop is :summit { <span class="peak"></span> } else { <Handle stop={stop} place={@place}/> }
     <span class="caption caption-{side.name}">

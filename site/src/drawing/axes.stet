@@ -6,7 +6,8 @@ pub data Axes { length: Int, low: Int, high: Int, height_step: Int }
 
 pub fn Axes.new(profile: Profile) -> Axes {
   heights = profile.positions.map(position => position.height.to_int_clamped())
-  (lowest, highest) = (heights.min() else 0, (heights.max() else 0) + 1)
+  lowest = heights.min() else panic("a profile has positions")
+  highest = (heights.max() else panic("a profile has positions")) + 1
   height_step = round_step(highest - lowest, 4)
   Axes {
     length: profile.end().walked.round().to_int_clamped(),

@@ -96,6 +96,7 @@ proof fn is_passed_twice(one: Stretch, other: Stretch) {
   require one.from() == other.from()
   claim contours.passes(one.rings, one.from()) >= 2
 
+  // Either two rings each pass the spot, or one ring passes it twice.
   (rings, spot) = (one.rings, one.from())
   (first, second) = (min(one.ring, other.ring), max(one.ring, other.ring))
   each_ring_counts(rings, second, spot)
@@ -171,6 +172,7 @@ proof fn spans_its_cell(heights: Grid<Height>, piece: Piece) {
   require is_contour(heights, piece)
   claim is_chord(piece.entrance.cell, start(heights, piece), end(heights, piece))
 
+  // It comes in by one side of the cell, and leaves by another.
   way_out = exit(heights, piece.level, piece.entrance)
   (i, j) = (offset(heights, piece.level, piece.entrance), offset(heights, piece.level, way_out))
   two_sides_make_a_chord(piece.entrance, way_out, i, j)

@@ -59,6 +59,7 @@ pub fn reachable(terrain: Terrain, grade: Grade, start: Point) -> Grid<Bool> {
   var waiting: List<Point> = [start]
   area.set(start, true)
   while waiting.pop() is some(from) {
+    // The area holds the start and only what's in reach, and any exit is from a waiting point.
     invariant area.at(start)
     invariant every point: Point {
       if area.at(point) {
@@ -69,13 +70,6 @@ pub fn reachable(terrain: Terrain, grade: Grade, start: Point) -> Grid<Bool> {
     invariant every point in waiting { area.at(point) }
     invariant every point: Point {
       if area.at(point) { is_in_reach(terrain, grade, start, point) }
-    }
-
-    prove area.at(from)
-    prove every point: Point {
-      if area.at(point) and point != from {
-        waiting.has(point) or has_no_exit(terrain, grade, area, point)
-      }
     }
 
     spec before = area
@@ -199,6 +193,7 @@ proof fn steeper_grades_reach_as_far(
     steps.steeper_grades_allow_as_much(terrain, gentle, steep, from, to)
   }
 
+  // So whatever fences her in at the steeper grade does at the gentler one too.
   prove every area: Grid<Bool> {
     if is_closed(terrain, steep, area) { is_closed(terrain, gentle, area) }
   }

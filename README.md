@@ -11,7 +11,7 @@ It's a page of HTML and SVG, written in Stet. Stet's pages are experimental, and
 
 ## Using it
 
-- **Lower the steepest grade,** and more switchbacks appear. **Sharp turns** says how much further you'd walk to avoid one.
+- **Lower the steepest grade,** and more switchbacks appear. **Sharp turns** says how much further you'd walk to avoid one. A trail also shuns loose rock, and keeps near the straight line between its stops.
 - **Shape the mountain** with the dials for its height, ridges, cliffs and loose rock, or ask for another.
 - **Drag the trailhead, the lake and the hut.** Escape cancels a drag. The arrow keys move them too, and further with Shift. The walk goes to the lower of the lake and the hut, then to the other, and then to the summit. It can come back the same way.
 - **A stop that's out of reach** turns purple, and the land that you can't get to is hatched. If a steeper grade would get you there, the page offers it.
@@ -20,7 +20,7 @@ It's a page of HTML and SVG, written in Stet. Stet's pages are experimental, and
 
 ## The rules
 
-The mountain is a grid of survey points, 20 m apart. A *step* is a straight line from one point to another that's at most 100 m away, on one of 48 headings. Its *grade* is the rise between its ends over its length on the map. A step also has to stay within 2 m of the ground wherever it crosses a row or a column of the grid, so that it can't leap a gully. That part is only tested.
+The mountain is a grid of survey points, 20 m apart. A *step* is a straight line from one point to another that's at most 100 m away, on one of 48 headings. Its *grade* is the rise between its ends over its length on the map. A step also has to stay within 2 m of the ground wherever it crosses a row or a column of the grid, so that it can't leap a gully. That part, and the number of headings, are only tested.
 
 A stop is *in reach* if a chain of allowed steps leads to it from the trailhead. One on a cliff or in the water never is, even if the trailhead is on the same square.
 
@@ -35,7 +35,16 @@ These are proved for any terrain, of every survey that finishes. The proofs end 
 
 It isn't proved that a survey always finishes, or never panics. Indexes, overflow and the ranges of numbers are checked at run time wherever the compiler can't rule out a fault, and the page would report an error. Tests run it on 40 random plans.
 
-The summit is proved to be the highest point. The mountain's shape, a leg's climb, switchbacks and walking time, the totals and the profile are only tested. That gentler grades make more switchbacks is a tendency, and not a rule.
+The summit is proved to be the highest point. The mountain's shape, a leg's climb, switchbacks and walking time, the totals and the profile are only tested.
+
+## Questions for the owner
+
+- **Should the grade hold for the ground under a step too?** It's measured between a step's ends, as if the path were cut or filled by up to 2 m. So 20 m of the bare ground can be steeper, and it reaches 28% on the first mountain's 16% walk. A tighter limit would put more stops out of reach.
+- **Must every gentler grade add switchbacks?** That's a tendency, and not a rule. The first mountain has 112 at 8% and 2 at 40%, but 16 at 15% and 17 at 16%. To make it a rule, the search would sometimes have to pass over the cheapest trail.
+- **Should a trail keep near the straight line?** The spec only weighs distance against turns. The surcharge for straying makes a trail zigzag up one face, so another trail may be shorter and have fewer switchbacks too.
+- **Should a zoomed map follow the keyboard?** A stop that has the focus can be outside the frame, until the map is panned or zoomed out.
+- **Should a canceled drag leave the history alone?** It leaves a step, so the next Back changes nothing.
+- **Should a link have a check digit?** One that loses only its last digit or two can still be read, with the hut somewhere else.
 
 ## The code
 

@@ -28,7 +28,7 @@ These are proved for any terrain, of every survey that finishes. The proofs end 
 
 | Rule | Proved | Only tested |
 |-|-|-|
-| **No step exceeds the chosen grade or crosses a cliff.** | Each leg runs from one stop to the next, and the way back retraces the way out to the trailhead. In both directions, no step is steeper than the grade, and no part of a trail touches a square of cliff or water, even at a corner. Each stroke of a cliff's symbol has both ends inside its own square. | That the map draws a trail through exactly its points, that its center line crosses no symbol for a cliff or the lake, and that the search finds the cheapest one. |
+| **No step exceeds the chosen grade or crosses a cliff.** | Each leg runs from one stop to the next, and the way back retraces the way out to the trailhead. In both directions, no step is steeper than the grade, and no part of a trail touches a square of cliff or water, even at a corner. A stroke that's made for a square of cliff lies inside that square. | That the map draws a trail through exactly its points, that its center line crosses none of the strokes and outlines that are drawn for cliffs and the lake, and that the search finds the cheapest one. |
 | **An unreachable stop is marked as such.** | A stop is listed as missed if and only if it's out of reach. Otherwise the lake, the hut and the summit each get one leg of the way out. The reason for missing one of those is true, and a grade that's offered is the gentlest that gets there. A step on one of the headings is only refused if it's too steep, touches a cliff or water, or fails the 2 m check. | The marks, notices and hatching on the page, and the reason that's given for a bad trailhead. |
 | **Signpost distances are exact sums of the listed legs.** | A leg's distance is the sum of its steps' lengths on the map, each to the nearest centimeter, rounded once to 10 m. The trailhead and each stop that's walked to have one post, which names each of the others once, and nothing else. Each finger's distance and time are the sums over the legs between its post and the stop that it names. | Printing the figures on the posts and in the table. |
 | **Contour lines never cross.** | There's one SVG path for each multiple of 20 m that the land passes through. It's made of closed rings, which pass just once between any two neighboring points on either side of that height. No two of their straight pieces have a place in common, at one height or at two. A piece's far end counts as the start of the next. | That the page shows each path once and unchanged, just where a line falls between two points, and the labels. |

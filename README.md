@@ -13,16 +13,31 @@ It's a page of HTML and SVG, written in Stet. Stet's pages are experimental, and
 
 - **Lower the steepest grade,** and more switchbacks appear. **Sharp turns** says how much further you'd walk to avoid one. A trail also shuns loose rock, and keeps near the straight line between its stops.
 - **Shape the mountain** with the dials for its height, ridges, cliffs and loose rock, or ask for another.
-- **Drag the trailhead, the lake and the hut.** Escape cancels a drag. The arrow keys move them too, and further with Shift. The walk goes to the lower of the lake and the hut, then to the other, and then to the summit. It can come back the same way.
+- **Drag the trailhead, the lake and the hut.** Escape cancels a drag. The arrow keys move them too, and further with Shift.
+- **Choose the stops** under "Your walk". Untick one to skip it. To move one, drag it, or press its handle and then use the arrow keys or tap its new place.
+- **Choose the ending:** one way, back the same way, or back the direct way.
+- **Point at a finger or a row of the table,** or Tab to it, to pick out its legs on the map. A click, a tap or Enter keeps them picked out, until it's repeated or the plan changes.
 - **A stop that's out of reach** turns purple, and the land that you can't get to is hatched. If a steeper grade would get you there, the page offers it.
 - **Point at the height profile** to find that place on the map, or press **Walk it**.
-- The whole plan is in the address, so you can bookmark or share it, and Back undoes the last click or drag, or the last run of keys on one dial or stop.
+- The whole plan is in the address, so you can bookmark or share it, and Back undoes the last choice, click or drag, or the last run of keys on one dial or stop.
 
 ## The rules
 
-The mountain is a grid of survey points, 20 m apart. A *step* is a straight line from one point to another that's at most 100 m away, on one of 48 headings. Its *grade* is the rise between its ends over its length on the map. A step also has to stay within 2 m of the ground wherever it crosses a row or a column of the grid, so that it can't leap a gully. That part, and the number of headings, are only tested.
+The mountain is a grid of survey points, 20 m apart. A *step* is a straight line from one point to another that's at most 100 m away, on one of 48 headings. Its *grade* is the rise between its ends over its length on the map, as on a built path. So the bare ground under it can be steeper, and reaches 28% on the first mountain's 16% walk. A step also has to stay within 2 m of the ground wherever it crosses a row or a column of the grid, so that it can't leap a gully. That part, and the number of headings, are only tested.
 
 A stop is *in reach* if a chain of allowed steps leads to it from the trailhead. One on a cliff or in the water never is, even if the trailhead is on the same square.
+
+**Trails** keep near the straight line between their stops, so another trail may be shorter and have fewer switchbacks too. More switchbacks at gentler grades is a tendency: the first mountain has 112 at 8% and 2 at 40%, but 16 at 15% and 17 at 16%.
+
+**The route** goes to the chosen stops that are in reach. The automatic order is the lower of the lake and the hut, then the other, and then the summit. Once you move a stop, the order is yours until you press "Automatic order". Any stop but the last one left can be skipped. It keeps its place in the list and on the map, and never changes the land. It has no leg, post, finger or mark on the profile. If it's out of reach its marker says so, but it causes no notice or hatching.
+
+**The direct way** adds one leg, from the last stop reached to the trailhead, if any stop is reached. It's found as any other leg is, and may share ground with the way out.
+
+**A finger** follows the way out, onward or back. The direct way makes the legs a ring, and each finger then takes the shorter way round by the listed distances, or goes with the walk on a tie. It names its legs, lowest first, and its time is for the direction in which it sends you.
+
+**The map** gives each leg that's drawn a number and an arrow, clear of the markers wherever there's room. A leg of no length isn't drawn. Nor is the same way back, so picking out one of its legs shows its number and arrow on the trail that it retraces.
+
+**A link** from before there were routes opens the same walk. One that names a stop twice, or skips all three, is damaged.
 
 These are proved for any terrain, of every survey that finishes. The proofs end at the scene that `survey` returns, so all that the views do with it is only tested.
 
@@ -37,14 +52,11 @@ It isn't proved that a survey always finishes, or never panics. Indexes, overflo
 
 The summit is proved to be the highest point. The mountain's shape, a leg's climb, switchbacks and walking time, the totals and the profile are only tested.
 
-## Questions for the owner
+## Limits
 
-- **Should the grade hold for the ground under a step too?** It's measured between a step's ends, as if the path were cut or filled by up to 2 m. So 20 m of the bare ground can be steeper, and it reaches 28% on the first mountain's 16% walk. A tighter limit would put more stops out of reach.
-- **Must every gentler grade add switchbacks?** That's a tendency, and not a rule. The first mountain has 112 at 8% and 2 at 40%, but 16 at 15% and 17 at 16%. To make it a rule, the search would sometimes have to pass over the cheapest trail.
-- **Should a trail keep near the straight line?** The spec only weighs distance against turns. The surcharge for straying makes a trail zigzag up one face, so another trail may be shorter and have fewer switchbacks too.
-- **Should a zoomed map follow the keyboard?** A stop that has the focus can be outside the frame, until the map is panned or zoomed out.
-- **Should a canceled drag leave the history alone?** It leaves a step, so the next Back changes nothing.
-- **Should a link have a check digit?** One that loses only its last digit or two can still be read, with the hut somewhere else.
+- A zoomed map doesn't follow the keyboard. A stop that has the focus can be outside the frame, until the map is panned or zoomed out.
+- A canceled drag of a marker leaves a step in the history, so the next Back changes nothing.
+- A link has no check digit. One that loses only its last digit or two can still be read, with the hut somewhere else.
 
 ## The code
 

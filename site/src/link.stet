@@ -1,30 +1,60 @@
-// Writes a plan as a row of numbers for the page's address, and reads it back.
+// Writes a plan as a row of numbers for the page's address, and reads it back. Any route but the
+// usual one adds a part in words, which comes before the places so that it can't be cut off unseen.
 import ./rules/effort { Dislike }
 import ./rules/grid { Column, Point, Row }
 import ./rules/mountain { Dial, Seed, Shape }
 import ./rules/plan { Plan }
+import ./rules/route { Order, Route, lake_first }
 import ./rules/steps { Grade }
+import ./rules/stops { Stop }
 
 pub fn write(plan: Plan) -> Text {
   shape = plan.shape
   dials = "{shape.seed}.{shape.height}.{shape.ridges}.{shape.cliffs}.{shape.scree}"
   walk = "{plan.grade}.{plan.dislike}.{if plan.is_round_trip { 1 } else { 0 }}"
   places = [plan.trailhead, plan.lake, plan.hut].map(point => "{point.x}.{point.y}")
-  "{dials}-{walk}-{places.join("-")}"
+  route = if plan.route == Route {} { "" } else { "-{write_route(plan.route)}" }
+  "{dials}-{walk}{route}-{places.join("-")}"
+}
+
+// Her own order looks like "summit.nohut.lake", and the automatic one like
+// "auto.lake.nohut.summit".
+fn write_route(route: Route) -> Text {
+  stops = (route.own_order else lake_first).stops()
+  words = stops.map(stop => "{if route.skips(stop) { "no" } else { "" }}{stop.name}")
+  "{if route.own_order is none { "auto." } else { "" }}{words.join(".")}"
 }
 
 pub fn read(code: Str) -> Plan? {
-  [dials, walk, trailhead, lake, hut] = code.split('-').list() else return none
+  var parts = code.split('-').list()
+  route = if parts.size == 6 { try read_route(parts.remove(2)) } else { Route {} }
+  [dials, walk, trailhead, lake, hut] = parts else return none
   [grade, dislike, round_trip] = (try numbers(walk)) else return none
   Plan {
     shape: try read_shape(dials),
     grade: try Grade.of(grade),
     dislike: try Dislike.of(dislike),
+    route,
     is_round_trip: round_trip != 0,
     trailhead: try read_point(trailhead),
     lake: try read_point(lake),
     hut: try read_point(hut),
   }
+}
+
+fn read_route(code: Str) -> Route? {
+  automatic = code.strip_prefix("auto.")
+  var route = Route {}, stops = List<Stop>()
+  for word in (automatic else code).split('.') {
+    skipped = word.strip_prefix("no")
+    stop = try Stop.from_name(skipped else word)
+    stops.push(stop)
+    if skipped is not none { route = try route.toggled(stop) }
+  }
+
+  order = try Order.of(stops)
+  if automatic is none { route.own_order = order }
+  route
 }
 
 fn read_shape(code: Str) -> Shape? {
@@ -56,4 +86,35 @@ test "a code that's cut short or out of range is refused" {
   expect read(
     each("", good[..20], good + ".1", good.replace("-33.", "-41."), good.replace("150", "151"))
   ) is none
+}
+
+fn with_route(words: Str) -> Text { "3.5.6.5.4-16.3.0-{words}-22.96-52.62-98.62" }
+
+test "a route is read from its words, and the usual one needs none" {
+  expect write(Plan {}) == "3.5.6.5.4-16.3.0-22.96-52.62-98.62"
+  expect read(with_route("auto.lake.nohut.summit"))?.route == Route { skips_hut: true }
+  expect read(with_route("nosummit.hut.lake"))?.route
+    == Route { own_order: Order.of([:summit, :hut, :lake]), skips_summit: true }
+}
+
+test "a route that names a stop twice, leaves one out or skips all three is refused" {
+  words = each(
+    "lake.lake.summit",
+    "lake.nolake.summit",
+    "nohut.nohut.summit",
+    "lake.hut.summit.hut",
+    "nolake.nohut.nosummit",
+    "lake.hut",
+    "lake.hut.trailhead",
+    "lake.hut.top",
+    "",
+  )
+  expect read(with_route(each("", "auto.") + words)) is none
+}
+
+test "a link that's cut short is never read as another route" {
+  code = with_route("summit.nohut.lake")
+  for size in 0..code.size {
+    if read(code[..size]) is some(plan) { expect plan.route == read(code)?.route }
+  }
 }

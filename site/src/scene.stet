@@ -17,7 +17,7 @@ import ./rules/stops { Places, Stop }
 import ./rules/terrain { Terrain }
 
 // `itinerary` has the outing's legs, and then those of the way back if it's a round trip.
-// `beyond_reach` outlines the land that no trail can get to, but only if a stop has been missed.
+// `beyond_reach` outlines the land that no trail can get to, but only if a chosen stop is there.
 pub data Scene {
   plan: Plan,
   terrain: Terrain,
@@ -39,7 +39,7 @@ export fn survey(plan: Plan) -> Scene {
 
   claim every point: Point { result.terrain.rise(point, result.places.summit) >= 0 }
   claim are_all_contours(result.terrain.heights, result.sheet.contours.lines)
-  claim is_honest(result.terrain, plan.grade, result.places, result.outing)
+  claim is_honest(result.terrain, plan.grade, result.places, plan.route, result.outing)
   claim marks_just_those_out_of_reach(result)
   claim signposts.are_exact(result.outing.legs, result.signposts) and signs_each_stop_once(result)
   claim is_itinerary(result.outing.legs, plan.is_round_trip, result.itinerary)
@@ -58,7 +58,7 @@ export fn survey(plan: Plan) -> Scene {
     summit: terrain.summit(),
   }
 
-  outing = Outing(terrain, plan.grade, plan.dislike, places)
+  outing = Outing(terrain, plan.grade, plan.dislike, places, plan.route)
   walk = itinerary.of(outing.legs, plan.is_round_trip)
   proof itinerary.keeps_the_rules(
     terrain, plan.grade, places, outing.legs, plan.is_round_trip, walk,
@@ -67,12 +67,13 @@ export fn survey(plan: Plan) -> Scene {
     steps.walkable_trails_are_safe(terrain, plan.grade, leg.trail)
   }
 
+  is_thwarted = outing.misses.any(miss => not plan.route.skips(miss.stop))
   scene = Scene {
     signposts: signposts.along(outing.legs),
     profile: profile.unroll(terrain, walk),
     sheet: Sheet(terrain, plan.shape.seed),
     captions: captions.arrange(terrain, places, outing.legs),
-    beyond_reach: if outing.misses.is_empty() { "" } else { outline_beyond_reach(terrain, plan) },
+    beyond_reach: if is_thwarted { outline_beyond_reach(terrain, plan) } else { "" },
     plan,
     terrain,
     places,
@@ -90,12 +91,17 @@ fn outline_beyond_reach(terrain: Terrain, plan: Plan) -> Text {
 }
 
 // The stops that were missed, after the trailhead itself if nobody could stand there.
-pub fn Scene.problems(self) -> List<Miss> {
+fn Scene.misses(self) -> List<Miss> {
   obstacle = bad_footing(@terrain, @places.trailhead) else return @outing.misses
   [Miss { stop: :trailhead, obstacle }] + @outing.misses
 }
 
-pub fn Scene.is_missed(self, stop: Stop) -> Bool { @problems().any(miss => miss.stop == stop) }
+// It's no problem that a stop is out of reach if she doesn't want to go there.
+pub fn Scene.problems(self) -> List<Miss> {
+  @misses().filter(miss => not @plan.route.skips(miss.stop))
+}
+
+pub fn Scene.is_missed(self, stop: Stop) -> Bool { @misses().any(miss => miss.stop == stop) }
 
 // The rest of this file is for the claims of `survey`.
 
@@ -111,10 +117,16 @@ spec fn marks_just_those_out_of_reach(scene: Scene) -> Bool {
 }
 
 // Each stop on the walk has one post, and one finger on each of the other posts. A stop that's
-// missed has neither.
+// missed or skipped has neither.
 spec fn signs_each_stop_once(scene: Scene) -> Bool {
   every stop: Stop {
-    expected = if stop is :trailhead or not scene.is_missed(stop) { 1 } else { 0 }
+    expected = if stop is :trailhead
+        or not (scene.is_missed(stop) or scene.plan.route.skips(stop)) {
+      1
+    } else {
+      0
+    }
+
     scene.signposts.count(post => post.at == stop) == expected and every post in scene.signposts {
       post.fingers.count(finger => finger.to == stop) == if post.at == stop { 0 } else { expected }
     }
@@ -122,7 +134,7 @@ spec fn signs_each_stop_once(scene: Scene) -> Bool {
 }
 
 proof fn is_walked_to_or_marked(scene: Scene, stop: Stop) {
-  require is_honest(scene.terrain, scene.plan.grade, scene.places, scene.outing)
+  require is_honest(scene.terrain, scene.plan.grade, scene.places, scene.plan.route, scene.outing)
   claim scene.is_missed(stop) != reach.is_in_reach(
     scene.terrain,
     scene.plan.grade,
@@ -130,11 +142,15 @@ proof fn is_walked_to_or_marked(scene: Scene, stop: Stop) {
     scene.places.at(stop),
   )
   claim scene.outing.legs.count(leg => leg.to == stop)
-    == if stop is :trailhead or scene.is_missed(stop) { 0 } else { 1 }
+    == if stop is :trailhead or scene.is_missed(stop) or scene.plan.route.skips(stop) {
+      0
+    } else {
+      1
+    }
 }
 
 proof fn marks_and_signs_follow_the_outing(scene: Scene) {
-  require is_honest(scene.terrain, scene.plan.grade, scene.places, scene.outing)
+  require is_honest(scene.terrain, scene.plan.grade, scene.places, scene.plan.route, scene.outing)
   require signposts.are_complete(scene.outing.legs, scene.signposts)
   claim marks_just_those_out_of_reach(scene) and signs_each_stop_once(scene)
 

@@ -1,8 +1,9 @@
 // Joins the stops into one walk, and accounts for any that it has to leave out.
 import ./effort { Dislike }
-import ./grid { Grid, Point }
+import ./grid { Point }
 import ./legs { Leg }
 import ./reach { is_in_reach }
+import ./route { Route }
 import ./search
 import ./steps { Grade, is_walkable }
 import ./stops { Places, Stop }
@@ -10,6 +11,8 @@ import ./terrain { Terrain }
 
 pub type Obstacle = on_cliff | under_water | no_start | too_steep(needs: Grade) | cut_off
 pub data Miss { key stop: Stop, obstacle: Obstacle }
+
+// `misses` has every stop that's out of reach, even if it's skipped.
 pub data Outing { legs: List<Leg>, misses: List<Miss> }
 
 pub spec fn is_sound(terrain: Terrain, grade: Grade, places: Places, leg: Leg) -> Bool {
@@ -26,88 +29,96 @@ pub spec fn is_chain(legs: [Leg]) -> Bool {
   }
 }
 
-// How many times a stop is walked to or listed as missed.
-spec fn Outing.mentions(self, stop: Stop) -> Int {
-  @legs.count(leg => leg.to == stop) + @misses.count(miss => miss.stop == stop)
+// Whether the way out should have a leg to this stop.
+pub spec fn is_due(
+  terrain: Terrain,
+  grade: Grade,
+  places: Places,
+  route: Route,
+  stop: Stop,
+) -> Bool {
+  stop is not :trailhead
+    and not route.skips(stop)
+    and is_in_reach(terrain, grade, places.trailhead, places.at(stop))
 }
 
-// Each stop after the trailhead is either walked to or missed, just once, and is missed just if
-// it's out of reach. The reason that's given is true.
-pub spec fn is_honest(terrain: Terrain, grade: Grade, places: Places, outing: Outing) -> Bool {
+// The legs go to just the chosen stops that are in reach, once each and in order. A stop is missed
+// just if it's out of reach, and the reason that's given is true.
+pub spec fn is_honest(
+  terrain: Terrain,
+  grade: Grade,
+  places: Places,
+  route: Route,
+  outing: Outing,
+) -> Bool {
   is_chain(outing.legs)
     and (every leg in outing.legs { is_sound(terrain, grade, places, leg) })
+    and outing.legs.map(leg => leg.to) == route.order(terrain, places)
+      .stops()
+      .filter(stop => is_due(terrain, grade, places, route, stop))
     and (every stop: Stop {
-      outing.mentions(stop) == if stop is :trailhead { 0 } else { 1 }
+      outing.legs.count(leg => leg.to == stop)
+        == if is_due(terrain, grade, places, route, stop) { 1 } else { 0 }
     })
-    and (every leg in outing.legs {
-      is_in_reach(terrain, grade, places.trailhead, places.at(leg.to))
+    and (every stop: Stop {
+      is_reached = is_in_reach(terrain, grade, places.trailhead, places.at(stop))
+      outing.misses.count(miss => miss.stop == stop)
+        == if stop is :trailhead or is_reached { 0 } else { 1 }
     })
     and (every miss in outing.misses {
-      not is_in_reach(terrain, grade, places.trailhead, places.at(miss.stop))
-        and is_the_reason(terrain, places.trailhead, places.at(miss.stop), miss.obstacle)
+      is_the_reason(terrain, places.trailhead, places.at(miss.stop), miss.obstacle)
     })
 }
 
-pub fn Outing.new(terrain: Terrain, grade: Grade, dislike: Dislike, places: Places) -> Outing {
-  claim is_honest(terrain, grade, places, result)
+pub fn Outing.new(
+  terrain: Terrain,
+  grade: Grade,
+  dislike: Dislike,
+  places: Places,
+  route: Route,
+) -> Outing {
+  claim is_honest(terrain, grade, places, route, result)
 
   area = reach.reachable(terrain, grade, places.trailhead)
   var outing = Outing { legs: [], misses: [] }
   var from = Stop.trailhead
-  order = visiting_order(terrain, places)
-  for done, to in order {
+  order = route.order(terrain, places).stops()
+  for to in order {
     invariant from == (outing.legs.last()?.to else Stop.trailhead)
-    invariant every stop: Stop { outing.mentions(stop) == order[..done].count_of(stop) }
 
-    if find_leg(terrain, grade, dislike, places, area, from, to) is some(leg) {
-      outing.legs.push(leg)
-      from = to
-    } else {
+    if not area.at(places.at(to)) {
       outing.misses.push(Miss {
         stop: to,
         obstacle: obstacle(terrain, grade, places.trailhead, places.at(to)),
       })
+    } else if not route.skips(to) {
+      outing.legs.push(find_leg(terrain, grade, dislike, places, from, to))
+      from = to
     }
   }
 
   outing
 }
 
-fn find_leg(
+pub fn find_leg(
   terrain: Terrain,
   grade: Grade,
   dislike: Dislike,
   places: Places,
-  area: Grid<Bool>,
   from: Stop,
   to: Stop,
-) -> Leg? {
-  proved require reach.is_all_in_reach(terrain, grade, places.trailhead, area)
-  proved require from is :trailhead or area.at(places.at(from))
-  claim (result is not none) == area.at(places.at(to))
-  claim if result is some(leg) {
-    leg.from == from and leg.to == to and is_sound(terrain, grade, places, leg)
-  }
+) -> Leg {
+  proved require is_in_reach(terrain, grade, places.trailhead, places.at(from))
+  proved require is_in_reach(terrain, grade, places.trailhead, places.at(to))
+  claim result.from == from and result.to == to and is_sound(terrain, grade, places, result)
 
   (start, goal) = (places.at(from), places.at(to))
-  if not area.at(goal) { return none }  // This spares a long search that's bound to fail.
+  trail = search.find_trail(terrain, grade, dislike, start, goal)
 
-  // The search can't fail now, since at worst she could go back by way of the trailhead.
+  // The search can't fail, since at worst she could go back by way of the trailhead.
   proof reach.places_in_reach_are_joined(terrain, grade, places.trailhead, start, goal)
-  Leg(terrain, from, to, try search.find_trail(terrain, grade, dislike, start, goal))
-}
-
-// Taking the lower stop first saves climbing the same slope twice.
-fn visiting_order(terrain: Terrain, places: Places) -> [Stop; 3] {
-  claim every stop: Stop {
-    result.count_of(stop) == if stop is :trailhead { 0 } else { 1 }
-  }
-
-  if terrain.rise(places.lake, places.hut) >= 0 {
-    [:lake, :hut, :summit]
-  } else {
-    [:hut, :lake, :summit]
-  }
+  prove trail is not none
+  Leg(terrain, from, to, trail else panic("both stops are in reach"))
 }
 
 // Why nobody can stand at a point, if that's so.

@@ -2,6 +2,7 @@
 import ./effort { Dislike }
 import ./grid { Point }
 import ./mountain { Shape }
+import ./route { Route }
 import ./steps { Grade }
 import ./stops { Stop }
 
@@ -9,6 +10,7 @@ pub data Plan {
   shape: Shape = Shape { seed: 3, height: 5, ridges: 6, cliffs: 5, scree: 4 },
   grade: Grade = 16,
   dislike: Dislike = 3,
+  route: Route = Route {},
   is_round_trip: Bool = false,
   trailhead: Point = Point { x: 22, y: 96 },
   lake: Point = Point { x: 52, y: 62 },

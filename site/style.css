@@ -19,9 +19,9 @@
 }
 
 .marker-trailhead, .stop-trailhead { --tint: #2f6b3a }
-.marker-lake, .stop-lake { --tint: #1f6c9c }
-.marker-hut, .stop-hut { --tint: #8a4518 }
-.marker-summit, .stop-summit { --tint: var(--ink) }
+.marker-lake, .stop-lake, .choice-lake { --tint: #1f6c9c }
+.marker-hut, .stop-hut, .choice-hut { --tint: #8a4518 }
+.marker-summit, .stop-summit, .choice-summit { --tint: var(--ink) }
 
 /* She's drawn on both the map and the profile. */
 .hiker {
@@ -76,8 +76,8 @@ h2 { margin: 0; font-size: 0.8rem; letter-spacing: 0.12em; text-transform: upper
 .waiting { grid-area: atlas; place-items: center; aspect-ratio: 15 / 11; background: var(--paper) }
 
 .controls h2:not(:first-child) { margin-top: 0.6rem }
-.controls button, .profile button, .notice button { border: 1px solid #b9ad91; background: var(--paper) }
-:is(.controls, .profile, .notice) button:hover { background: white; border-color: var(--ink) }
+:is(.controls, .profile, .notice) button:not(.sortable-handle) { border: 1px solid #b9ad91; background: var(--paper) }
+:is(.controls, .profile, .notice) button:not(.sortable-handle):hover { background: white; border-color: var(--ink) }
 
 .surveying { cursor: progress }
 

@@ -41,3 +41,9 @@ pub fn pairs(path: Str) -> List<(F64, F64)> {
 pub fn column(tab: BrowserTab, number: Int) -> List<Text> {
   tab.texts(css(".logbook tbody tr > :nth-child({number})"))
 }
+
+// The distance and the time of the whole walk.
+pub fn totals(tab: BrowserTab) -> (Text, Text) {
+  figures = tab.texts(css(".totals dd"))
+  (figures[0], figures[2])
+}

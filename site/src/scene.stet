@@ -72,7 +72,7 @@ export fn survey(plan: Plan) -> Scene {
     signposts: signposts.along(outing.legs),
     profile: profile.unroll(terrain, walk),
     sheet: Sheet(terrain, plan.shape.seed),
-    captions: captions.arrange(terrain, places, outing.legs),
+    captions: captions.arrange(terrain, places, plan.route, outing.legs),
     beyond_reach: if is_thwarted { outline_beyond_reach(terrain, plan) } else { "" },
     plan,
     terrain,

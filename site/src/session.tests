@@ -18,7 +18,7 @@ test "from the keyboard, Back takes back one press of a button, or one run of a 
   var changes: List<(Text, Text)> = [(css(".notice:last-child button"), "enter")]
   for dial in tab.texts(css(".dial > :first-child")) { changes.push((dial, "right right")) }
   for stop in ["trailhead", "lake", "hut"] { changes.push(("Move the {stop}", "up shift+left")) }
-  for button in ["Walk back the same way", "Another mountain"] {
+  for button in ["Walk back the same way", "Visit the hut", "Another mountain"] {
     for _ in 0..2 { changes.push((button, "space")) }
   }
 

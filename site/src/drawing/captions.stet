@@ -1,6 +1,7 @@
 // Puts each stop's name where it hides the least.
 import ../rules/grid { Point }
 import ../rules/legs { Leg }
+import ../rules/route { Route }
 import ../rules/stops { Places, Stop }
 import ../rules/terrain { Terrain }
 
@@ -16,14 +17,20 @@ pub table Side | dx: Int | dy: Int | room_x: Int | room_y: Int {
 const half_width = 8
 const half_height = 3
 
-pub fn arrange(terrain: Terrain, places: Places, legs: [Leg]) -> Map<Stop, Side> {
+// The word "skipped" makes a caption this much taller, on the smallest phone.
+const skipped_line = 7
+
+pub fn arrange(terrain: Terrain, places: Places, route: Route, legs: [Leg]) -> Map<Stop, Side> {
   var taken = Set.of(legs.flat_map(leg => leg.trail))
   for stop in Stop.all { take_up(edit taken, patch(places.at(stop), 0, 0, 2, 2)) }
 
   var sides = Map<Stop, Side>()
   for stop in Stop.all {
     place = places.at(stop)
-    roomy = Side.all.filter(side => place.moved(side.room_x, side.room_y) is not none)
+    extra = if route.skips(stop) { skipped_line } else { 0 }
+    roomy = Side.all.filter(
+      side => place.moved(side.room_x, side.room_y + side.dy.clamp(-1, 1) * extra) is not none
+    )
     best = roomy.min_by(side => covered(place, side).sum(point => clutter(terrain, taken, point)))
       else panic("a place is near two edges at most")
     sides[stop] = best

@@ -59,7 +59,7 @@ pub view LegTable(legs: [Leg]) {
     class="leg-table"
     table={@table}
     label="Legs of the walk"
-    empty="There are no legs, since no stop is within reach."
+    empty="There are no legs, since none of the chosen stops is within reach."
   />
   <p class="pace">
     "Times allow 15 minutes a kilometer, plus 10 for each 100 m up and 3 for each 100 m down, and "

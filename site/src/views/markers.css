@@ -70,6 +70,11 @@
 .missed .handle { border-style: dashed }
 .missed .caption { background: var(--beyond); color: white }
 
+/* The words fade less than the symbol, since they still have to be read. */
+.skipped :is(.handle, .peak) { opacity: 0.5 }
+.skipped .handle:focus-visible { opacity: 1 }
+.skipped .caption { opacity: 0.75 }
+
 @media (width < 40rem) {
   .handle { width: 24px; height: 24px; font-size: 12px }
   .caption b { font-size: 12px }

@@ -17,10 +17,12 @@ pub view Marker(scene: Scene, stop: Stop, side: Side) {
   // A marker follows the plan, and not the scene, so that it never lags behind the pointer.
   live place = session.plan.place_of(stop) else scene.places.summit
   live is_missed = scene.is_missed(stop)
+  live is_skipped = scene.plan.route.skips(stop)
 
   <div
     class="marker marker-{stop.name}"
     class.missed={@is_missed}
+    class.skipped={@is_skipped}
     style.--across={percent_across(F64(@place.x))}
     style.--down={percent_down(F64(@place.y))}
   >
@@ -30,6 +32,7 @@ pub view Marker(scene: Scene, stop: Stop, side: Side) {
         if stop is :summit { {names.of_mountain(scene.plan.shape.seed)} } else { {stop.label} }
       </b>
       <span class="altitude">{wording.altitude(scene.terrain.heights.at(@place))}</span>
+      if @is_skipped { <i>"skipped"</i> }
       if @is_missed { <i>"out of reach"</i> }
     </span>
   </div>

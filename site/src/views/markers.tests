@@ -3,6 +3,7 @@ import test_tabs { BoundingBox, BrowserTab, css }
 import ../browsing { open, open_plan, settle }
 import ../rules/mountain { Shape }
 import ../rules/plan { Plan }
+import ../rules/route { Route }
 
 with test_tabs
 
@@ -120,9 +121,11 @@ fn random_place(edit rng: random.Rng) -> Point {
 test "wherever the stops are, each caption is all on the map, and clear of its own marker" {
   set_time_limit(5m)
   var rng = random.new(u64(each(0..8)))
+  route = each(Route {}, Route { skips_lake: true, skips_hut: true })
   tab = open_plan(Plan {
     shape: Shape { ..Plan {}.shape, seed: 11 },  // Thunder Crag is one of the longest names.
     grade: 6,
+    route,
     trailhead: random_place(edit rng),
     lake: random_place(edit rng),
     hut: random_place(edit rng),

@@ -1,0 +1,8 @@
+.stops { display: grid; gap: 0.3rem }
+.stops :global(.sortable) { gap: 3px }
+.stops :global(.sortable-row) { padding-block: 0; border-color: var(--rule); background: var(--paper) }
+
+.choice { display: flex; align-items: center; gap: 0.45rem; min-height: 2rem }
+.choice :global(svg) { flex: none; color: var(--tint) }
+.skipped { --tint: var(--muted-foreground); color: var(--muted-foreground) }
+.skipped span { text-decoration: line-through }

@@ -1,0 +1,118 @@
+import test_tabs { BrowserTab, css, wait }
+import ../browsing { column, open, open_plan, settle, totals, turn }
+import ../rules/grid { Point }
+
+with test_tabs
+
+fn listed(tab: BrowserTab) -> Text {
+  settle(tab)
+  tab.texts(css(".choice")).join(" ")
+}
+
+fn is_automatic(tab: BrowserTab) -> Bool {
+  tab.attribute("Automatic order", "aria-disabled") == "true"
+}
+
+fn move_by_keys(tab: BrowserTab, stop: Str, arrows: Str) {
+  tab.press_in("Move {stop}", "space")
+  for key in arrows.split(' ') { tab.press(key) }
+  tab.press("space")
+  settle(tab)
+}
+
+fn toggle(tab: BrowserTab, stop: Str) {
+  tab.click("Visit the {stop}")
+  settle(tab)
+}
+
+test "the opening walk visits all three stops, in the automatic order" {
+  tab = open("/")
+  expect listed(tab) == "Lake Hut Summit" and is_automatic(tab)
+  expect Stop.all[1..].all(stop => tab.is_checked("Visit the {stop.name}"))
+  expect totals(tab) == ("5.56 km", "2 h 45 min")
+
+  tab.click("Automatic order")
+  expect tab.address() == "/"
+}
+
+test "a skipped hut keeps its place in the list, and has no leg, post, finger or mark" {
+  tab = open_plan(Plan { grade: 8 })
+  toggle(tab, "hut")
+  expect listed(tab) == "Lake Hut Summit" and is_automatic(tab)
+  expect column(tab, 1) == ["1. Trailhead → Lake", "2. Lake → Summit"]
+  expect column(tab, 2) == ["3.46 km", "8.41 km"] and totals(tab) == ("11.87 km", "4 h 35 min")
+  expect tab.count(css(".post")) == 3 and not tab.has_text(css(".posts"), "Hut")
+  expect tab.count(css(".chart .stop")) == 3 and tab.count(css(".chart .stop-hut")) == 0
+  expect tab.texts(css(".marker.skipped b")) == ["Hut"]
+    and tab.texts(css(".marker i")) == ["skipped"]
+
+  tab.press_in("Move the hut", "left")
+  expect tab.address().ends_with("-97.62") and not tab.is_checked("Visit the hut")
+}
+
+test "the last stop left can't be skipped, and skipping leaves the land alone" {
+  tab = open("/")
+  water = tab.attribute(css(".water"), "d")
+  toggle(tab, "lake")
+  expect tab.is_enabled("Visit the summit")
+  toggle(tab, "hut")
+  expect tab.is_disabled("Visit the summit") and column(tab, 2) == ["5.20 km"]
+  expect tab.attribute(css(".water"), "d") == water
+
+  toggle(tab, "lake")
+  expect tab.is_enabled("Visit the summit") and column(tab, 2) == ["1.80 km", "3.74 km"]
+}
+
+test "skipping a hut on a cliff takes away its notice and the hatching, but not its mark" {
+  tab = open("/?plan=3.5.6.5.4-16.3.0-22.96-52.62-80.42")
+  expect tab.count(css(".notice")) == 1 and tab.attribute(css(".beyond"), "d") != ""
+  expect column(tab, 2) == ["1.80 km", "3.74 km"]
+  toggle(tab, "hut")
+  expect tab.count(css(".notice")) == 0 and tab.attribute(css(".beyond"), "d") == ""
+  expect tab.texts(css(".marker-hut i")) == ["skipped", "out of reach"]
+  expect column(tab, 2) == ["1.80 km", "3.74 km"]
+}
+
+test "the list follows the land until she moves a stop, and again once she asks" {
+  tab = open_plan(Plan { hut: Point { x: 30, y: 80 } })
+  expect listed(tab) == "Hut Lake Summit"
+  move_by_keys(tab, "Lake", "up")
+  expect listed(tab) == "Lake Hut Summit" and not is_automatic(tab)
+
+  tab.press_in("Move the hut", "down")
+  turn(tab, "Ridges", 2)
+  expect column(tab, 1) == ["1. Trailhead → Lake", "2. Lake → Hut", "3. Hut → Summit"]
+
+  toggle(tab, "summit")
+  tab.click("Automatic order")
+  expect listed(tab) == "Hut Lake Summit"
+  expect column(tab, 1) == ["1. Trailhead → Hut", "2. Hut → Lake"]
+}
+
+test "a stop that's put back where it was leaves the order automatic" {
+  tab = open("/")
+  move_by_keys(tab, "Lake", "down up")
+  expect tab.address() == "/"
+}
+
+test "a stop is moved by dragging it" {
+  tab = open("/")
+  tab.point_at("Move Summit", 10.0, 10.0)
+  tab.pointer_down()
+  for stop in ["Hut", "Lake"] {
+    tab.point_at("Move {stop}", 10.0, 2.0)
+    wait(1s)
+  }
+
+  tab.pointer_up()
+  expect listed(tab) == "Summit Lake Hut" and column(tab, 1)[0] == "1. Trailhead → Summit"
+}
+
+test "a stop is skipped and moved by taps" {
+  tab = open("/")
+  tab.tap("Visit the hut")
+  tab.tap("Move Lake")
+  tab.tap("Move Summit")
+  expect listed(tab) == "Hut Summit Lake"
+  expect column(tab, 1) == ["1. Trailhead → Summit", "2. Summit → Lake"]
+}

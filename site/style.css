@@ -9,6 +9,7 @@
   --ink: #2b2823;
   --rule: #d5ccb6;
   --trail: #cf1f25;
+  --home: #1657c9;
   --sign: #f8c915;
   --beyond: #7a2f77;
   --contour: #a8713a;

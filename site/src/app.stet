@@ -7,7 +7,7 @@ import ./views/height_profile { HeightProfile }
 import ./views/legend { Legend }
 import ./views/logbook { LegTable, Totals }
 import ./views/notices { Notices }
-import ./views/route_picker { StopList }
+import ./views/route_picker { Endings, StopList }
 import ./views/signs { Signposts }
 import ./session
 import ./views/dials { MountainDials, WalkDials }
@@ -44,6 +44,7 @@ view Page() {
         <h2>"Your walk"</h2>
         <WalkDials/>
         <StopList/>
+        <Endings/>
         <h2>"Your mountain"</h2>
         <MountainDials/>
         <button on.click={copy_link()}><Icon name={icons.link}/>"Copy a link to this walk"</button>

@@ -1,5 +1,5 @@
 import test_tabs { BrowserTab, css, wait }
-import ./browsing { column, drawn_trail, open, turn }
+import ./browsing { column, drawn_trail, open, open_plan, totals, turn }
 import ./rules/grid
 import ./rules/mountain
 import ./rules/plan { Plan }
@@ -52,8 +52,8 @@ test "she walks, rests, arrives at the totals, and starts again from the trailhe
 
   tab.click("Walk it")
   wait(9s)
-  totals = tab.texts(css(".totals dd"))
-  expect readout(tab)[..2] == [totals[0], totals[2]] and halfway[0] != totals[0]
+  (distance, time) = totals(tab)
+  expect readout(tab)[..2] == [distance, time] and halfway[0] != distance
 
   tab.click("Walk it")
   expect readout(tab)[0] == "0.00 km"
@@ -67,4 +67,12 @@ test "a change of plan takes her off the trail" {
   turn(tab, "Steepest grade", 30)
   wait(1s)
   expect tab.count(css(".hiker")) == 0 and tab.is_visible("Walk it")
+}
+
+test "she walks the direct way too, and ends at the trailhead" {
+  tab = open_plan(Plan { ending: :direct_way })
+  tab.set_frame_rate(5)
+  tab.click("Walk it")
+  wait(17s)
+  expect readout(tab)[..3] == ["10.76 km", totals(tab).1, "1,656 m"]
 }

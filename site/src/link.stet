@@ -2,6 +2,7 @@
 // usual one adds a part in words, which comes before the places so that it can't be cut off unseen.
 import ./rules/effort { Dislike }
 import ./rules/grid { Column, Point, Row }
+import ./rules/itinerary { Ending }
 import ./rules/mountain { Dial, Seed, Shape }
 import ./rules/plan { Plan }
 import ./rules/route { Order, Route, lake_first }
@@ -11,10 +12,16 @@ import ./rules/stops { Stop }
 pub fn write(plan: Plan) -> Text {
   shape = plan.shape
   dials = "{shape.seed}.{shape.height}.{shape.ridges}.{shape.cliffs}.{shape.scree}"
-  walk = "{plan.grade}.{plan.dislike}.{if plan.is_round_trip { 1 } else { 0 }}"
+  walk = "{plan.grade}.{plan.dislike}.{write_ending(plan.ending)}"
   places = [plan.trailhead, plan.lake, plan.hut].map(point => "{point.x}.{point.y}")
   route = if plan.route == Route {} { "" } else { "-{write_route(plan.route)}" }
   "{dials}-{walk}{route}-{places.join("-")}"
+}
+
+table write_ending(ending: Ending) -> Str {
+  :one_way    => "0"
+  :same_way   => "1"
+  :direct_way => "direct"
 }
 
 // Her own order looks like "summit.nohut.lake", and the automatic one like
@@ -29,17 +36,24 @@ pub fn read(code: Str) -> Plan? {
   var parts = code.split('-').list()
   route = if parts.size == 6 { try read_route(parts.remove(2)) } else { Route {} }
   [dials, walk, trailhead, lake, hut] = parts else return none
-  [grade, dislike, round_trip] = (try numbers(walk)) else return none
+  (settings, some(ending)) = walk.cut_last('.') else return none
+  [grade, dislike] = (try numbers(settings)) else return none
   Plan {
     shape: try read_shape(dials),
     grade: try Grade.of(grade),
     dislike: try Dislike.of(dislike),
     route,
-    is_round_trip: round_trip != 0,
+    ending: try read_ending(ending),
     trailhead: try read_point(trailhead),
     lake: try read_point(lake),
     hut: try read_point(hut),
   }
+}
+
+// Any number but 0 has always meant the same way back, so the direct way has a word.
+fn read_ending(code: Str) -> Ending? {
+  if code == write_ending(:direct_way) { return :direct_way }
+  if (try code.to_int()) == 0 { :one_way } else { :same_way }
 }
 
 fn read_route(code: Str) -> Route? {
@@ -117,4 +131,9 @@ test "a link that's cut short is never read as another route" {
   for size in 0..code.size {
     if read(code[..size]) is some(plan) { expect plan.route == read(code)?.route }
   }
+}
+
+test "a link from before there were routes has the ending that it had" {
+  (flag, ending) = each(("0", Ending.one_way), ("1", Ending.same_way), ("2", Ending.same_way))
+  expect read("3.5.6.5.4-16.3.{flag}-22.96-52.62-98.62") == Plan { ending }
 }

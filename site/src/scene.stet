@@ -16,7 +16,7 @@ import ./rules/steps
 import ./rules/stops { Places, Stop }
 import ./rules/terrain { Terrain }
 
-// `itinerary` has the outing's legs, and then those of the way back if it's a round trip.
+// `itinerary` has the outing's legs, and then those of the way back if there is one.
 // `beyond_reach` outlines the land that no trail can get to, but only if a chosen stop is there.
 pub data Scene {
   plan: Plan,
@@ -42,13 +42,13 @@ export fn survey(plan: Plan) -> Scene {
   claim is_honest(result.terrain, plan.grade, result.places, plan.route, result.outing)
   claim marks_just_those_out_of_reach(result)
   claim signposts.are_exact(result.outing.legs, result.signposts) and signs_each_stop_once(result)
-  claim is_itinerary(result.outing.legs, plan.is_round_trip, result.itinerary)
+  claim is_itinerary(result.outing.legs, plan.ending, result.itinerary)
   claim is_chain(result.itinerary)
   claim every leg in result.itinerary { is_sound(result.terrain, plan.grade, result.places, leg) }
 
   // Whatever the rules above allow, she's never sent anywhere dangerous, or left on the mountain.
   claim every leg in result.itinerary { steps.is_safe(result.terrain, plan.grade, leg.trail) }
-  claim if plan.is_round_trip and result.itinerary.last() is some(leg) { leg.to is :trailhead }
+  claim if plan.ending is not :one_way and result.itinerary.last() is some(leg) { leg.to is :trailhead }
 
   terrain = mountain.raise(plan.shape, plan.lake)
   places = Places {
@@ -59,10 +59,7 @@ export fn survey(plan: Plan) -> Scene {
   }
 
   outing = Outing(terrain, plan.grade, plan.dislike, places, plan.route)
-  walk = itinerary.of(outing.legs, plan.is_round_trip)
-  proof itinerary.keeps_the_rules(
-    terrain, plan.grade, places, outing.legs, plan.is_round_trip, walk,
-  )
+  walk = itinerary.of(terrain, plan.grade, plan.dislike, places, outing.legs, plan.ending)
   prove every leg in walk { steps.is_safe(terrain, plan.grade, leg.trail) } by {
     steps.walkable_trails_are_safe(terrain, plan.grade, leg.trail)
   }
@@ -72,7 +69,7 @@ export fn survey(plan: Plan) -> Scene {
     signposts: signposts.along(outing.legs),
     profile: profile.unroll(terrain, walk),
     sheet: Sheet(terrain, plan.shape.seed),
-    captions: captions.arrange(terrain, places, plan.route, outing.legs),
+    captions: captions.arrange(terrain, places, plan.route, walk),
     beyond_reach: if is_thwarted { outline_beyond_reach(terrain, plan) } else { "" },
     plan,
     terrain,
@@ -88,6 +85,11 @@ export fn survey(plan: Plan) -> Scene {
 fn outline_beyond_reach(terrain: Terrain, plan: Plan) -> Text {
   area = reach.reachable(terrain, plan.grade, plan.trailhead)
   paths.outline(point => not area.at(point))
+}
+
+// The legs that are drawn on the map. The same way back needs no trails of its own.
+pub fn Scene.trails(self) -> [Leg] {
+  if @plan.ending is :same_way { @outing.legs } else { @itinerary }
 }
 
 // The stops that were missed, after the trailhead itself if nobody could stand there.

@@ -29,7 +29,7 @@ fn random_plan(seed: Int) -> Plan {
     },
     grade: 6 + rng.below(35),
     dislike: rng.below(11),
-    is_round_trip: true,
+    ending: :same_way,
     trailhead: anywhere(edit rng),
     lake: anywhere(edit rng),
     hut: anywhere(edit rng),

@@ -5,7 +5,7 @@ with test_tabs
 
 test "Back takes back a nudge from the keyboard, and not the click before it" {
   tab = open("/")
-  tab.click("Walk back the same way")
+  tab.click("Back the same way")
   clicked = tab.address()
   tab.press_in("Move the hut", "up")
   tab.back()
@@ -18,8 +18,12 @@ test "from the keyboard, Back takes back one press of a button, or one run of a 
   var changes: List<(Text, Text)> = [(css(".notice:last-child button"), "enter")]
   for dial in tab.texts(css(".dial > :first-child")) { changes.push((dial, "right right")) }
   for stop in ["trailhead", "lake", "hut"] { changes.push(("Move the {stop}", "up shift+left")) }
-  for button in ["Walk back the same way", "Visit the hut", "Another mountain"] {
+  for button in ["Visit the hut", "Another mountain"] {
     for _ in 0..2 { changes.push((button, "space")) }
+  }
+
+  for ending in ["Back the same way", "Back the direct way", "One way"] {
+    changes.push((ending, "space"))
   }
 
   var history = List<Text>()

@@ -1,6 +1,7 @@
 // Everything that the hiker chooses. All that the page shows follows from this.
 import ./effort { Dislike }
 import ./grid { Point }
+import ./itinerary { Ending }
 import ./mountain { Shape }
 import ./route { Route }
 import ./steps { Grade }
@@ -11,7 +12,7 @@ pub data Plan {
   grade: Grade = 16,
   dislike: Dislike = 3,
   route: Route = Route {},
-  is_round_trip: Bool = false,
+  ending: Ending = :one_way,
   trailhead: Point = Point { x: 22, y: 96 },
   lake: Point = Point { x: 52, y: 62 },
   hut: Point = Point { x: 98, y: 62 },

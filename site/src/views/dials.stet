@@ -22,14 +22,6 @@ pub view WalkDials() {
     reading={turn_words(@plan.dislike)}
     on.turn={session.adjust("dislike", Plan { ..@plan, dislike: value })}
   />
-  <label>
-    <input
-      type="checkbox"
-      checked={@plan.is_round_trip}
-      on.change={session.choose(Plan { ..@plan, is_round_trip: checked })}
-    />
-    "Walk back the same way"
-  </label>
 }
 
 pub view MountainDials() {

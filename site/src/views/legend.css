@@ -10,9 +10,11 @@
 }
 
 li { display: flex; align-items: center; gap: 0.35rem; margin: 0; white-space: nowrap }
+li:last-child { grid-column: 1 / -1 }
 svg { flex: none; width: 26px; fill: none; stroke-linecap: round; stroke-linejoin: round }
 
 .key-trail { stroke: var(--trail); stroke-width: 2 }
+.key-home { stroke: var(--home); stroke-width: 4; stroke-dasharray: 6 4; stroke-linecap: butt }
 .key-contours { stroke: var(--contour) }
 .key-rock { fill: var(--rock) }
 .key-hachures { stroke: var(--ink) }

@@ -18,6 +18,7 @@ pub view Legend() {
     <Entry label="Out of reach">
       <path class="key-beyond" d="M1,14 10,2M7,14 16,2M13,14 22,2M19,14 28,2"/>
     </Entry>
+    <Entry label="Direct way home"><path class="key-home" d="M1,8H28"/></Entry>
   </ul>
 }
 

@@ -70,7 +70,7 @@ test "the table and the totals describe the trails that are drawn" {
 
 test "the way back is listed and profiled, and takes as long as the signposts say" {
   tab = open("/")
-  tab.click("Walk back the same way")
+  tab.click("Back the same way")
   settle(tab)
   expect column(tab, 1)[3..] == ["4. Summit → Hut", "5. Hut → Lake", "6. Lake → Trailhead"]
   expect column(tab, 2) == column(tab, 2).reversed() and column(tab, 3) == column(tab, 4).reversed()

@@ -34,9 +34,10 @@ figcaption {
 .casing { stroke: #fffdf5; stroke-opacity: 0.8; stroke-width: calc(2.1 * var(--line)) }
 .pegs { stroke: var(--trail); stroke-width: calc(0.7 * var(--line)); stroke-dasharray: 90 150 }
 .trail { stroke: var(--trail); stroke-width: var(--line) }
+.home { stroke: var(--home); stroke-width: calc(2.1 * var(--line)); stroke-dasharray: calc(2.6 * var(--line)) calc(1.8 * var(--line)); stroke-linecap: butt }
 
 @media (prefers-reduced-motion: no-preference) {
-  .trail { animation: grow 0.4s calc(var(--position) * 0.4s) linear backwards }
+  .trail:not(.home) { animation: grow 0.4s calc(var(--position) * 0.4s) linear backwards }
 }
 
 @keyframes grow {

@@ -25,9 +25,7 @@ pub view HikingMap(scene: Scene) {
             <rect class="stripe" width="50" height="240"/>
           </pattern>
           <path class="beyond" fill="url(#hatching)" d={scene.beyond_reach}/>
-          for i, leg in scene.outing.legs key paths.through(leg.trail) + leg.to.name {
-            <Trail leg={leg} position={i}/>
-          }
+          <Trails legs={scene.trails()}/>
         </svg>
         for stop, side in scene.captions { <Marker scene={scene} stop={stop} side={side}/> }
         <Hiker/>
@@ -39,12 +37,31 @@ pub view HikingMap(scene: Scene) {
   </figure>
 }
 
-// A trail is keyed by its course, so a changed one starts over. It's pegged out at once, and the
-// red line then grows along the pegs.
+// The direct way home is drawn under the way out, and is wider, so both show where they share
+// ground.
+view Trails(legs: [Leg]) {
+  for i, leg in legs key i { <path class="casing" d={paths.through(leg.trail)}/> }
+
+  // A trail is keyed by its course, so a changed one starts over.
+  for i, leg in reverse legs key paths.through(leg.trail) + leg.to.name {
+    <Trail leg={leg} position={i}/>
+  }
+}
+
+// The way out is pegged out at once, and the red line then grows along the pegs.
 view Trail(leg: Leg, position: Int) {
   live course = paths.through(leg.trail)
 
-  <path class="casing" d={@course}/>
-  <path class="pegs" d={@course}/>
-  <path class="trail" data-to={leg.to.name} d={@course} pathLength="1" style.--position={position}/>
+  if leg.to is :trailhead {
+    <path class="trail home" data-to={leg.to.name} d={@course}/>
+  } else {
+    <path class="pegs" d={@course}/>
+    <path
+      class="trail"
+      data-to={leg.to.name}
+      d={@course}
+      pathLength="1"
+      style.--position={position}
+    />
+  }
 }

@@ -8,10 +8,14 @@ with test_tabs
 
 // The rules are proved for a trail's exact points, so a rounded corner could cut across a cliff.
 test "each trail is drawn through exactly the points that were surveyed" {
-  plan = each(Plan {}, Plan { hut: Point { x: 30, y: 80 }, grade: 30, is_round_trip: true })
+  (plan, drawn) = each(
+    (Plan {}, 3),
+    (Plan { hut: Point { x: 30, y: 80 }, grade: 30, ending: :same_way }, 3),
+    (Plan { ending: :direct_way }, 4),
+  )
   tab = open_plan(plan)
-  legs = survey(plan).outing.legs
-  expect legs.size == 3 and tab.count(css(".trail")) == 3
+  legs = survey(plan).itinerary[..drawn]
+  expect tab.count(css(".trail")) == drawn
   for leg in legs {
     expect pairs(tab.attribute(css(".trail[data-to={leg.to.name}]"), "d") else "")
       == leg.trail.map(point => (200.0 * F64(point.x), 200.0 * F64(point.y)))

@@ -6,3 +6,6 @@
 .choice :global(svg) { flex: none; color: var(--tint) }
 .skipped { --tint: var(--muted-foreground); color: var(--muted-foreground) }
 .skipped span { text-decoration: line-through }
+
+.endings { display: grid; align-content: start; gap: 0; min-width: 0; margin: 0; padding: 0; border: 0 }
+.endings label { align-items: center; min-height: 1.7rem; margin: 0 }

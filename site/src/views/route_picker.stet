@@ -1,5 +1,6 @@
-// The list of stops, to skip and to put in order.
+// The list of stops, to skip and to put in order, and the choice of an ending.
 import extra/sortable { Sortable }
+import ../rules/itinerary { Ending }
 import ../rules/plan { Plan }
 import ../rules/route { Order, Route, lake_first }
 import ../rules/stops { Stop }
@@ -59,3 +60,19 @@ view StopChoice(route: Route, stop: Stop) {
 }
 
 fn choose(route: Route) { session.choose(Plan { ..session.plan, route }) }
+
+pub view Endings() {
+  <fieldset class="endings" aria-label="Ending">
+    for ending in Ending.all {
+      <label>
+        <input
+          type="radio"
+          name="ending"
+          checked={session.plan.ending == ending}
+          on.change={session.choose(Plan { ..session.plan, ending })}
+        />
+        {ending.label}
+      </label>
+    }
+  </fieldset>
+}

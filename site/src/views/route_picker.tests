@@ -29,7 +29,7 @@ test "the opening walk visits all three stops, in the automatic order" {
   tab = open("/")
   expect listed(tab) == "Lake Hut Summit" and is_automatic(tab)
   expect Stop.all[1..].all(stop => tab.is_checked("Visit the {stop.name}"))
-  expect totals(tab) == ("5.56 km", "2 h 45 min")
+  expect tab.is_checked("One way") and totals(tab) == ("5.56 km", "2 h 45 min")
 
   tab.click("Automatic order")
   expect tab.address() == "/"
@@ -115,4 +115,68 @@ test "a stop is skipped and moved by taps" {
   tab.tap("Move Summit")
   expect listed(tab) == "Hut Summit Lake"
   expect column(tab, 1) == ["1. Trailhead → Summit", "2. Summit → Lake"]
+}
+
+fn end_with(tab: BrowserTab, ending: Str) {
+  tab.click(ending)
+  settle(tab)
+}
+
+test "a link from before there were endings opens with the same way back" {
+  tab = open("/?plan=3.5.6.5.4-8.3.1-22.96-52.62-98.62")
+  expect tab.is_checked("Back the same way") and column(tab, 1).size == 6
+  expect totals(tab).0 == "45.18 km"
+}
+
+test "the direct way adds one leg, to the table, the totals, the map and the profile" {
+  tab = open_plan(Plan { grade: 8 })
+  end_with(tab, "Back the direct way")
+  expect column(tab, 2) == ["3.46 km", "7.53 km", "11.60 km", "12.09 km"]
+  expect totals(tab) == ("34.68 km", "12 h 10 min")
+  expect tab.count(css(".trail")) == 4 and tab.count(css(".home[data-to=trailhead]")) == 1
+  expect tab.count(css(".chart .stop")) == 5
+
+  toggle(tab, "hut")
+  expect (column(tab, 1)[2], column(tab, 2)[2]) == ("3. Summit → Trailhead", "12.09 km")
+  expect totals(tab) == ("23.96 km", "8 h 25 min")
+}
+
+test "her order is chosen by the keyboard alone, is in the link, and comes back with Back" {
+  tab = open("/")
+  move_by_keys(tab, "Summit", "up up")
+  expect tab.is_focused("Move Summit")
+  move_by_keys(tab, "Hut", "up")
+  tab.press_in("Back the direct way", "space")
+  hers: List<Text> = ["5.20 km", "1.90 km", "1.86 km", "1.80 km"]
+  expect listed(tab) == "Summit Hut Lake" and column(tab, 2) == hers
+  expect totals(tab) == ("10.76 km", "4 h 35 min")
+
+  tab.click("Copy a link to this walk")
+  other = open("/" + (tab.copied()?.cut_last('/').1 else ""))
+  expect listed(other) == "Summit Hut Lake" and column(other, 2) == hers
+
+  tab.press_in("Automatic order", "enter")
+  expect listed(tab) == "Lake Hut Summit" and column(tab, 2) == hers.reversed()
+  tab.back()
+  expect listed(tab) == "Summit Hut Lake" and column(tab, 2) == hers
+  tab.back()
+  expect tab.is_checked("One way") and not tab.is_checked("Back the direct way")
+}
+
+test "the direct way starts from the last stop reached, and there's none if no stop is" {
+  tab = open_plan(Plan { grade: 6, ending: :direct_way })
+  expect column(tab, 1) == ["1. Trailhead → Lake", "2. Lake → Trailhead"]
+  expect column(tab, 2) == ["4.74 km", "4.73 km"]
+
+  toggle(tab, "lake")
+  expect tab.count(css(".trail")) == 0 and totals(tab) == ("0.00 km", "0 min")
+  expect tab.texts(css(".notice h3")) == ["The hut is out of reach", "The summit is out of reach"]
+  expect tab.is_visible("There are no legs, since none of the chosen stops is within reach.")
+}
+
+test "a link that names a stop twice, or skips all three, is damaged" {
+  tab = open(
+    "/?plan=3.5.6.5.4-8.3.0-{each("hut.hut.lake", "nolake.nohut.nosummit")}-22.96-52.62-98.62"
+  )
+  expect tab.count(css(".alert")) == 1 and totals(tab).0 == "5.56 km"
 }

@@ -45,7 +45,7 @@ test "on any walk, each post names each other stop, with the sums of the rows be
     (Plan { hut: below_lake, grade: 6 }, "Trailhead Hut Lake"),
     (Plan { hut: Plan {}.lake }, "Trailhead Lake Hut Summit"),
   )
-  tab = open_plan(Plan { ..plan, is_round_trip: true })
+  tab = open_plan(Plan { ..plan, ending: :same_way })
   stops = route.split(' ').list().map(name => Text(name))
   walk = stops + stops.reversed()[1..]
   expect column(tab, 1) == List.filled_by(walk.size - 1, i => "{i + 1}. {walk[i]} → {walk[i + 1]}")

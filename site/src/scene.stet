@@ -41,7 +41,7 @@ export fn survey(plan: Plan) -> Scene {
   claim are_all_contours(result.terrain.heights, result.sheet.contours.lines)
   claim is_honest(result.terrain, plan.grade, result.places, plan.route, result.outing)
   claim marks_just_those_out_of_reach(result)
-  claim signposts.are_exact(result.outing.legs, result.signposts) and signs_each_stop_once(result)
+  claim signposts.are_exact(result.trails(), result.signposts) and signs_each_stop_once(result)
   claim is_itinerary(result.outing.legs, plan.ending, result.itinerary)
   claim is_chain(result.itinerary)
   claim every leg in result.itinerary { is_sound(result.terrain, plan.grade, result.places, leg) }
@@ -66,7 +66,7 @@ export fn survey(plan: Plan) -> Scene {
 
   is_thwarted = outing.misses.any(miss => not plan.route.skips(miss.stop))
   scene = Scene {
-    signposts: signposts.along(outing.legs),
+    signposts: signposts.along(walk[..plan.ending.trail_count(walk.size)]),
     profile: profile.unroll(terrain, walk),
     sheet: Sheet(terrain, plan.shape.seed),
     captions: captions.arrange(terrain, places, plan.route, walk),
@@ -87,10 +87,7 @@ fn outline_beyond_reach(terrain: Terrain, plan: Plan) -> Text {
   paths.outline(point => not area.at(point))
 }
 
-// The legs that are drawn on the map. The same way back needs no trails of its own.
-pub fn Scene.trails(self) -> [Leg] {
-  if @plan.ending is :same_way { @outing.legs } else { @itinerary }
-}
+pub fn Scene.trails(self) -> [Leg] { @itinerary[..@plan.ending.trail_count(@itinerary.size)] }
 
 // The stops that were missed, after the trailhead itself if nobody could stand there.
 fn Scene.misses(self) -> List<Miss> {
@@ -153,7 +150,8 @@ proof fn is_walked_to_or_marked(scene: Scene, stop: Stop) {
 
 proof fn marks_and_signs_follow_the_outing(scene: Scene) {
   require is_honest(scene.terrain, scene.plan.grade, scene.places, scene.plan.route, scene.outing)
-  require signposts.are_complete(scene.outing.legs, scene.signposts)
+  require is_itinerary(scene.outing.legs, scene.plan.ending, scene.itinerary)
+  require signposts.are_complete(scene.trails(), scene.signposts)
   claim marks_just_those_out_of_reach(scene) and signs_each_stop_once(scene)
 
   is_walked_to_or_marked(scene, :trailhead)

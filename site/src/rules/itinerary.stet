@@ -13,6 +13,11 @@ pub table Ending | label: Str {
   direct_way | "Back the direct way"
 }
 
+// How many of a walk's legs are drawn and signed. The same way back needs no trails of its own.
+pub fn Ending.trail_count(self, leg_count: Size) -> Size {
+  if self is :same_way { leg_count / 2 } else { leg_count }
+}
+
 pub spec fn is_itinerary(there: [Leg], ending: Ending, walk: [Leg]) -> Bool {
   legs_back = match ending {
     :one_way => 0

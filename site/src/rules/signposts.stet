@@ -1,44 +1,58 @@
-// Each stop on the walk has a signpost, with a finger for every other stop.
+// Each stop on the walk has a signpost, with a finger for every other stop. The legs here are the
+// way out, and the direct way home if there is one, which makes them a ring.
 import ./legs { Leg }
 import ./outing
 import ./stops { Stop }
 
-// A finger covers `legs[start..end]`, which are walked backward if it points back.
-pub data Finger {
-  key to: Stop,
-  start: Size,
-  end: Size,
-  points_back: Bool,
-  decameters: Int,
-  minutes: Int,
-}
+// `legs` are positions in the list, in the direction of the walk. A finger that points back sends
+// her along them from the last to the first.
+pub data Finger { key to: Stop, legs: List<Size>, points_back: Bool, decameters: Int, minutes: Int }
 
 pub data Signpost { key at: Stop, fingers: List<Finger> }
 
+// These legs lead from one stop to the other, each leaving from the end of the one before.
+spec fn run_between(legs: [Leg], named: [Size], from: Stop, to: Stop) -> Bool {
+  named.size > 0
+    and (every position in named { position < legs.size })
+    and legs[named[0]].from == from
+    and legs[named[named.size - 1]].to == to
+    and every i in 1..named.size { legs[named[i]].from == legs[named[i - 1]].to }
+}
+
 // A finger's legs run between its post and the stop that it names, and its figures are their sums.
 spec fn is_exact(legs: [Leg], post: Stop, finger: Finger) -> Bool {
-  if not (finger.start < finger.end <= legs.size) { return false }
-
-  between = legs[finger.start..finger.end]
-  ends = (legs[finger.start].from, legs[finger.end - 1].to)
-  if finger.decameters != between.sum(leg => leg.decameters) { return false }
-  if finger.points_back {
-    ends == (finger.to, post) and finger.minutes == between.sum(leg => leg.minutes_back)
-  } else {
-    ends == (post, finger.to) and finger.minutes == between.sum(leg => leg.minutes)
-  }
+  (from, to) = if finger.points_back { (finger.to, post) } else { (post, finger.to) }
+  run_between(legs, finger.legs, from, to)
+    and finger.decameters == finger.legs.sum(i => legs[i].decameters)
+    and finger.minutes
+      == if finger.points_back {
+        finger.legs.sum(i => legs[i].minutes_back)
+      } else {
+        finger.legs.sum(i => legs[i].minutes)
+      }
 }
 
 pub spec fn are_exact(legs: [Leg], posts: [Signpost]) -> Bool {
-  posts.size == legs.size + 1 and every post in posts {
-    post.fingers.size == legs.size
+  posts.size == post_count(legs) and every post in posts {
+    post.fingers.size == posts.size - 1
       and every finger in post.fingers { is_exact(legs, post.at, finger) }
   }
 }
 
-// How often the walk is at a stop, counting its start.
+fn is_ring(legs: [Leg]) -> Bool { legs.last() is some(leg) and leg.to is :trailhead }
+
+fn post_count(legs: [Leg]) -> Size {
+  if is_ring(legs) { legs.size } else { legs.size + 1 }
+}
+
+// Where she is after walking so many legs.
+fn stop_after(legs: [Leg], walked: Size) -> Stop {
+  if walked == 0 { Stop.trailhead } else { legs[walked - 1].to }
+}
+
+// How often the walk is at a stop. On a ring, its start and its end count as one.
 spec fn times_at(legs: [Leg], stop: Stop) -> Int {
-  legs.count(leg => leg.to == stop) + if stop is :trailhead { 1 } else { 0 }
+  legs.count(leg => leg.to == stop) + if stop is :trailhead and not is_ring(legs) { 1 } else { 0 }
 }
 
 // How often a post names a stop, on its fingers or as its own place.
@@ -58,54 +72,46 @@ pub fn along(legs: [Leg]) -> List<Signpost> {
   proved require outing.is_chain(legs)
   claim are_exact(legs, result) and are_complete(legs, result)
 
-  posts = List.filled_by(legs.size + 1, walked => signpost(legs, walked))
-  prove every stop: Stop { posts.count(post => post.at == stop) == times_at(legs, stop) } by {
-    prove every walked in 0..=legs.size {
-      posts[..walked + 1].count(post => post.at == stop) == times_at(legs[..walked], stop)
-    }
-  }
-
-  posts
+  List.filled_by(post_count(legs), here => signpost(legs, here))
 }
 
-// The signpost that's met after walking so many legs.
-fn signpost(legs: [Leg], walked: Size) -> Signpost {
-  proved require outing.is_chain(legs) and walked <= legs.size
-  claim result.fingers.size == legs.size
-  claim every finger in result.fingers { is_exact(legs, result.at, finger) }
-  claim result.at == if walked == 0 { Stop.trailhead } else { legs[walked - 1].to }
-  claim every stop: Stop { result.mentions(stop) == times_at(legs, stop) }
-
-  at = if walked == 0 { Stop.trailhead } else { legs[walked - 1].to }
+// The signpost that's met after walking so many legs. It points ahead and then back, nearest first.
+fn signpost(legs: [Leg], here: Size) -> Signpost {
   var fingers = List<Finger>()
-  for end in walked + 1..legs.size + 1 {
-    ahead = legs[walked..end]
-    fingers.push(Finger {
-      to: legs[end - 1].to,
-      start: walked,
-      end,
-      points_back: false,
-      decameters: ahead.sum(leg => leg.decameters),
-      minutes: ahead.sum(leg => leg.minutes),
-    })
+  for there in 0..post_count(legs) {
+    if there != here { fingers.push(shorter_way(legs, here, there)) }
   }
 
-  for start in reverse 0..walked {
-    invariant every stop: Stop {
-      Signpost { at, fingers }.mentions(stop)
-        == times_at(legs, stop) - if start == 0 { 0 } else { times_at(legs[..start - 1], stop) }
-    }
-
-    behind = legs[start..walked]
-    fingers.push(Finger {
-      to: legs[start].from,
-      start,
-      end: walked,
-      points_back: true,
-      decameters: behind.sum(leg => leg.decameters),
-      minutes: behind.sum(leg => leg.minutes_back),
-    })
-  }
-
-  Signpost { at, fingers }
+  fingers.sort_by(finger => (finger.points_back, finger.legs.size))
+  Signpost { at: stop_after(legs, here), fingers }
 }
+
+fn shorter_way(legs: [Leg], here: Size, there: Size) -> Finger {
+  if not is_ring(legs) { return Finger(legs, here, there, points_back: there < here) }
+
+  onward = Finger(legs, here, there, points_back: false)
+  back = Finger(legs, here, there, points_back: true)
+  if back.decameters < onward.decameters { back } else { onward }
+}
+
+fn Finger.new(legs: [Leg], here: Size, there: Size, points_back: Bool) -> Finger {
+  named = if points_back { stretch(legs, there, here) } else { stretch(legs, here, there) }
+  Finger {
+    to: stop_after(legs, there),
+    points_back,
+    decameters: named.sum(i => legs[i].decameters),
+    minutes: if points_back {
+      named.sum(i => legs[i].minutes_back)
+    } else {
+      named.sum(i => legs[i].minutes)
+    },
+    legs: named,
+  }
+}
+
+// The legs from one post onward to another, which on a ring may be by way of the trailhead.
+fn stretch(legs: [Leg], from: Size, to: Size) -> List<Size> {
+  if from < to { positions(from, to) } else { positions(from, legs.size) + positions(0, to) }
+}
+
+fn positions(start: Size, end: Size) -> List<Size> { List.filled_by(end - start, i => start + i) }

@@ -21,7 +21,7 @@ pub view Signposts(scene: Scene) {
 }
 
 view FingerBoard(finger: Finger) {
-  <li class="finger" class.back={finger.points_back}>
+  <li class="finger" class.back={finger.points_back} data-to={finger.to.name}>
     <b class="place">{finger.to.label}</b>
     <b class="time">{wording.walking_time(finger.minutes)}</b>
     <span class="legs">{leg_numbers(finger)}</span>
@@ -30,6 +30,6 @@ view FingerBoard(finger: Finger) {
 }
 
 fn leg_numbers(finger: Finger) -> Text {
-  numbers = List.filled_by(finger.end - finger.start, i => "{finger.start + i + 1}")
+  numbers = finger.legs.sorted().map(position => "{position + 1}")
   "{if numbers.size == 1 { "leg" } else { "legs" }} {numbers.join(" + ")}"
 }

@@ -1,7 +1,8 @@
-import test_tabs { css }
+import test_tabs { BrowserTab, css }
 import ../browsing { column, open, open_plan }
 import ../rules/grid { Point }
 import ../rules/plan { Plan }
+import ../rules/route { Order, Route }
 
 with test_tabs
 
@@ -85,4 +86,40 @@ test "a signpost gives its leg's time, a different one for the way down, and the
   times = tab.texts(css("[data-at=lake] .time"))
   expect times[0] == column(tab, 7)[1] and times[2] != column(tab, 7)[0]
   expect tab.texts(css("[data-at=lake] h3 span")) == tab.texts(css(".marker-lake .altitude"))
+}
+
+// All that a post's finger says, after the way that it points.
+fn finger(tab: BrowserTab, post: Str, to: Str) -> Text {
+  board = "[data-at={post}] .finger[data-to={to}]"
+  parts = ["legs", "distance", "time"].flat_map(part => tab.texts(css("{board} .{part}")))
+  "{if tab.count(css("{board}.back")) == 1 { "back" } else { "onward" }}, {parts.join(", ")}"
+}
+
+test "the same way back leaves the fingers on the way out" {
+  tab = open("/?plan=3.5.6.5.4-8.3.1-22.96-52.62-98.62")
+  expect finger(tab, "trailhead", "summit") == "onward, legs 1 + 2 + 3, 22.59 km, 8 h 20 min"
+}
+
+test "with the direct way, a finger takes the shorter way round, and is timed for its direction" {
+  tab = open_plan(Plan { grade: 8, ending: :direct_way })
+  expect tab.count(css(".post")) == 4 and tab.count(css(".finger")) == 12
+  expect finger(tab, "trailhead", "summit") == "back, leg 4, 12.09 km, 4 h 35 min"
+  expect finger(tab, "lake", "summit") == "back, legs 1 + 4, 15.55 km, 5 h 40 min"
+  expect finger(tab, "summit", "lake") == "onward, legs 1 + 4, 15.55 km, 5 h 10 min"
+}
+
+test "the fingers follow her own order" {
+  route = Route { own_order: Order.of([:summit, :hut, :lake]) }
+  tab = open_plan(Plan { route, ending: :direct_way })
+  expect finger(tab, "trailhead", "hut") == "back, legs 3 + 4, 3.66 km, 1 h 45 min"
+}
+
+test "on a tie a finger points onward, and 10 m less turns it back" {
+  tied = open_plan(Plan { route: Route { skips_lake: true, skips_hut: true }, ending: :direct_way })
+  expect column(tied, 2) == ["5.20 km", "5.20 km"] and tied.count(css(".finger")) == 2
+  expect finger(tied, "trailhead", "summit") == "onward, leg 1, 5.20 km, 2 h 35 min"
+  expect finger(tied, "summit", "trailhead") == "onward, leg 2, 5.20 km, 1 h 50 min"
+
+  close = open_plan(Plan { grade: 6, ending: :direct_way })
+  expect finger(close, "trailhead", "lake") == "back, leg 2, 4.73 km, 1 h 40 min"
 }

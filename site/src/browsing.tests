@@ -1,5 +1,5 @@
 // Steps that the page tests share.
-import test_tabs { BrowserTab, becomes_true, css, open_tab }
+import test_tabs { BoundingBox, BrowserTab, becomes_true, css, open_tab }
 import ./rules/grid { Point }
 import ./link
 import ./rules/plan { Plan }
@@ -46,4 +46,11 @@ pub fn column(tab: BrowserTab, number: Int) -> List<Text> {
 pub fn totals(tab: BrowserTab) -> (Text, Text) {
   figures = tab.texts(css(".totals dd"))
   (figures[0], figures[2])
+}
+
+// This allows half a pixel for rounding.
+pub fn is_within(inner: BoundingBox, outer: BoundingBox) -> Bool {
+  (left, top) = (inner.x - outer.x, inner.y - outer.y)
+  margins = [left, top, outer.width - inner.width - left, outer.height - inner.height - top]
+  margins.all(margin => margin > -0.5)
 }

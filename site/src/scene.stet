@@ -48,7 +48,9 @@ export fn survey(plan: Plan) -> Scene {
 
   // Whatever the rules above allow, she's never sent anywhere dangerous, or left on the mountain.
   claim every leg in result.itinerary { steps.is_safe(result.terrain, plan.grade, leg.trail) }
-  claim if plan.ending is not :one_way and result.itinerary.last() is some(leg) { leg.to is :trailhead }
+  claim if plan.ending is not :one_way and result.itinerary.last() is some(leg) {
+    leg.to is :trailhead
+  }
 
   terrain = mountain.raise(plan.shape, plan.lake)
   places = Places {

@@ -8,9 +8,9 @@ import ./stops { Places }
 import ./terrain { Terrain }
 
 pub table Ending | label: Str {
-  one_way    | "One way"
-  same_way   | "Back the same way"
-  direct_way | "Back the direct way"
+  one_way        | "One way"
+  same_way       | "Back the same way"
+  direct_way     | "Back the direct way"
 }
 
 // How many of a walk's legs are drawn and signed. The same way back needs no trails of its own.

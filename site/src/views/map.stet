@@ -5,6 +5,7 @@ import ../rules/legs { Leg }
 import ../scene { Scene }
 import ./base_map { BaseMap }
 import ./markers { Hiker, Marker }
+import ./numbers { LegNumbers }
 
 pub view HikingMap(scene: Scene) {
   var zoom = Zoom.new()
@@ -27,6 +28,7 @@ pub view HikingMap(scene: Scene) {
           <path class="beyond" fill="url(#hatching)" d={scene.beyond_reach}/>
           <Trails legs={scene.trails()}/>
         </svg>
+        <LegNumbers scene={scene}/>
         for stop, side in scene.captions { <Marker scene={scene} stop={stop} side={side}/> }
         <Hiker/>
       </div>

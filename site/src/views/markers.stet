@@ -16,26 +16,32 @@ const long_nudge = 5
 pub view Marker(scene: Scene, stop: Stop, side: Side) {
   // A marker follows the plan, and not the scene, so that it never lags behind the pointer.
   live place = session.plan.place_of(stop) else scene.places.summit
-  live is_missed = scene.is_missed(stop)
-  live is_skipped = scene.plan.route.skips(stop)
 
   <div
     class="marker marker-{stop.name}"
-    class.missed={@is_missed}
-    class.skipped={@is_skipped}
+    class.missed={scene.is_missed(stop)}
+    class.skipped={scene.plan.route.skips(stop)}
     style.--across={percent_across(F64(@place.x))}
     style.--down={percent_down(F64(@place.y))}
   >
     if stop is :summit { <span class="peak"></span> } else { <Handle stop={stop} place={@place}/> }
     <span class="caption caption-{side.name}">
-      <b>
-        if stop is :summit { {names.of_mountain(scene.plan.shape.seed)} } else { {stop.label} }
-      </b>
+      <b>{name_of(scene, stop)}</b>
       <span class="altitude">{wording.altitude(scene.terrain.heights.at(@place))}</span>
-      if @is_skipped { <i>"skipped"</i> }
-      if @is_missed { <i>"out of reach"</i> }
+      for note in notes_on(scene, stop) { <i>{note}</i> }
     </span>
   </div>
+}
+
+pub fn name_of(scene: Scene, stop: Stop) -> Text {
+  if stop is :summit { names.of_mountain(scene.plan.shape.seed) } else { stop.label }
+}
+
+pub fn notes_on(scene: Scene, stop: Stop) -> List<Text> {
+  var notes = List<Text>()
+  if scene.plan.route.skips(stop) { notes.push("skipped") }
+  if scene.is_missed(stop) { notes.push("out of reach") }
+  notes
 }
 
 pub view Hiker() {
@@ -48,9 +54,9 @@ pub view Hiker() {
   }
 }
 
-fn percent_across(x: F64) -> F64 { 100.0 * x / F64(columns - 1) }
+pub fn percent_across(x: F64) -> F64 { 100.0 * x / F64(columns - 1) }
 
-fn percent_down(y: F64) -> F64 { 100.0 * y / F64(rows - 1) }
+pub fn percent_down(y: F64) -> F64 { 100.0 * y / F64(rows - 1) }
 
 pub view StopIcon(stop: Stop) {
   match stop {

@@ -1,6 +1,6 @@
 import random
-import test_tabs { BoundingBox, BrowserTab, css }
-import ../browsing { open, open_plan, settle }
+import test_tabs { BrowserTab, css }
+import ../browsing { is_within, open, open_plan, settle }
 import ../rules/mountain { Shape }
 import ../rules/plan { Plan }
 import ../rules/route { Route }
@@ -98,13 +98,6 @@ test "a stop that's dragged off the map stays in the corner, and can be picked u
   point_at_place(tab, 51.0, 61.0)
   tab.pointer_up()
   expect end_of_trail(tab, :lake) == "10400,12400"
-}
-
-// This allows half a pixel for rounding.
-fn is_within(inner: BoundingBox, outer: BoundingBox) -> Bool {
-  (left, top) = (inner.x - outer.x, inner.y - outer.y)
-  margins = [left, top, outer.width - inner.width - left, outer.height - inner.height - top]
-  margins.all(margin => margin > -0.5)
 }
 
 test "on a phone, a stop near the map's edge still says that it's out of reach" {

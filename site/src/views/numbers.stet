@@ -1,0 +1,53 @@
+// Each leg's number on the map, with an arrow for the way that it's walked.
+import page
+import ../drawing/leg_numbers { Marker, Number, Screen }
+import ../scene { Scene }
+import ./markers { name_of, notes_on, percent_across, percent_down }
+
+fn current_screen() -> Screen {
+  if Window.matches_media("(width < 40rem)") { :phone } else { :wide }
+}
+
+var screen = current_screen()
+
+task follow_window {
+  loop {
+    await Window.wait_for(["resize"])
+    @screen = current_screen()
+  }
+}
+
+pub view LegNumbers(scene: Scene) {
+  live markers = scene.captions.map((stop, side) => Marker {
+    place: scene.places.at(stop),
+    side,
+    name: name_of(scene, stop),
+    notes: notes_on(scene, stop).size,
+  })
+
+  live numbers = leg_numbers.arrange(scene.trails(), @markers, @screen)
+
+  for position, leg in scene.trails() key position {
+    if @numbers.get(position) is some(number) {
+      <LegNumber number={number} position={position} is_home={leg.to is :trailhead}/>
+    }
+  }
+}
+
+view LegNumber(number: Number, position: Size, is_home: Bool) {
+  <svg
+    class="leg-number"
+    class.homeward={is_home}
+    data-leg={position + 1}
+    aria-hidden="true"
+    style.left="{percent_across(number.x)}%"
+    style.top="{percent_down(number.y)}%"
+  >
+    <line x2={number.stem_x} y2={number.stem_y}/>
+    <g class="tag" transform="translate({number.stem_x} {number.stem_y})">
+      <path class="arrow" d="M16,0 5,-7.5V7.5Z" transform="rotate({number.heading.to_degrees()})"/>
+      <circle r="8"/>
+      <text>{position + 1}</text>
+    </g>
+  </svg>
+}

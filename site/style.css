@@ -11,6 +11,7 @@
   --trail: #cf1f25;
   --home: #1657c9;
   --sign: #f8c915;
+  --picked: #ffe96b;
   --beyond: #7a2f77;
   --contour: #a8713a;
   --rock: #cfc6ba;

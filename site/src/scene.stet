@@ -91,6 +91,11 @@ fn outline_beyond_reach(terrain: Terrain, plan: Plan) -> Text {
 
 pub fn Scene.trails(self) -> [Leg] { @itinerary[..@plan.ending.trail_count(@itinerary.size)] }
 
+// Which of these legs of the itinerary is walked on a trail, if any is.
+pub fn Scene.leg_on(self, trail: Size, among: [Size]) -> Size? {
+  among.first_where(leg => leg == trail or (@plan.ending is :same_way and leg == @itinerary.size - 1 - trail))
+}
+
 // The stops that were missed, after the trailhead itself if nobody could stand there.
 fn Scene.misses(self) -> List<Miss> {
   obstacle = bad_footing(@terrain, @places.trailhead) else return @outing.misses

@@ -3,6 +3,7 @@ dt { font-size: 0.68rem; letter-spacing: 0.09em; text-transform: uppercase; colo
 dd { margin: 0; font: 700 1.4rem/1.2 var(--font-heading); font-variant-numeric: lining-nums tabular-nums; white-space: nowrap }
 
 .leg-table { margin: 0; padding: 0 0.75rem; border: 1px solid var(--rule); background: var(--paper); --row-background: var(--paper) }
+.leg-table :global(tr:has([aria-pressed=true])) { --row-background: var(--picked) }
 .pace { margin: 0; font: italic 0.92rem/1.35 var(--font-heading); color: var(--muted-foreground) }
 
 @media (width < 40rem) {

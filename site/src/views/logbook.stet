@@ -2,6 +2,7 @@
 import fields
 import extra/data_table
 import ../rules/legs { Leg }
+import ../spotlight { Pick, PickButton }
 import ../wording
 
 pub view Totals(legs: [Leg]) {
@@ -14,6 +15,7 @@ pub view Totals(legs: [Leg]) {
 }
 
 pub data Row {
+  position: Size,
   name: Text,
   distance: Text,
   up: Text,
@@ -25,9 +27,10 @@ pub data Row {
 
 pub Row is fields.Fields
 
-fn Row.new(number: Int, leg: Leg) -> Row {
+fn Row.new(position: Size, leg: Leg) -> Row {
   Row {
-    name: "{number}. {leg.from.label} → {leg.to.label}",
+    position,
+    name: "{position + 1}. {leg.from.label} → {leg.to.label}",
     distance: wording.kilometers(leg.decameters),
     up: wording.meters(leg.ascent),
     down: wording.meters(leg.descent),
@@ -52,7 +55,7 @@ pub view LegTable(legs: [Leg]) {
     figure("switchbacks", "Switchbacks"),
     figure("time", "Time"),
   ]
-  live rows = List.filled_by(legs.size, i => Row(i + 1, legs[i]))
+  live rows = List.filled_by(legs.size, i => Row(i, legs[i]))
   live table = data_table.table(@rows, row => row.name, @columns)
 
   <data_table.Table
@@ -60,7 +63,18 @@ pub view LegTable(legs: [Leg]) {
     table={@table}
     label="Legs of the walk"
     empty="There are no legs, since none of the chosen stops is within reach."
-  />
+  >
+    view cell(row, field) {
+      if field == "name" {
+        // As a `row-link`, it covers its whole row.
+        <PickButton pick={Pick { source: "table", legs: [row.position] }} class="plain row-link">
+          {row.name}
+        </PickButton>
+      } else {
+        {@table.cell_text(row, field)}
+      }
+    }
+  </data_table.Table>
   <p class="pace">
     "Times allow 15 minutes a kilometer, plus 10 for each 100 m up and 3 for each 100 m down, and "
     "half as long again on loose rock. A switchback is a turn that’s sharper than a right angle."

@@ -36,6 +36,10 @@ figcaption {
 .trail { stroke: var(--trail); stroke-width: var(--line) }
 .home { stroke: var(--home); stroke-width: calc(2.1 * var(--line)); stroke-dasharray: calc(2.6 * var(--line)) calc(1.8 * var(--line)); stroke-linecap: butt }
 
+.picking g:not(.picked) { opacity: 0.25 }
+.picking .casing:not(.picked) { visibility: hidden }
+.casing.picked { stroke: var(--picked); stroke-opacity: 1; stroke-width: calc(4 * var(--line)) }
+
 @media (prefers-reduced-motion: no-preference) {
   .trail:not(.home) { animation: grow 0.4s calc(var(--position) * 0.4s) linear backwards }
 }

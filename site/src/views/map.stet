@@ -3,6 +3,7 @@ import extra/zoomable { Zoom, Zoomable }
 import ../drawing/paths { map_height, map_width }
 import ../rules/legs { Leg }
 import ../scene { Scene }
+import ../spotlight
 import ./base_map { BaseMap }
 import ./markers { Hiker, Marker }
 import ./numbers { LegNumbers }
@@ -12,7 +13,7 @@ pub view HikingMap(scene: Scene) {
 
   <figure class="map">
     <Zoomable label="Hiking map" most={4.0} zoom={edit @zoom}>
-      <div id="map" class="layers" style.--zoom={@zoom.scale}>
+      <div id="map" class="layers" class.picking={not spotlight.legs.is_empty()} style.--zoom={@zoom.scale}>
         <BaseMap sheet={scene.sheet}/>
         <svg class="overlay" viewBox="0 0 {map_width} {map_height}" role="img" aria-label="Trails">
           <pattern
@@ -26,7 +27,7 @@ pub view HikingMap(scene: Scene) {
             <rect class="stripe" width="50" height="240"/>
           </pattern>
           <path class="beyond" fill="url(#hatching)" d={scene.beyond_reach}/>
-          <Trails legs={scene.trails()}/>
+          <Trails scene={scene}/>
         </svg>
         <LegNumbers scene={scene}/>
         for stop, side in scene.captions { <Marker scene={scene} stop={stop} side={side}/> }
@@ -41,12 +42,14 @@ pub view HikingMap(scene: Scene) {
 
 // The direct way home is drawn under the way out, and is wider, so both show where they share
 // ground.
-view Trails(legs: [Leg]) {
-  for i, leg in legs key i { <path class="casing" d={paths.through(leg.trail)}/> }
+view Trails(scene: Scene) {
+  for i, leg in scene.trails() key i {
+    <path class="casing" class.picked={scene.leg_on(i, spotlight.legs) is not none} d={paths.through(leg.trail)}/>
+  }
 
   // A trail is keyed by its course, so a changed one starts over.
-  for i, leg in reverse legs key paths.through(leg.trail) + leg.to.name {
-    <Trail leg={leg} position={i}/>
+  for i, leg in reverse scene.trails() key paths.through(leg.trail) + leg.to.name {
+    <g class.picked={scene.leg_on(i, spotlight.legs) is not none}><Trail leg={leg} position={i}/></g>
   }
 }
 

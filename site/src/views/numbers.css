@@ -10,6 +10,7 @@
 }
 
 .homeward { --tint: var(--home) }
+.faded { opacity: 0.35 }
 
 /* A red stem would be taken for a trail. */
 line { stroke: var(--ink); stroke-width: 1 }

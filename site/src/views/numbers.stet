@@ -2,6 +2,7 @@
 import page
 import ../drawing/leg_numbers { Marker, Number, Screen }
 import ../scene { Scene }
+import ../spotlight
 import ./markers { name_of, notes_on, percent_across, percent_down }
 
 fn current_screen() -> Screen {
@@ -28,16 +29,25 @@ pub view LegNumbers(scene: Scene) {
   live numbers = leg_numbers.arrange(scene.trails(), @markers, @screen)
 
   for position, leg in scene.trails() key position {
-    if @numbers.get(position) is some(number) {
-      <LegNumber number={number} position={position} is_home={leg.to is :trailhead}/>
-    }
+    number = @numbers.get(position) else continue
+    picked = scene.leg_on(position, spotlight.legs)
+
+    // A leg of the same way back borrows its trail's number while it's picked out.
+    shown = picked else position
+    <LegNumber
+      number={if shown == position { number } else { number.turned_round() }}
+      position={shown}
+      is_home={leg.to is :trailhead}
+      is_faded={picked is none and not spotlight.legs.is_empty()}
+    />
   }
 }
 
-view LegNumber(number: Number, position: Size, is_home: Bool) {
+view LegNumber(number: Number, position: Size, is_home: Bool, is_faded: Bool) {
   <svg
     class="leg-number"
     class.homeward={is_home}
+    class.faded={is_faded}
     data-leg={position + 1}
     aria-hidden="true"
     style.left="{percent_across(number.x)}%"

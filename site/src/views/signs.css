@@ -23,16 +23,24 @@ h3 span { font-weight: 400 }
 
 ul { display: grid; gap: 3px; width: min(100%, 17rem); margin: 0; padding: 0; filter: drop-shadow(0 1px 1px #0006) }
 
+/* The focus ring goes round the item, since the finger's own shape would clip it. */
+li { display: grid; margin: 0 }
+li:has(:focus-visible) { outline: 2px solid var(--ink); outline-offset: 1px }
+
 /* The tip is painted white, red and white, which marks a mountain trail in the Alps. */
 .finger {
   --blaze: linear-gradient(white 33%, var(--trail) 0 67%, white 0);
   display: grid;
   grid-template-columns: 1fr auto;
+  gap: 0;
+  width: auto;
   margin: 0 0 0 22px;
   padding: 3px 34px 3px 9px;
   background: var(--blaze) right / 26px 100% no-repeat, var(--sign);
   clip-path: polygon(0 0, calc(100% - 17px) 0, 100% 50%, calc(100% - 17px) 100%, 0 100%);
+  border-radius: 0;
   color: #1c1a14;
+  text-align: left;
   font-size: 0.85rem;
   line-height: 1.15;
   font-variant-numeric: tabular-nums;
@@ -44,6 +52,9 @@ ul { display: grid; gap: 3px; width: min(100%, 17rem); margin: 0; padding: 0; fi
   background-position: left;
   clip-path: polygon(17px 0, 100% 0, 100% 100%, 17px 100%, 0 50%);
 }
+
+.finger[aria-pressed=true] { background-color: var(--picked) }
+.finger[aria-pressed=true] .legs { font-weight: 700; text-decoration: underline }
 
 .finger span { font-size: 0.75rem }
 .legs { color: #554510 }

@@ -1,6 +1,8 @@
 // The yellow signposts.
 import ../rules/signposts { Finger }
+import ../rules/stops { Stop }
 import ../scene { Scene }
+import ../spotlight { Pick, PickButton }
 import ../wording
 
 pub view Signposts(scene: Scene) {
@@ -12,7 +14,7 @@ pub view Signposts(scene: Scene) {
           <span>{wording.altitude(scene.terrain.heights.at(scene.places.at(post.at)))}</span>
         </h3>
         <ul>
-          for finger in post.fingers { <FingerBoard finger={finger}/> }
+          for finger in post.fingers { <FingerBoard post={post.at} finger={finger}/> }
         </ul>
         if post.fingers.is_empty() { <p>"No trail leaves from here."</p> }
       </article>
@@ -20,12 +22,21 @@ pub view Signposts(scene: Scene) {
   </div>
 }
 
-view FingerBoard(finger: Finger) {
-  <li class="finger" class.back={finger.points_back} data-to={finger.to.name}>
-    <b class="place">{finger.to.label}</b>
-    <b class="time">{wording.walking_time(finger.minutes)}</b>
-    <span class="legs">{leg_numbers(finger)}</span>
-    <span class="distance">{wording.kilometers(finger.decameters)}</span>
+view FingerBoard(post: Stop, finger: Finger) {
+  live pick = Pick { source: "{post.name} to {finger.to.name}", legs: finger.legs }
+
+  <li>
+    <PickButton
+      pick={@pick}
+      class="plain finger"
+      class.back={finger.points_back}
+      data-to={finger.to.name}
+    >
+      <b class="place">{finger.to.label}</b>
+      <b class="time">{wording.walking_time(finger.minutes)}</b>
+      <span class="legs">{leg_numbers(finger)}</span>
+      <span class="distance">{wording.kilometers(finger.decameters)}</span>
+    </PickButton>
   </li>
 }
 

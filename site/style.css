@@ -70,8 +70,8 @@ h2 { margin: 0; font-size: 0.8rem; letter-spacing: 0.12em; text-transform: upper
   align-items: start;
 }
 
-.desk > * { display: grid; grid-template-columns: minmax(0, 1fr); gap: 0.6rem }
-.controls { grid-area: controls }
+.desk > *, .controls > * { display: grid; grid-template-columns: minmax(0, 1fr); gap: 0.6rem }
+.controls { grid-area: controls; gap: 1.2rem }
 .atlas { grid-area: atlas }
 .signs { grid-area: signs }
 .logbook { grid-area: logbook }
@@ -94,11 +94,16 @@ h2 { margin: 0; font-size: 0.8rem; letter-spacing: 0.12em; text-transform: upper
   }
 }
 
-/* On a phone, the dials go two abreast, so that the map can be seen while they're turned. */
+/* On a phone, her walk is straight under the map and goes two abreast, so that she sees the trails change. */
 @media (width < 48rem) {
   .page { padding-inline: 0.75rem }
   .masthead h1 { font-size: 1.55rem }
-  .desk { grid-template: "atlas" "controls" "signs" "logbook" / minmax(0, 1fr); gap: 1rem }
-  .desk > .controls { grid-template-columns: 1fr 1fr; column-gap: 1rem }
-  .controls > :not(.dial) { grid-column: 1 / -1 }
+  .desk { grid-template: "map" "walk" "profile" "mountain" "signs" "logbook" / minmax(0, 1fr); gap: 1rem }
+  .desk > :is(.controls, .atlas) { display: contents }
+  .map, .waiting { grid-area: map }
+  .walk { grid-area: walk }
+  .profile { grid-area: profile }
+  .mountain { grid-area: mountain }
+  .controls > * { grid-template-columns: 1fr 1fr; column-gap: 1rem }
+  .controls > * > :not(.dial, .stops, .endings) { grid-column: 1 / -1 }
 }

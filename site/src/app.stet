@@ -40,17 +40,23 @@ view Page() {
       </p>
     }
     <main class="desk" class.surveying={session.is_surveying}>
-      <section class="controls" aria-label="Dials">
-        <h2>"Your walk"</h2>
-        <WalkDials/>
-        <StopList/>
-        <Endings/>
-        <h2>"Your mountain"</h2>
-        <MountainDials/>
-        <button on.click={copy_link()}><Icon name={icons.link}/>"Copy a link to this walk"</button>
-        <h2>"Key"</h2>
-        <Legend/>
-      </section>
+      <div class="controls">
+        <section class="walk" aria-label="Your walk">
+          <h2>"Your walk"</h2>
+          <WalkDials/>
+          <StopList/>
+          <Endings/>
+        </section>
+        <section class="mountain" aria-label="Your mountain">
+          <h2>"Your mountain"</h2>
+          <MountainDials/>
+          <button on.click={copy_link()}>
+            <Icon name={icons.link}/>"Copy a link to this walk"
+          </button>
+          <h2>"Key"</h2>
+          <Legend/>
+        </section>
+      </div>
       if session.scene is some(scene) {
         <div class="atlas">
           <HikingMap scene={scene}/>

@@ -75,6 +75,16 @@ test "the page fits the window, and the map fills its frame" {
   expect tab.bounding_box(css("#map")).width == tab.bounding_box(css(".map")).width
 }
 
+test "on a phone, her walk is straight under the map, and both fit on one screen" {
+  set_time_limit(2m)
+  tab = open("/")
+  tab.resize(each(320, 390), 640)
+  (map, walk) = (tab.bounding_box(css(".map")), tab.bounding_box(css(".walk")))
+  expect 0.0 <= walk.y - (map.y + map.height) <= 16.0 and walk.y + walk.height - map.y < 640.0
+  expect tab.bounding_box(css(".profile")).y > walk.y + walk.height
+  expect not tab.overflows_horizontally(css("html"))
+}
+
 test "the page survives being poked at" {
   set_time_limit(3m)
   open("/").run_random_steps(40)

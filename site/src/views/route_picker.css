@@ -9,3 +9,8 @@
 
 .endings { display: grid; align-content: start; gap: 0; min-width: 0; margin: 0; padding: 0; border: 0 }
 .endings label { align-items: center; min-height: 1.7rem; margin: 0 }
+
+@media (width < 48rem) {
+  .endings { gap: 3px }
+  .endings label { min-height: calc(2rem + 2px) }
+}

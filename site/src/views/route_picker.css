@@ -14,3 +14,7 @@
   .endings { gap: 3px }
   .endings label { min-height: calc(2rem + 2px) }
 }
+
+@media (width < 23rem) {
+  .choice :global(svg) { display: none }
+}

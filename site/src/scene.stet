@@ -93,21 +93,26 @@ pub fn Scene.trails(self) -> [Leg] { @itinerary[..@plan.ending.trail_count(@itin
 
 // Which of these legs of the itinerary is walked on a trail, if any is.
 pub fn Scene.leg_on(self, trail: Size, among: [Size]) -> Size? {
-  among.first_where(leg => leg == trail or (@plan.ending is :same_way and leg == @itinerary.size - 1 - trail))
+  among.first_where(
+    leg => leg == trail or (@plan.ending is :same_way and leg == @itinerary.size - 1 - trail)
+  )
 }
 
-// The stops that were missed, after the trailhead itself if nobody could stand there.
-fn Scene.misses(self) -> List<Miss> {
-  obstacle = bad_footing(@terrain, @places.trailhead) else return @outing.misses
-  [Miss { stop: :trailhead, obstacle }] + @outing.misses
-}
-
-// It's no problem that a stop is out of reach if she doesn't want to go there.
+// The chosen stops that were missed, after the trailhead itself if nobody could stand there.
 pub fn Scene.problems(self) -> List<Miss> {
-  @misses().filter(miss => not @plan.route.skips(miss.stop))
+  misses = @outing.misses.filter(miss => not @plan.route.skips(miss.stop))
+  obstacle = bad_footing(@terrain, @places.trailhead) else return misses
+  [Miss { stop: :trailhead, obstacle }] + misses
 }
 
-pub fn Scene.is_missed(self, stop: Stop) -> Bool { @misses().any(miss => miss.stop == stop) }
+// Whether a stop is out of reach, even if it's skipped.
+pub fn Scene.is_missed(self, stop: Stop) -> Bool {
+  if stop is :trailhead {
+    not @terrain.can_stand_at(@places.trailhead)
+  } else {
+    @outing.misses.any(miss => miss.stop == stop)
+  }
+}
 
 // The rest of this file is for the claims of `survey`.
 
@@ -155,14 +160,34 @@ proof fn is_walked_to_or_marked(scene: Scene, stop: Stop) {
     }
 }
 
+proof fn trails_are_the_outing(scene: Scene) {
+  spec there = scene.outing.legs
+  spec trails = scene.trails()
+
+  require is_itinerary(there, scene.plan.ending, scene.itinerary)
+
+  claim if scene.plan.ending is :direct_way and there.size > 0 {
+    trails.size == there.size + 1
+      and identical(trails[..there.size], there[..])
+      and trails[there.size].to is :trailhead
+  } else {
+    identical(trails, there[..])
+  }
+}
+
 proof fn marks_and_signs_follow_the_outing(scene: Scene) {
   require is_honest(scene.terrain, scene.plan.grade, scene.places, scene.plan.route, scene.outing)
   require is_itinerary(scene.outing.legs, scene.plan.ending, scene.itinerary)
   require signposts.are_complete(scene.trails(), scene.signposts)
   claim marks_just_those_out_of_reach(scene) and signs_each_stop_once(scene)
 
+  trails_are_the_outing(scene)
   is_walked_to_or_marked(scene, :trailhead)
   is_walked_to_or_marked(scene, :lake)
   is_walked_to_or_marked(scene, :hut)
   is_walked_to_or_marked(scene, :summit)
+  prove every stop: Stop {
+    signposts.times_at(scene.trails(), stop)
+      == scene.outing.legs.count(leg => leg.to == stop) + if stop is :trailhead { 1 } else { 0 }
+  }
 }

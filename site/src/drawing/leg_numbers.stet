@@ -117,7 +117,9 @@ fn near_others(legs: [Leg], position: Size) -> Grid<Bool> {
   is_near
 }
 
-pub fn Number.turned_round(self) -> Number { Number { ..self, heading: @heading + F64(180).to_radians() } }
+pub fn Number.turned_round(self) -> Number {
+  Number { ..self, heading: @heading + F64(180).to_radians() }
+}
 
 fn Number.on_stem(self, length: F64, angle: F64) -> Number {
   bearing = @heading + angle.to_radians()

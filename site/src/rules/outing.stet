@@ -83,8 +83,24 @@ pub fn Outing.new(
   var outing = Outing { legs: [], misses: [] }
   var from = Stop.trailhead
   order = route.order(terrain, places).stops()
-  for to in order {
+  for done, to in order {
     invariant from == (outing.legs.last()?.to else Stop.trailhead)
+    invariant from is :trailhead or area.at(places.at(from))
+    invariant outing.legs.map(leg => leg.to)
+      == order[..done].filter(stop => is_due(terrain, grade, places, route, stop))
+    invariant every stop: Stop {
+      outing.legs.count(leg => leg.to == stop)
+        == if is_due(terrain, grade, places, route, stop) {
+          order[..done].count_of(stop)
+        } else {
+          0
+        }
+    }
+
+    invariant every stop: Stop {
+      outing.misses.count(miss => miss.stop == stop)
+        == if area.at(places.at(stop)) { 0 } else { order[..done].count_of(stop) }
+    }
 
     if not area.at(places.at(to)) {
       outing.misses.push(Miss {

@@ -13,7 +13,13 @@ pub fn Order.of(stops: [Stop]) -> Order? {
   Order { first, second, third }
 }
 
-pub fn Order.stops(self) -> List<Stop> { [@first, @second, @third] }
+pub fn Order.stops(self) -> List<Stop> {
+  claim every stop: Stop {
+    result.count_of(stop) == if stop is :trailhead { 0 } else { 1 }
+  }
+
+  [@first, @second, @third]
+}
 
 pub const lake_first = Order { first: :lake, second: :hut, third: :summit }
 const hut_first = Order { first: :hut, second: :lake, third: :summit }

@@ -51,8 +51,17 @@ fn stop_after(legs: [Leg], walked: Size) -> Stop {
 }
 
 // How often the walk is at a stop. On a ring, its start and its end count as one.
-spec fn times_at(legs: [Leg], stop: Stop) -> Int {
+pub spec fn times_at(legs: [Leg], stop: Stop) -> Int {
   legs.count(leg => leg.to == stop) + if stop is :trailhead and not is_ring(legs) { 1 } else { 0 }
+}
+
+// The same, for just the first so many posts.
+spec fn times_before(legs: [Leg], count: Int, stop: Stop) -> Int {
+  if count == 0 {
+    0
+  } else {
+    legs[..count - 1].count(leg => leg.to == stop) + if stop is :trailhead { 1 } else { 0 }
+  }
 }
 
 // How often a post names a stop, on its fingers or as its own place.
@@ -72,13 +81,35 @@ pub fn along(legs: [Leg]) -> List<Signpost> {
   proved require outing.is_chain(legs)
   claim are_exact(legs, result) and are_complete(legs, result)
 
-  List.filled_by(post_count(legs), here => signpost(legs, here))
+  var posts = List<Signpost>()
+  for here in 0..post_count(legs) {
+    invariant posts.size == here
+    invariant every stop: Stop {
+      posts.count(post => post.at == stop) == times_before(legs, here, stop)
+    }
+
+    posts.push(signpost(legs, here))
+  }
+
+  posts
 }
 
 // The signpost that's met after walking so many legs. It points ahead and then back, nearest first.
 fn signpost(legs: [Leg], here: Size) -> Signpost {
+  proved require outing.is_chain(legs) and here < post_count(legs)
+  claim result.at == stop_after(legs, here) and result.fingers.size == post_count(legs) - 1
+  claim every finger in result.fingers { is_exact(legs, result.at, finger) }
+  claim every stop: Stop { result.mentions(stop) == times_at(legs, stop) }
+
   var fingers = List<Finger>()
   for there in 0..post_count(legs) {
+    invariant fingers.size == if here < there { there - 1 } else { there }
+    invariant every stop: Stop {
+      fingers.count(finger => finger.to == stop)
+        == times_before(legs, there, stop)
+          - if here < there and stop == stop_after(legs, here) { 1 } else { 0 }
+    }
+
     if there != here { fingers.push(shorter_way(legs, here, there)) }
   }
 
@@ -87,6 +118,9 @@ fn signpost(legs: [Leg], here: Size) -> Signpost {
 }
 
 fn shorter_way(legs: [Leg], here: Size, there: Size) -> Finger {
+  proved require outing.is_chain(legs) and here != there and max(here, there) < post_count(legs)
+  claim result.to == stop_after(legs, there) and is_exact(legs, stop_after(legs, here), result)
+
   if not is_ring(legs) { return Finger(legs, here, there, points_back: there < here) }
 
   onward = Finger(legs, here, there, points_back: false)
@@ -95,6 +129,11 @@ fn shorter_way(legs: [Leg], here: Size, there: Size) -> Finger {
 }
 
 fn Finger.new(legs: [Leg], here: Size, there: Size, points_back: Bool) -> Finger {
+  proved require outing.is_chain(legs) and here != there and max(here, there) < post_count(legs)
+  proved require is_ring(legs) or points_back == (there < here)
+  claim result.to == stop_after(legs, there) and result.points_back == points_back
+  claim is_exact(legs, stop_after(legs, here), result)
+
   named = if points_back { stretch(legs, there, here) } else { stretch(legs, here, there) }
   Finger {
     to: stop_after(legs, there),
@@ -111,6 +150,10 @@ fn Finger.new(legs: [Leg], here: Size, there: Size, points_back: Bool) -> Finger
 
 // The legs from one post onward to another, which on a ring may be by way of the trailhead.
 fn stretch(legs: [Leg], from: Size, to: Size) -> List<Size> {
+  proved require outing.is_chain(legs) and from != to and max(from, to) < post_count(legs)
+  proved require from < to or is_ring(legs)
+  claim run_between(legs, result, stop_after(legs, from), stop_after(legs, to))
+
   if from < to { positions(from, to) } else { positions(from, legs.size) + positions(0, to) }
 }
 

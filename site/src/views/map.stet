@@ -13,7 +13,12 @@ pub view HikingMap(scene: Scene) {
 
   <figure class="map">
     <Zoomable label="Hiking map" most={4.0} zoom={edit @zoom}>
-      <div id="map" class="layers" class.picking={not spotlight.legs.is_empty()} style.--zoom={@zoom.scale}>
+      <div
+        id="map"
+        class="layers"
+        class.picking={not spotlight.legs.is_empty()}
+        style.--zoom={@zoom.scale}
+      >
         <BaseMap sheet={scene.sheet}/>
         <svg class="overlay" viewBox="0 0 {map_width} {map_height}" role="img" aria-label="Trails">
           <pattern
@@ -44,12 +49,18 @@ pub view HikingMap(scene: Scene) {
 // ground.
 view Trails(scene: Scene) {
   for i, leg in scene.trails() key i {
-    <path class="casing" class.picked={scene.leg_on(i, spotlight.legs) is not none} d={paths.through(leg.trail)}/>
+    <path
+      class="casing"
+      class.picked={scene.leg_on(i, spotlight.legs) is not none}
+      d={paths.through(leg.trail)}
+    />
   }
 
   // A trail is keyed by its course, so a changed one starts over.
   for i, leg in reverse scene.trails() key paths.through(leg.trail) + leg.to.name {
-    <g class.picked={scene.leg_on(i, spotlight.legs) is not none}><Trail leg={leg} position={i}/></g>
+    <g class.picked={scene.leg_on(i, spotlight.legs) is not none}>
+      <Trail leg={leg} position={i}/>
+    </g>
   }
 }
 

@@ -46,7 +46,9 @@ export fn survey(plan: Plan) -> Scene {
   claim is_chain(result.itinerary)
   claim every leg in result.itinerary { is_sound(result.terrain, plan.grade, result.places, leg) }
 
-  // Whatever the rules above allow, she's never sent anywhere dangerous, or left on the mountain.
+  // Whatever the rules above allow, she's never sent anywhere dangerous or the long way round, or
+  // left on the mountain.
+  claim signposts.are_shortest(result.itinerary, result.signposts)
   claim every leg in result.itinerary { steps.is_safe(result.terrain, plan.grade, leg.trail) }
   claim if plan.ending is not :one_way and result.itinerary.last() is some(leg) {
     leg.to is :trailhead
@@ -81,6 +83,7 @@ export fn survey(plan: Plan) -> Scene {
   }
 
   proof marks_and_signs_follow_the_outing(scene)
+  proof signs_show_the_shortest_ways(scene)
   scene
 }
 
@@ -100,6 +103,14 @@ pub fn Scene.leg_on(self, trail: Size, among: [Size]) -> Size? {
 
 // The chosen stops that were missed, after the trailhead itself if nobody could stand there.
 pub fn Scene.problems(self) -> List<Miss> {
+  claim every stop: Stop {
+    if stop is not :trailhead {
+      result.any(miss => miss.stop == stop) == (@is_missed(stop) and not @plan.route.skips(stop))
+    }
+  }
+
+  claim if @is_missed(:trailhead) { result.any(miss => miss.stop is :trailhead) }
+
   misses = @outing.misses.filter(miss => not @plan.route.skips(miss.stop))
   obstacle = bad_footing(@terrain, @places.trailhead) else return misses
   [Miss { stop: :trailhead, obstacle }] + misses
@@ -190,4 +201,24 @@ proof fn marks_and_signs_follow_the_outing(scene: Scene) {
     signposts.times_at(scene.trails(), stop)
       == scene.outing.legs.count(leg => leg.to == stop) + if stop is :trailhead { 1 } else { 0 }
   }
+}
+
+proof fn signs_show_the_shortest_ways(scene: Scene) {
+  require is_honest(scene.terrain, scene.plan.grade, scene.places, scene.plan.route, scene.outing)
+  require is_itinerary(scene.outing.legs, scene.plan.ending, scene.itinerary)
+    and is_chain(scene.itinerary)
+  require signposts.are_direct(scene.trails(), scene.signposts)
+  claim signposts.are_shortest(scene.itinerary, scene.signposts)
+
+  trails_are_the_outing(scene)
+  prove every stop: Stop {
+    signposts.times_at(scene.trails(), stop)
+      == scene.outing.legs.count(leg => leg.to == stop) + if stop is :trailhead { 1 } else { 0 }
+  }
+
+  prove every i in 0..scene.itinerary.size {
+    signposts.runs_along(scene.trails(), scene.itinerary[i])
+  }
+
+  signposts.there_is_no_shortcut(scene.trails(), scene.itinerary, scene.signposts)
 }

@@ -9,7 +9,7 @@ pub data Leg {
   from: Stop,
   to: Stop,
   trail: List<Point>,
-  decameters: Int,
+  decameters: Size,
   ascent: Int,
   descent: Int,
   minutes: Int,

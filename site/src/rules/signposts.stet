@@ -4,6 +4,8 @@ import ./legs { Leg }
 import ./outing
 import ./stops { Stop }
 
+part shortcuts
+
 // `legs` are positions in the list, in the direction of the walk. A finger that points back sends
 // her along them from the last to the first.
 pub data Finger { key to: Stop, legs: List<Size>, points_back: Bool, decameters: Int, minutes: Int }
@@ -32,10 +34,18 @@ spec fn is_exact(legs: [Leg], post: Stop, finger: Finger) -> Bool {
       }
 }
 
+// On a ring, a finger only points back if that's less than half of the way round.
+spec fn settles_ties(legs: [Leg], finger: Finger) -> Bool {
+  if is_ring(legs) and finger.points_back {
+    2 * finger.decameters < legs.sum(leg => leg.decameters)
+  }
+}
+
 pub spec fn are_exact(legs: [Leg], posts: [Signpost]) -> Bool {
   posts.size == post_count(legs) and every post in posts {
-    post.fingers.size == posts.size - 1
-      and every finger in post.fingers { is_exact(legs, post.at, finger) }
+    post.fingers.size == posts.size - 1 and every finger in post.fingers {
+      is_exact(legs, post.at, finger) and settles_ties(legs, finger)
+    }
   }
 }
 
@@ -79,11 +89,16 @@ pub spec fn are_complete(legs: [Leg], posts: [Signpost]) -> Bool {
 
 pub fn along(legs: [Leg]) -> List<Signpost> {
   proved require outing.is_chain(legs)
-  claim are_exact(legs, result) and are_complete(legs, result)
+  claim are_exact(legs, result) and are_complete(legs, result) and are_direct(legs, result)
 
   var posts = List<Signpost>()
   for here in 0..post_count(legs) {
     invariant posts.size == here
+    invariant every i in 0..here {
+      posts[i].at == stop_after(legs, i)
+        and every finger in posts[i].fingers { is_direct(legs, i, finger) }
+    }
+
     invariant every stop: Stop {
       posts.count(post => post.at == stop) == times_before(legs, here, stop)
     }
@@ -98,7 +113,12 @@ pub fn along(legs: [Leg]) -> List<Signpost> {
 fn signpost(legs: [Leg], here: Size) -> Signpost {
   proved require outing.is_chain(legs) and here < post_count(legs)
   claim result.at == stop_after(legs, here) and result.fingers.size == post_count(legs) - 1
-  claim every finger in result.fingers { is_exact(legs, result.at, finger) }
+  claim every finger in result.fingers {
+    is_exact(legs, result.at, finger)
+      and settles_ties(legs, finger)
+      and is_direct(legs, here, finger)
+  }
+
   claim every stop: Stop { result.mentions(stop) == times_at(legs, stop) }
 
   var fingers = List<Finger>()
@@ -120,7 +140,9 @@ fn signpost(legs: [Leg], here: Size) -> Signpost {
 fn shorter_way(legs: [Leg], here: Size, there: Size) -> Finger {
   proved require outing.is_chain(legs) and here != there and max(here, there) < post_count(legs)
   claim result.to == stop_after(legs, there) and is_exact(legs, stop_after(legs, here), result)
+  claim result.decameters == gap(legs, here, there) and settles_ties(legs, result)
 
+  proof milestones_rise(legs, min(here, there), max(here, there))
   if not is_ring(legs) { return Finger(legs, here, there, points_back: there < here) }
 
   onward = Finger(legs, here, there, points_back: false)
@@ -133,6 +155,8 @@ fn Finger.new(legs: [Leg], here: Size, there: Size, points_back: Bool) -> Finger
   proved require is_ring(legs) or points_back == (there < here)
   claim result.to == stop_after(legs, there) and result.points_back == points_back
   claim is_exact(legs, stop_after(legs, here), result)
+  claim result.decameters
+    == if points_back { span(legs, there, here) } else { span(legs, here, there) }
 
   named = if points_back { stretch(legs, there, here) } else { stretch(legs, here, there) }
   Finger {
@@ -153,8 +177,21 @@ fn stretch(legs: [Leg], from: Size, to: Size) -> List<Size> {
   proved require outing.is_chain(legs) and from != to and max(from, to) < post_count(legs)
   proved require from < to or is_ring(legs)
   claim run_between(legs, result, stop_after(legs, from), stop_after(legs, to))
+  claim result.sum(i => legs[i].decameters) == span(legs, from, to)
 
-  if from < to { positions(from, to) } else { positions(from, legs.size) + positions(0, to) }
+  if from < to {
+    positions(legs, from, to)
+  } else {
+    positions(legs, from, legs.size) + positions(legs, 0, to)
+  }
 }
 
-fn positions(start: Size, end: Size) -> List<Size> { List.filled_by(end - start, i => start + i) }
+fn positions(legs: [Leg], start: Size, end: Size) -> List<Size> {
+  proved require start <= end <= legs.size
+  claim result.size == end - start and every i in 0..result.size { result[i] == start + i }
+  claim result.sum(i => legs[i].decameters) == milestone(legs, end) - milestone(legs, start)
+
+  named = List<Size>.filled_by(end - start, i => start + i)
+  proof positions_add_up(legs, named, start)
+  named
+}

@@ -2,6 +2,7 @@ import random
 import ./drawing/crossings { find_crossing, first_crossed }
 import ./rules/grid { Point }
 import ./rules/mountain { Shape }
+import ./rules/route { Order, Route }
 import ./rules/steps
 
 fn switchbacks(seed: Int, grade: Int) -> Int {
@@ -47,6 +48,38 @@ test "any plan can be surveyed, and its way back keeps the rules too" {
   }
 }
 
+// The stops in a random order, of which up to two are skipped, and the route that says so.
+fn random_route(seed: Int) -> (List<Stop>, Route) {
+  var rng = random.new(u64(seed))
+  var stops: List<Stop> = [:lake, :hut, :summit]
+  rng.shuffle(edit stops)
+  var route = Route { own_order: Order.of(stops) }
+  for _ in 0..seed % 3 {
+    route = route.toggled(stops.remove(rng.below(stops.size))) else panic("one is left")
+  }
+
+  (stops, route)
+}
+
+test "any route goes to her stops that are in reach, in her order, and safely home the direct way" {
+  set_time_limit(3m)
+  seed = each(0..18)
+  (chosen, route) = random_route(seed)
+  plan = Plan { ..random_plan(seed), route, ending: :direct_way }
+  scene = survey(plan)
+  area = reach.reachable(scene.terrain, plan.grade, plan.trailhead)
+  reached = chosen.filter(stop => area.at(scene.places.at(stop)))
+  expect scene.itinerary.map(leg => leg.to)
+    == if reached.is_empty() { reached } else { reached + [Stop.trailhead] }
+  expect Stop.all.all(stop => scene.is_missed(stop) != area.at(scene.places.at(stop)))
+  expect (scene.beyond_reach == "") == (reached == chosen)
+  expect scene.terrain == mountain.raise(plan.shape, plan.lake)
+  for leg in scene.itinerary {
+    expect leg.steepest_percent.round_to(1) <= F64(plan.grade)
+    expect first_crossed(scene.sheet.cliffs, paths.through(leg.trail)) is none
+  }
+}
+
 test "no two contours cross on any of these mountains" {
   set_time_limit(2m)
   lines = survey(random_plan(each(0..8))).sheet.contours.lines
@@ -68,4 +101,12 @@ test "all three stops can be in one place" {
   scene = survey(Plan { trailhead: place, lake: place, hut: place })
   expect scene.itinerary.map(leg => leg.decameters > 0) == [false, false, true]
   expect scene.profile?.stops.size == 4
+}
+
+test "a ring can have no length" {
+  place = Point { x: 40, y: 80 }
+  route = Route { skips_summit: true }
+  scene = survey(Plan { trailhead: place, lake: place, hut: place, route, ending: :direct_way })
+  expect scene.itinerary.map(leg => leg.decameters) == [0, 0, 0] and scene.profile is none
+  expect scene.signposts.flat_map(post => post.fingers).count(finger => not finger.points_back) == 6
 }

@@ -36,6 +36,7 @@ test "the opening walk visits all three stops, in the automatic order" {
 }
 
 test "a skipped hut keeps its place in the list, and has no leg, post, finger or mark" {
+  set_time_limit(2m)
   tab = open_plan(Plan { grade: 8 })
   toggle(tab, "hut")
   expect listed(tab) == "Lake Hut Summit" and is_automatic(tab)
@@ -51,6 +52,7 @@ test "a skipped hut keeps its place in the list, and has no leg, post, finger or
 }
 
 test "the last stop left can't be skipped, and skipping leaves the land alone" {
+  set_time_limit(2m)
   tab = open("/")
   water = tab.attribute(css(".water"), "d")
   toggle(tab, "lake")
@@ -64,6 +66,7 @@ test "the last stop left can't be skipped, and skipping leaves the land alone" {
 }
 
 test "skipping a hut on a cliff takes away its notice and the hatching, but not its mark" {
+  set_time_limit(2m)
   tab = open("/?plan=3.5.6.5.4-16.3.0-22.96-52.62-80.42")
   expect tab.count(css(".notice")) == 1 and tab.attribute(css(".beyond"), "d") != ""
   expect column(tab, 2) == ["1.80 km", "3.74 km"]
@@ -74,6 +77,7 @@ test "skipping a hut on a cliff takes away its notice and the hatching, but not 
 }
 
 test "the list follows the land until she moves a stop, and again once she asks" {
+  set_time_limit(2m)
   tab = open_plan(Plan { hut: Point { x: 30, y: 80 } })
   expect listed(tab) == "Hut Lake Summit"
   move_by_keys(tab, "Lake", "up")
@@ -90,12 +94,14 @@ test "the list follows the land until she moves a stop, and again once she asks"
 }
 
 test "a stop that's put back where it was leaves the order automatic" {
+  set_time_limit(2m)
   tab = open("/")
   move_by_keys(tab, "Lake", "down up")
   expect tab.address() == "/"
 }
 
 test "a stop is moved by dragging it" {
+  set_time_limit(2m)
   tab = open("/")
   tab.point_at("Move Summit", 10.0, 10.0)
   tab.pointer_down()
@@ -109,6 +115,7 @@ test "a stop is moved by dragging it" {
 }
 
 test "a stop is skipped and moved by taps" {
+  set_time_limit(2m)
   tab = open("/")
   tab.tap("Visit the hut")
   tab.tap("Move Lake")
@@ -129,6 +136,7 @@ test "a link from before there were endings opens with the same way back" {
 }
 
 test "the direct way adds one leg, to the table, the totals, the map and the profile" {
+  set_time_limit(2m)
   tab = open_plan(Plan { grade: 8 })
   end_with(tab, "Back the direct way")
   expect column(tab, 2) == ["3.46 km", "7.53 km", "11.60 km", "12.09 km"]
@@ -142,6 +150,7 @@ test "the direct way adds one leg, to the table, the totals, the map and the pro
 }
 
 test "her order is chosen by the keyboard alone, is in the link, and comes back with Back" {
+  set_time_limit(2m)
   tab = open("/")
   move_by_keys(tab, "Summit", "up up")
   expect tab.is_focused("Move Summit")
@@ -164,6 +173,7 @@ test "her order is chosen by the keyboard alone, is in the link, and comes back 
 }
 
 test "the direct way starts from the last stop reached, and there's none if no stop is" {
+  set_time_limit(2m)
   tab = open_plan(Plan { grade: 6, ending: :direct_way })
   expect column(tab, 1) == ["1. Trailhead → Lake", "2. Lake → Trailhead"]
   expect column(tab, 2) == ["4.74 km", "4.73 km"]

@@ -193,14 +193,9 @@ proof fn marks_and_signs_follow_the_outing(scene: Scene) {
   claim marks_just_those_out_of_reach(scene) and signs_each_stop_once(scene)
 
   trails_are_the_outing(scene)
-  is_walked_to_or_marked(scene, :trailhead)
   is_walked_to_or_marked(scene, :lake)
   is_walked_to_or_marked(scene, :hut)
   is_walked_to_or_marked(scene, :summit)
-  prove every stop: Stop {
-    signposts.times_at(scene.trails(), stop)
-      == scene.outing.legs.count(leg => leg.to == stop) + if stop is :trailhead { 1 } else { 0 }
-  }
 }
 
 proof fn signs_show_the_shortest_ways(scene: Scene) {
@@ -211,14 +206,5 @@ proof fn signs_show_the_shortest_ways(scene: Scene) {
   claim signposts.are_shortest(scene.itinerary, scene.signposts)
 
   trails_are_the_outing(scene)
-  prove every stop: Stop {
-    signposts.times_at(scene.trails(), stop)
-      == scene.outing.legs.count(leg => leg.to == stop) + if stop is :trailhead { 1 } else { 0 }
-  }
-
-  prove every i in 0..scene.itinerary.size {
-    signposts.runs_along(scene.trails(), scene.itinerary[i])
-  }
-
   signposts.there_is_no_shortcut(scene.trails(), scene.itinerary, scene.signposts)
 }

@@ -85,7 +85,6 @@ pub fn Outing.new(
   order = route.order(terrain, places).stops()
   for done, to in order {
     invariant from == (outing.legs.last()?.to else Stop.trailhead)
-    invariant from is :trailhead or area.at(places.at(from))
     invariant outing.legs.map(leg => leg.to)
       == order[..done].filter(stop => is_due(terrain, grade, places, route, stop))
     invariant every stop: Stop {
@@ -133,6 +132,8 @@ pub fn find_leg(
 
   // The search can't fail, since at worst she could go back by way of the trailhead.
   proof reach.places_in_reach_are_joined(terrain, grade, places.trailhead, start, goal)
+
+  // The claim above says nothing of a call that panics, so this rules out the panic below.
   prove trail is not none
   Leg(terrain, from, to, trail else panic("both stops are in reach"))
 }

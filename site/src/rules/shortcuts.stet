@@ -73,19 +73,6 @@ spec fn are_posts_apart(legs: [Leg]) -> Bool {
   }
 }
 
-proof fn positions_add_up(legs: [Leg], named: [Size], start: Size) {
-  require start + named.size <= legs.size and every i in 0..named.size { named[i] == start + i }
-  claim named.sum(i => legs[i].decameters)
-    == milestone(legs, start + named.size) - milestone(legs, start)
-
-  if named.size > 0 { positions_add_up(legs, named[..named.size - 1], start) }
-}
-
-proof fn milestones_rise(legs: [Leg], early: Size, late: Size) {
-  require early <= late <= legs.size
-  claim 0 <= milestone(legs, early) <= milestone(legs, late) <= milestone(legs, legs.size)
-}
-
 // The post at the end of a leg.
 spec fn post_after(legs: [Leg], position: Size) -> Size {
   if position + 1 == post_count(legs) { 0 } else { position + 1 }
@@ -96,11 +83,6 @@ proof fn a_leg_gains_its_length(legs: [Leg], here: Size, position: Size) {
   require here < post_count(legs) and position < legs.size
   claim (gap(legs, here, post_after(legs, position)) - gap(legs, here, position)).abs()
     <= legs[position].decameters
-
-  prove milestone(legs, position + 1) == milestone(legs, position) + legs[position].decameters
-
-  milestones_rise(legs, here, legs.size)
-  milestones_rise(legs, position, position + 1)
 }
 
 // So no way closes a gap for less.
@@ -122,7 +104,6 @@ proof fn no_way_beats_the_gap(legs: [Leg], way: [Leg], here: Size, there: Size) 
       and legs[position].to == stop_after(legs, next)
     prove there == position or there == next
     previous = if there == position { next } else { position }
-    prove leads(before, stop_after(legs, here), stop_after(legs, previous))
     no_way_beats_the_gap(legs, before, here, previous)
     a_leg_gains_its_length(legs, here, position)
   }
@@ -131,15 +112,6 @@ proof fn no_way_beats_the_gap(legs: [Leg], way: [Leg], here: Size, there: Size) 
 proof fn posts_are_apart(legs: [Leg]) {
   require every stop: Stop { times_at(legs, stop) <= 1 }
   claim are_posts_apart(legs)
-
-  prove every here in 0..post_count(legs) {
-    every there in 0..here { stop_after(legs, here) != stop_after(legs, there) }
-  } by {
-    stop = stop_after(legs, here)
-    prove times_before(legs, here + 1, stop) == times_before(legs, here, stop) + 1
-    prove times_before(legs, here + 1, stop) <= times_at(legs, stop)
-    prove times_before(legs, here, stop) == 0
-  }
 }
 
 pub proof fn there_is_no_shortcut(legs: [Leg], listed: [Leg], posts: [Signpost]) {

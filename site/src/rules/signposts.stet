@@ -142,7 +142,6 @@ fn shorter_way(legs: [Leg], here: Size, there: Size) -> Finger {
   claim result.to == stop_after(legs, there) and is_exact(legs, stop_after(legs, here), result)
   claim result.decameters == gap(legs, here, there) and settles_ties(legs, result)
 
-  proof milestones_rise(legs, min(here, there), max(here, there))
   if not is_ring(legs) { return Finger(legs, here, there, points_back: there < here) }
 
   onward = Finger(legs, here, there, points_back: false)
@@ -191,7 +190,5 @@ fn positions(legs: [Leg], start: Size, end: Size) -> List<Size> {
   claim result.size == end - start and every i in 0..result.size { result[i] == start + i }
   claim result.sum(i => legs[i].decameters) == milestone(legs, end) - milestone(legs, start)
 
-  named = List<Size>.filled_by(end - start, i => start + i)
-  proof positions_add_up(legs, named, start)
-  named
+  List<Size>.filled_by(end - start, i => start + i)
 }

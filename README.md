@@ -14,10 +14,10 @@ It's a page of HTML and SVG, written in Stet. Stet's pages are experimental, and
 - **Lower the steepest grade,** and more switchbacks appear. **Sharp turns** says how much further you'd walk to avoid one. A trail also shuns loose rock, and keeps near the straight line between its stops.
 - **Shape the mountain** with the dials for its height, ridges, cliffs and loose rock, or ask for another.
 - **Drag the trailhead, the lake and the hut.** Escape cancels a drag. The arrow keys move them too, and further with Shift.
-- **Choose the stops** under "Your walk". Untick one to skip it. To move one, drag it, or press its handle and then use the arrow keys or tap its new place.
+- **Choose the stops** under "Your walk". Untick one to skip it. To move one, drag it, or tap its handle and then its new place. From the keyboard, Space lifts it by its handle, the arrows move it, and Space puts it down.
 - **Choose the ending:** one way, back the same way, or back the direct way.
 - **Point at a finger or a row of the table,** or Tab to it, to pick out its legs on the map. A click, a tap or Enter keeps them picked out, until it's repeated or the plan changes.
-- **A stop that's out of reach** turns purple, and the land that you can't get to is hatched. If a steeper grade would get you there, the page offers it.
+- **A stop that's out of reach** turns purple, and unless it's skipped, the land that you can't get to is hatched. If a steeper grade would get you there, the page offers it.
 - **Point at the height profile** to find that place on the map, or press **Walk it**.
 - The whole plan is in the address, so you can bookmark or share it, and Back undoes the last choice, click or drag, or the last run of keys on one dial or stop.
 
@@ -35,7 +35,7 @@ A stop is *in reach* if a chain of allowed steps leads to it from the trailhead.
 
 **A finger** follows the way out, onward or back. The direct way makes the legs a ring, and each finger then takes the shorter way round by the listed distances, or goes with the walk on a tie. It names its legs, lowest first, and its time is for the direction in which it sends you.
 
-**The map** gives each leg that's drawn a number and an arrow, clear of the markers wherever there's room. A leg of no length isn't drawn. Nor is the same way back, so picking out one of its legs shows its number and arrow on the trail that it retraces.
+**The map** gives each leg that's drawn a number and an arrow, clear of the markers wherever there's room. The direct way home is blue dashes, under the red of the way out. A leg of no length isn't drawn. Nor is the same way back, so picking out one of its legs shows its number and arrow on the trail that it retraces.
 
 **A link** from before there were routes opens the same walk. One that names a stop twice, or skips all three, is damaged.
 
@@ -43,27 +43,29 @@ These are proved for any terrain, of every survey that finishes. The proofs end 
 
 | Rule | Proved | Only tested |
 |-|-|-|
-| **No step exceeds the chosen grade or crosses a cliff.** | Each leg runs from one stop to the next, and the way back retraces the way out to the trailhead. In both directions, no step is steeper than the grade, and no part of a trail touches a square of cliff or water, even at a corner. A stroke that's made for a square of cliff lies inside that square. | That the map draws a trail through exactly its points, that its center line crosses none of the strokes and outlines that are drawn for cliffs and the lake, and that the search finds the cheapest one. |
-| **An unreachable stop is marked as such.** | A stop is listed as missed if and only if it's out of reach. Otherwise the lake, the hut and the summit each get one leg of the way out. The reason for missing one of those is true, and a grade that's offered is the gentlest that gets there. A step on one of the headings is only refused if it's too steep, touches a cliff or water, or fails the 2 m check. | The marks, notices and hatching on the page, and the reason that's given for a bad trailhead. |
-| **Signpost distances are exact sums of the listed legs.** | A leg's distance is the sum of its steps' lengths on the map, each to the nearest centimeter, rounded once to 10 m. The trailhead and each stop that's walked to have one post, which names each of the others once, and nothing else. Each finger's distance and time are the sums over the legs between its post and the stop that it names. | Printing the figures on the posts and in the table. |
+| **The walk goes to just the chosen stops that are in reach, in your order.** | The way out has one leg to each stop that's in reach and isn't skipped, in the route's order, and no other. The same way back retraces it, and the direct way adds one leg from its end, if it has any legs. Either ends at the trailhead. Any stop but the last one left can be skipped, and that changes nothing else in the route. | The automatic order, that the list and the link give the route that's walked, and that skipping leaves the land alone. |
+| **No step exceeds the chosen grade or crosses a cliff.** | Each leg runs from one stop to the next. On every route and with every ending, no step is steeper than the grade, and no part of a trail touches a square of cliff or water, even at a corner. A stroke that's made for a square of cliff lies inside that square. | That the map draws a trail through exactly its points, that its center line crosses none of the strokes and outlines that are drawn for cliffs and the lake, and that the search finds the cheapest one. |
+| **An unreachable stop is marked as such.** | A stop is listed as missed if and only if it's out of reach, whether it's skipped or not. The lake, the hut or the summit is listed for a notice just if it's missed and isn't skipped. The reason for missing one of those is true, and a grade that's offered is the gentlest that gets there. A step on one of the headings is only refused if it's too steep, touches a cliff or water, or fails the 2 m check. | The marks, notices and hatching on the page, and the reason that's given for a bad trailhead. |
+| **Signpost distances are exact sums of the listed legs.** | A leg's distance is the sum of its steps' lengths on the map, each to the nearest centimeter, rounded once to 10 m. The trailhead and each stop that's walked to have one post, which names each of the others once, and nothing else. A finger's legs lead from its post to the stop that it names, and its distance and time are their sums, in the direction that it points. No other way along the listed legs is shorter, and on a ring a tie goes with the walk. | Printing the figures and the legs' numbers on the posts and in the table, and the order of a post's fingers. |
 | **Contour lines never cross.** | There's one SVG path for each multiple of 20 m that the land passes through. It's made of closed rings, which pass just once between any two neighboring points on either side of that height. No two of their straight pieces have a place in common, at one height or at two. A piece's far end counts as the start of the next. | That the page shows each path once and unchanged, just where a line falls between two points, and the labels. |
 
-It isn't proved that a survey always finishes, or never panics. Indexes, overflow and the ranges of numbers are checked at run time wherever the compiler can't rule out a fault, and the page would report an error. Tests run it on 40 random plans.
+It isn't proved that a survey always finishes, or never panics. Indexes, overflow and the ranges of numbers are checked at run time wherever the compiler can't rule out a fault, and the page would report an error. Tests run it on 40 random plans, and on 18 random routes.
 
-The summit is proved to be the highest point. The mountain's shape, a leg's climb, switchbacks and walking time, the totals and the profile are only tested.
+The summit is proved to be the highest point. The mountain's shape, a leg's climb, switchbacks and walking time, the totals, the profile, the numbers on the map and picking out legs are only tested.
 
 ## Limits
 
 - A zoomed map doesn't follow the keyboard. A stop that has the focus can be outside the frame, until the map is panned or zoomed out.
 - A canceled drag of a marker leaves a step in the history, so the next Back changes nothing.
 - A link has no check digit. One that loses only its last digit or two can still be read, with the hut somewhere else.
+- Room for a leg's number is judged from estimates of the captions' sizes. Where there's none on the trail, the number stands beside it on a thin stem.
 
 ## The code
 
 All of it is in site/src.
 
-- **rules/** has the mountain, the search and the figures, with their claims. Begin with steps.stet. The longer proofs are searching.stet, that the search misses nothing, tracing.stet, that every contour is traced once, and nesting.stet, that they never cross.
-- **drawing/** turns a terrain into SVG paths, and **views/** has the markup and its styles.
-- **scene.stet** works out everything for one plan, as Wasm in a worker, and claims the rules of the whole. **session.stet** and **hiker.stet** hold the page's state.
+- **rules/** has the mountain, the search and the figures, with their claims. Begin with steps.stet. The longer proofs are searching.stet, that the search misses nothing, shortcuts.stet, that no way is shorter than a finger's, tracing.stet, that every contour is traced once, and nesting.stet, that they never cross.
+- **drawing/** turns a terrain into SVG paths and finds room for captions and numbers, and **views/** has the markup and its styles.
+- **scene.stet** works out everything for one plan, as Wasm in a worker, and claims the rules of the whole. **session.stet**, **hiker.stet** and **spotlight.stet** hold the page's state.
 
-The page uses Stet's look, icons, toasts, extra/zoomable and extra/data_table. It leaves out extra/undo, since Back already does that job, and widgets/shortcuts, since its only keys belong to whichever marker has the focus. It has no extra/panes, since the map's shape is fixed, and no widgets/tooltips, since the dials and buttons beside the map are labeled in words.
+The page uses Stet's look, icons, toasts, extra/zoomable, extra/sortable and extra/data_table. It leaves out extra/undo, since Back already does that job, and widgets/shortcuts, since its only keys belong to whichever marker or row has the focus. It has no extra/panes, since the map's shape is fixed, and no widgets/tooltips, since the dials and buttons beside the map are labeled in words.

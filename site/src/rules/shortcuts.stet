@@ -59,7 +59,7 @@ pub spec fn are_direct(legs: [Leg], posts: [Signpost]) -> Bool {
 }
 
 // It's as long as one of the legs, and joins the same stops.
-pub spec fn runs_along(legs: [Leg], leg: Leg) -> Bool {
+spec fn runs_along(legs: [Leg], leg: Leg) -> Bool {
   any other in legs {
     leg.decameters == other.decameters
       and ((leg.from == other.from and leg.to == other.to)

@@ -61,7 +61,7 @@ fn stop_after(legs: [Leg], walked: Size) -> Stop {
 }
 
 // How often the walk is at a stop. On a ring, its start and its end count as one.
-pub spec fn times_at(legs: [Leg], stop: Stop) -> Int {
+spec fn times_at(legs: [Leg], stop: Stop) -> Int {
   legs.count(leg => leg.to == stop) + if stop is :trailhead and not is_ring(legs) { 1 } else { 0 }
 }
 

@@ -16,6 +16,7 @@ It's a page of HTML and SVG, written in Stet. Stet's pages are experimental, and
 - **Drag the trailhead, the lake and the hut.** Escape cancels a drag. The arrow keys move them too, and further with Shift.
 - **Choose the stops** under "Your walk". Untick one to skip it. To move one, drag it, or tap its handle and then its new place. From the keyboard, Space lifts it by its handle, the arrows move it, and Space puts it down.
 - **Choose the ending:** one way, back the same way, or back the direct way.
+- **Choose "Kilometers" or "Miles",** beside the totals. The page opens in kilometers, and the choice lasts through every other change.
 - **Point at a finger or a row of the table,** or Tab to it, to pick out its legs on the map. A click, a tap or Enter keeps them picked out, until it's repeated or the plan changes.
 - **A stop that's out of reach** turns purple, and unless it's skipped, the land that you can't get to is hatched. If a steeper grade would get you there, the page offers it.
 - **Point at the height profile** to find that place on the map, or press **Walk it**.
@@ -37,7 +38,21 @@ A stop is *in reach* if a chain of allowed steps leads to it from the trailhead.
 
 **The map** gives each leg that's drawn a number and an arrow, clear of the markers wherever there's room. The direct way home is blue dashes, under the red of the way out. A leg of no length isn't drawn. Nor is the same way back, so picking out one of its legs shows its number and arrow on the trail that it retraces.
 
-**A link** from before there were routes opens the same walk. One that names a stop twice, or skips all three, is damaged.
+**The units** never change the land, a trail, which stops are in reach, or a leg's walking time. A mile is 1,609.344 m, and a foot is 0.3048 m.
+
+| | Kilometers | Miles |
+|-|-|-|
+| A leg's distance, to the nearest | 0.01 km | 0.01 mi |
+| A stop's height and a leg's climb and descent, to the nearest | meter | foot |
+| A contour at every | 20 m | 100 ft |
+| A heavier, labeled contour at every | 100 m | 500 ft |
+| The scale bar | 500 m | 0.25 mi |
+
+A leg is measured afresh from its trail, and the totals and fingers add up the listed figures, so they may differ a little from a conversion of the other units' sums. Where the two ways round a ring are nearly equal, they may tie in just one of the units, or swap places, and a finger then points the other way, with that way's time. Grades are always in percent.
+
+The page never shows a mixture: every figure, the key and the note under the table keep the old units until the new map is ready, and then change together. The choice is part of the plan, so making it lets go of any legs that are picked out, and takes the hiker off the profile.
+
+**A link** in miles begins with `miles-`, and any other opens in kilometers. One from before there were routes opens the same walk. One that names a stop twice, or skips all three, is damaged.
 
 These are proved for any terrain, of every survey that finishes. The proofs end at the scene that `survey` returns, so all that the views do with it is only tested.
 

@@ -39,12 +39,14 @@ export fn survey(plan: Plan) -> Scene {
 
   claim every point: Point { result.terrain.rise(point, result.places.summit) >= 0 }
   claim are_all_contours(result.terrain.heights, result.sheet.contours.lines)
-  claim is_honest(result.terrain, plan.grade, result.places, plan.route, result.outing)
+  claim is_honest(result.terrain, plan.grade, result.places, plan.route, :kilometers, result.outing)
   claim marks_just_those_out_of_reach(result)
   claim signposts.are_exact(result.trails(), result.signposts) and signs_each_stop_once(result)
   claim is_itinerary(result.outing.legs, plan.ending, result.itinerary)
   claim is_chain(result.itinerary)
-  claim every leg in result.itinerary { is_sound(result.terrain, plan.grade, result.places, leg) }
+  claim every leg in result.itinerary {
+    is_sound(result.terrain, plan.grade, result.places, :kilometers, leg)
+  }
 
   // Whatever the rules above allow, she's never sent anywhere dangerous or the long way round, or
   // left on the mountain.
@@ -62,8 +64,9 @@ export fn survey(plan: Plan) -> Scene {
     summit: terrain.summit(),
   }
 
-  outing = Outing(terrain, plan.grade, plan.dislike, places, plan.route)
-  walk = itinerary.of(terrain, plan.grade, plan.dislike, places, outing.legs, plan.ending)
+  outing = Outing(terrain, plan.grade, plan.dislike, places, plan.route, :kilometers)
+  walk =
+    itinerary.of(terrain, plan.grade, plan.dislike, places, :kilometers, outing.legs, plan.ending)
   prove every leg in walk { steps.is_safe(terrain, plan.grade, leg.trail) } by {
     steps.walkable_trails_are_safe(terrain, plan.grade, leg.trail)
   }
@@ -156,7 +159,9 @@ spec fn signs_each_stop_once(scene: Scene) -> Bool {
 }
 
 proof fn is_walked_to_or_marked(scene: Scene, stop: Stop) {
-  require is_honest(scene.terrain, scene.plan.grade, scene.places, scene.plan.route, scene.outing)
+  require is_honest(
+    scene.terrain, scene.plan.grade, scene.places, scene.plan.route, :kilometers, scene.outing,
+  )
   claim scene.is_missed(stop) != reach.is_in_reach(
     scene.terrain,
     scene.plan.grade,
@@ -187,7 +192,9 @@ proof fn trails_are_the_outing(scene: Scene) {
 }
 
 proof fn marks_and_signs_follow_the_outing(scene: Scene) {
-  require is_honest(scene.terrain, scene.plan.grade, scene.places, scene.plan.route, scene.outing)
+  require is_honest(
+    scene.terrain, scene.plan.grade, scene.places, scene.plan.route, :kilometers, scene.outing,
+  )
   require is_itinerary(scene.outing.legs, scene.plan.ending, scene.itinerary)
   require signposts.are_complete(scene.trails(), scene.signposts)
   claim marks_just_those_out_of_reach(scene) and signs_each_stop_once(scene)
@@ -199,7 +206,9 @@ proof fn marks_and_signs_follow_the_outing(scene: Scene) {
 }
 
 proof fn signs_show_the_shortest_ways(scene: Scene) {
-  require is_honest(scene.terrain, scene.plan.grade, scene.places, scene.plan.route, scene.outing)
+  require is_honest(
+    scene.terrain, scene.plan.grade, scene.places, scene.plan.route, :kilometers, scene.outing,
+  )
   require is_itinerary(scene.outing.legs, scene.plan.ending, scene.itinerary)
     and is_chain(scene.itinerary)
   require signposts.are_direct(scene.trails(), scene.signposts)

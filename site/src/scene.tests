@@ -99,7 +99,7 @@ test "no trail is drawn through a cliff's strokes, its outline or the lake's" {
 test "all three stops can be in one place" {
   place = Point { x: 40, y: 80 }
   scene = survey(Plan { trailhead: place, lake: place, hut: place })
-  expect scene.itinerary.map(leg => leg.decameters > 0) == [false, false, true]
+  expect scene.itinerary.map(leg => leg.hundredths > 0) == [false, false, true]
   expect scene.profile?.stops.size == 4
 }
 
@@ -107,6 +107,6 @@ test "a ring can have no length" {
   place = Point { x: 40, y: 80 }
   route = Route { skips_summit: true }
   scene = survey(Plan { trailhead: place, lake: place, hut: place, route, ending: :direct_way })
-  expect scene.itinerary.map(leg => leg.decameters) == [0, 0, 0] and scene.profile is none
+  expect scene.itinerary.map(leg => leg.hundredths) == [0, 0, 0] and scene.profile is none
   expect scene.signposts.flat_map(post => post.fingers).count(finger => not finger.points_back) == 6
 }

@@ -47,7 +47,7 @@ pub fn arrange(legs: [Leg], markers: [Marker], screen: Screen) -> Map<Size, Numb
 
   // The shortest legs have the least choice, so they go first.
   var numbers = Map<Size, Number>()
-  for position in List<Size>.filled_by(legs.size, i => i).sorted_by(i => legs[i].decameters) {
+  for position in List<Size>.filled_by(legs.size, i => i).sorted_by(i => legs[i].hundredths) {
     number = clearest(candidates(legs, position), layouts) else continue
     numbers[position] = number
     for edit layout in layouts {

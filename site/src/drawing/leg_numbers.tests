@@ -1,7 +1,7 @@
 import ../rules/landscapes { at, plain }
 
 fn eastward(west: Int, east: Int) -> Leg {
-  Leg(plain(), :lake, :hut, List.filled_by(east - west + 1, i => at(west + i, 50)))
+  Leg(plain(), :kilometers, :lake, :hut, List.filled_by(east - west + 1, i => at(west + i, 50)))
 }
 
 fn marker(x: Int, side: Side) -> Marker { Marker { place: at(x, 50), side, name: "Hut", notes: 0 } }

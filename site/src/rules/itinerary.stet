@@ -6,6 +6,7 @@ import ./reach { is_in_reach }
 import ./steps { Grade }
 import ./stops { Places }
 import ./terrain { Terrain }
+import ./units { Units }
 
 pub table Ending | label: Str {
   one_way        | "One way"
@@ -41,32 +42,41 @@ pub fn of(
   grade: Grade,
   dislike: Dislike,
   places: Places,
+  units: Units,
   there: [Leg],
   ending: Ending,
 ) -> List<Leg> {
   proved require is_chain(there) and every leg in there {
-    is_sound(terrain, grade, places, leg)
+    is_sound(terrain, grade, places, units, leg)
       and is_in_reach(terrain, grade, places.trailhead, places.at(leg.to))
   }
 
   claim is_itinerary(there, ending, result)
-  claim is_chain(result) and every leg in result { is_sound(terrain, grade, places, leg) }
+  claim is_chain(result) and every leg in result { is_sound(terrain, grade, places, units, leg) }
 
   last = there.last() else return []
   match ending {
     :one_way => there
-    :same_way => there_and_back(terrain, grade, places, there)
-    :direct_way => there + [outing.find_leg(terrain, grade, dislike, places, last.to, :trailhead)]
+    :same_way => there_and_back(terrain, grade, places, units, there)
+    :direct_way =>
+      there + [outing.find_leg(terrain, grade, dislike, places, units, last.to, :trailhead)]
   }
 }
 
-fn there_and_back(terrain: Terrain, grade: Grade, places: Places, there: [Leg]) -> List<Leg> {
-  proved require is_chain(there) and every leg in there { is_sound(terrain, grade, places, leg) }
+fn there_and_back(
+  terrain: Terrain,
+  grade: Grade,
+  places: Places,
+  units: Units,
+  there: [Leg],
+) -> List<Leg> {
+  proved require is_chain(there)
+    and every leg in there { is_sound(terrain, grade, places, units, leg) }
   claim is_itinerary(there, :same_way, result)
-  claim is_chain(result) and every leg in result { is_sound(terrain, grade, places, leg) }
+  claim is_chain(result) and every leg in result { is_sound(terrain, grade, places, units, leg) }
 
   walk = there + there.reversed().map(leg => leg.reversed())
-  prove every i in there.size..walk.size { is_sound(terrain, grade, places, walk[i]) } by {
+  prove every i in there.size..walk.size { is_sound(terrain, grade, places, units, walk[i]) } by {
     steps.trails_can_be_retraced(terrain, grade, there[walk.size - 1 - i].trail)
     legs.is_as_long_backward(there[walk.size - 1 - i].trail)
   }

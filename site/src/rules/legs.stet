@@ -2,14 +2,16 @@
 import ./grid { Point, distance_cm }
 import ./stops { Stop }
 import ./terrain { Terrain }
+import ./units { Units }
 
 // A leg's figures are rounded once, here. Every total is a sum of the rounded figures, so what's
-// printed always adds up. The ascent and descent are in meters.
+// printed always adds up. The distance is in hundredths of a kilometer or of a mile, and the ascent
+// and descent are in meters or feet.
 pub data Leg {
   from: Stop,
   to: Stop,
   trail: List<Point>,
-  decameters: Size,
+  hundredths: Size,
   ascent: Int,
   descent: Int,
   minutes: Int,
@@ -27,12 +29,20 @@ spec fn length_cm(trail: [Point]) -> Int {
   }
 }
 
-// Its distance is the length of its trail, to the nearest 10 m.
-pub spec fn Leg.is_measured(self) -> Bool { -500 < 1_000 * @decameters - length_cm(@trail) <= 500 }
+// Its distance is the length of its trail, to the nearest hundredth.
+pub spec fn Leg.is_measured(self, units: Units) -> Bool {
+  units.is_nearest_distance(@hundredths, length_cm(@trail))
+}
 
-pub fn Leg.new(terrain: Terrain, from: Stop, to: Stop, take trail: List<Point>) -> Leg {
+pub fn Leg.new(
+  terrain: Terrain,
+  units: Units,
+  from: Stop,
+  to: Stop,
+  take trail: List<Point>,
+) -> Leg {
   claim result.from == from and result.to == to and result.trail == trail
-  claim result.is_measured()
+  claim result.is_measured(units)
 
   steps = steps_of(trail)
   prove every n in 0..trail.size {
@@ -42,9 +52,9 @@ pub fn Leg.new(terrain: Terrain, from: Stop, to: Stop, take trail: List<Point>) 
   Leg {
     from,
     to,
-    decameters: rounded(steps.sum(((a, b)) => distance_cm(a, b)), 1_000),
-    ascent: rounded(steps.sum(((a, b)) => max(terrain.rise(a, b), 0)), 100),
-    descent: rounded(steps.sum(((a, b)) => max(terrain.rise(b, a), 0)), 100),
+    hundredths: units.hundredths(steps.sum(((a, b)) => distance_cm(a, b))),
+    ascent: units.whole_height(steps.sum(((a, b)) => max(terrain.rise(a, b), 0))),
+    descent: units.whole_height(steps.sum(((a, b)) => max(terrain.rise(b, a), 0))),
     minutes: posted_minutes(steps.sum(((a, b)) => step_minutes(terrain, a, b))),
     minutes_back: posted_minutes(steps.sum(((a, b)) => step_minutes(terrain, b, a))),
     switchbacks: count_switchbacks(trail),
@@ -57,7 +67,7 @@ pub spec fn Leg.retraces(self, other: Leg) -> Bool {
   @from == other.to
     and @to == other.from
     and @trail == other.trail.reversed()
-    and @decameters == other.decameters
+    and @hundredths == other.hundredths
     and @minutes == other.minutes_back
 }
 
@@ -113,8 +123,6 @@ pub fn step_minutes(terrain: Terrain, from: Point, to: Point) -> F64 {
 
 // Signs give times in fives, and err on the long side. The first rounding only removes float noise.
 fn posted_minutes(minutes: F64) -> Int { minutes.round_to(6).ceil().to_int_clamped().round_up(5) }
-
-fn rounded(amount: Int, unit: Int) -> Int { (amount + unit / 2) / unit }
 
 // A switchback is a turn that's sharper than a right angle.
 fn count_switchbacks(trail: [Point]) -> Int {

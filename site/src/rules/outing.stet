@@ -8,6 +8,7 @@ import ./search
 import ./steps { Grade, is_walkable }
 import ./stops { Places, Stop }
 import ./terrain { Terrain }
+import ./units { Units }
 
 pub type Obstacle = on_cliff | under_water | no_start | too_steep(needs: Grade) | cut_off
 pub data Miss { key stop: Stop, obstacle: Obstacle }
@@ -15,11 +16,17 @@ pub data Miss { key stop: Stop, obstacle: Obstacle }
 // `misses` has every stop that's out of reach, even if it's skipped.
 pub data Outing { legs: List<Leg>, misses: List<Miss> }
 
-pub spec fn is_sound(terrain: Terrain, grade: Grade, places: Places, leg: Leg) -> Bool {
+pub spec fn is_sound(
+  terrain: Terrain,
+  grade: Grade,
+  places: Places,
+  units: Units,
+  leg: Leg,
+) -> Bool {
   leg.trail.first() == places.at(leg.from)
     and leg.trail.last() == places.at(leg.to)
     and is_walkable(terrain, grade, leg.trail)
-    and leg.is_measured()
+    and leg.is_measured(units)
 }
 
 // The first leg leaves the trailhead, and each of the others leaves from the end of the one before.
@@ -49,10 +56,11 @@ pub spec fn is_honest(
   grade: Grade,
   places: Places,
   route: Route,
+  units: Units,
   outing: Outing,
 ) -> Bool {
   is_chain(outing.legs)
-    and (every leg in outing.legs { is_sound(terrain, grade, places, leg) })
+    and (every leg in outing.legs { is_sound(terrain, grade, places, units, leg) })
     and outing.legs.map(leg => leg.to) == route.order(terrain, places)
       .stops()
       .filter(stop => is_due(terrain, grade, places, route, stop))
@@ -76,8 +84,9 @@ pub fn Outing.new(
   dislike: Dislike,
   places: Places,
   route: Route,
+  units: Units,
 ) -> Outing {
-  claim is_honest(terrain, grade, places, route, result)
+  claim is_honest(terrain, grade, places, route, units, result)
 
   area = reach.reachable(terrain, grade, places.trailhead)
   var outing = Outing { legs: [], misses: [] }
@@ -107,7 +116,7 @@ pub fn Outing.new(
         obstacle: obstacle(terrain, grade, places.trailhead, places.at(to)),
       })
     } else if not route.skips(to) {
-      outing.legs.push(find_leg(terrain, grade, dislike, places, from, to))
+      outing.legs.push(find_leg(terrain, grade, dislike, places, units, from, to))
       from = to
     }
   }
@@ -120,12 +129,13 @@ pub fn find_leg(
   grade: Grade,
   dislike: Dislike,
   places: Places,
+  units: Units,
   from: Stop,
   to: Stop,
 ) -> Leg {
   proved require is_in_reach(terrain, grade, places.trailhead, places.at(from))
   proved require is_in_reach(terrain, grade, places.trailhead, places.at(to))
-  claim result.from == from and result.to == to and is_sound(terrain, grade, places, result)
+  claim result.from == from and result.to == to and is_sound(terrain, grade, places, units, result)
 
   (start, goal) = (places.at(from), places.at(to))
   trail = search.find_trail(terrain, grade, dislike, start, goal)
@@ -135,7 +145,7 @@ pub fn find_leg(
 
   // The claim above says nothing of a call that panics, so this rules out the panic below.
   prove trail is not none
-  Leg(terrain, from, to, trail else panic("both stops are in reach"))
+  Leg(terrain, units, from, to, trail else panic("both stops are in reach"))
 }
 
 // Why nobody can stand at a point, if that's so.

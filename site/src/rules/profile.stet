@@ -20,7 +20,7 @@ pub data Profile { positions: List<Position>, stops: List<(Stop, Position)> }
 
 // Returns none if there's no distance to walk.
 pub fn unroll(terrain: Terrain, legs: [Leg]) -> Profile? {
-  if legs.all(leg => leg.decameters == 0) { return none }
+  if legs.all(leg => leg.hundredths == 0) { return none }
 
   start = standing_at(terrain, legs[0].trail[0])
   var profile = Profile { positions: [start], stops: [(legs[0].from, start)] }
@@ -47,7 +47,7 @@ fn along(terrain: Terrain, leg: Leg, start: Position) -> List<Position> {
     minutes += step_minutes(terrain, from, to)
     positions.push(Position {
       ..standing_at(terrain, to),
-      walked: start.walked + F64(10 * leg.decameters) * (F64(cm) / F64(all_cm)),
+      walked: start.walked + F64(10 * leg.hundredths) * (F64(cm) / F64(all_cm)),
       minutes: start.minutes + F64(leg.minutes) * (minutes / all_minutes),
       percent: step_percent(terrain, from, to),
     })

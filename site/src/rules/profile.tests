@@ -1,7 +1,7 @@
 import ./landscapes { at, ramp }
 
 fn straight(from: Stop, to: Stop, west: Int, east: Int) -> Leg {
-  Leg(ramp(10), from, to, List.filled_by(east - west + 1, i => at(west + i, 7)))
+  Leg(ramp(10), :kilometers, from, to, List.filled_by(east - west + 1, i => at(west + i, 7)))
 }
 
 test "a kilometer up a 10% ramp, and half of it down again" {

@@ -21,7 +21,7 @@ pub spec fn are_shortest(listed: [Leg], posts: [Signpost]) -> Bool {
     every finger in post.fingers {
       every way: List<Leg> {
         if is_way(listed, way, post.at, finger.to) {
-          way.sum(leg => leg.decameters) >= finger.decameters
+          way.sum(leg => leg.hundredths) >= finger.hundredths
         }
       }
     }
@@ -29,7 +29,7 @@ pub spec fn are_shortest(listed: [Leg], posts: [Signpost]) -> Bool {
 }
 
 // How far she has come after so many legs.
-spec fn milestone(legs: [Leg], walked: Int) -> Int { legs[..walked].sum(leg => leg.decameters) }
+spec fn milestone(legs: [Leg], walked: Int) -> Int { legs[..walked].sum(leg => leg.hundredths) }
 
 // How far it is from one post onward to another.
 spec fn span(legs: [Leg], from: Int, to: Int) -> Int {
@@ -47,7 +47,7 @@ spec fn gap(legs: [Leg], here: Int, there: Int) -> Int {
 // Its distance is the gap between its post and its stop.
 spec fn is_direct(legs: [Leg], here: Size, finger: Finger) -> Bool {
   any there in 0..post_count(legs) {
-    finger.to == stop_after(legs, there) and finger.decameters == gap(legs, here, there)
+    finger.to == stop_after(legs, there) and finger.hundredths == gap(legs, here, there)
   }
 }
 
@@ -61,7 +61,7 @@ pub spec fn are_direct(legs: [Leg], posts: [Signpost]) -> Bool {
 // It's as long as one of the legs, and joins the same stops.
 spec fn runs_along(legs: [Leg], leg: Leg) -> Bool {
   any other in legs {
-    leg.decameters == other.decameters
+    leg.hundredths == other.hundredths
       and ((leg.from == other.from and leg.to == other.to)
         or (leg.from == other.to and leg.to == other.from))
   }
@@ -82,7 +82,7 @@ spec fn post_after(legs: [Leg], position: Size) -> Size {
 proof fn a_leg_gains_its_length(legs: [Leg], here: Size, position: Size) {
   require here < post_count(legs) and position < legs.size
   claim (gap(legs, here, post_after(legs, position)) - gap(legs, here, position)).abs()
-    <= legs[position].decameters
+    <= legs[position].hundredths
 }
 
 // So no way closes a gap for less.
@@ -90,12 +90,12 @@ proof fn no_way_beats_the_gap(legs: [Leg], way: [Leg], here: Size, there: Size) 
   require outing.is_chain(legs) and are_posts_apart(legs) and max(here, there) < post_count(legs)
   require every leg in way { runs_along(legs, leg) }
   require leads(way, stop_after(legs, here), stop_after(legs, there))
-  claim way.sum(leg => leg.decameters) >= gap(legs, here, there)
+  claim way.sum(leg => leg.hundredths) >= gap(legs, here, there)
 
   if way.last() is some(last) {
     before = way[..way.size - 1]
     position = legs.find_where(
-      other => last.decameters == other.decameters
+      other => last.hundredths == other.hundredths
         and ((last.from == other.from and last.to == other.to)
           or (last.from == other.to and last.to == other.from))
     ) else return
@@ -124,7 +124,7 @@ pub proof fn there_is_no_shortcut(legs: [Leg], listed: [Leg], posts: [Signpost])
     every there in 0..posts.size {
       every way: List<Leg> {
         if is_way(listed, way, stop_after(legs, here), stop_after(legs, there)) {
-          way.sum(leg => leg.decameters) >= gap(legs, here, there)
+          way.sum(leg => leg.hundredths) >= gap(legs, here, there)
         }
       }
     }

@@ -8,7 +8,7 @@ part shortcuts
 
 // `legs` are positions in the list, in the direction of the walk. A finger that points back sends
 // her along them from the last to the first.
-pub data Finger { key to: Stop, legs: List<Size>, points_back: Bool, decameters: Int, minutes: Int }
+pub data Finger { key to: Stop, legs: List<Size>, points_back: Bool, hundredths: Int, minutes: Int }
 
 pub data Signpost { key at: Stop, fingers: List<Finger> }
 
@@ -25,7 +25,7 @@ spec fn run_between(legs: [Leg], named: [Size], from: Stop, to: Stop) -> Bool {
 spec fn is_exact(legs: [Leg], post: Stop, finger: Finger) -> Bool {
   (from, to) = if finger.points_back { (finger.to, post) } else { (post, finger.to) }
   run_between(legs, finger.legs, from, to)
-    and finger.decameters == finger.legs.sum(i => legs[i].decameters)
+    and finger.hundredths == finger.legs.sum(i => legs[i].hundredths)
     and finger.minutes
       == if finger.points_back {
         finger.legs.sum(i => legs[i].minutes_back)
@@ -37,7 +37,7 @@ spec fn is_exact(legs: [Leg], post: Stop, finger: Finger) -> Bool {
 // On a ring, a finger only points back if that's less than half of the way round.
 spec fn settles_ties(legs: [Leg], finger: Finger) -> Bool {
   if is_ring(legs) and finger.points_back {
-    2 * finger.decameters < legs.sum(leg => leg.decameters)
+    2 * finger.hundredths < legs.sum(leg => leg.hundredths)
   }
 }
 
@@ -140,13 +140,13 @@ fn signpost(legs: [Leg], here: Size) -> Signpost {
 fn shorter_way(legs: [Leg], here: Size, there: Size) -> Finger {
   proved require outing.is_chain(legs) and here != there and max(here, there) < post_count(legs)
   claim result.to == stop_after(legs, there) and is_exact(legs, stop_after(legs, here), result)
-  claim result.decameters == gap(legs, here, there) and settles_ties(legs, result)
+  claim result.hundredths == gap(legs, here, there) and settles_ties(legs, result)
 
   if not is_ring(legs) { return Finger(legs, here, there, points_back: there < here) }
 
   onward = Finger(legs, here, there, points_back: false)
   back = Finger(legs, here, there, points_back: true)
-  if back.decameters < onward.decameters { back } else { onward }
+  if back.hundredths < onward.hundredths { back } else { onward }
 }
 
 fn Finger.new(legs: [Leg], here: Size, there: Size, points_back: Bool) -> Finger {
@@ -154,14 +154,14 @@ fn Finger.new(legs: [Leg], here: Size, there: Size, points_back: Bool) -> Finger
   proved require is_ring(legs) or points_back == (there < here)
   claim result.to == stop_after(legs, there) and result.points_back == points_back
   claim is_exact(legs, stop_after(legs, here), result)
-  claim result.decameters
+  claim result.hundredths
     == if points_back { span(legs, there, here) } else { span(legs, here, there) }
 
   named = if points_back { stretch(legs, there, here) } else { stretch(legs, here, there) }
   Finger {
     to: stop_after(legs, there),
     points_back,
-    decameters: named.sum(i => legs[i].decameters),
+    hundredths: named.sum(i => legs[i].hundredths),
     minutes: if points_back {
       named.sum(i => legs[i].minutes_back)
     } else {
@@ -176,7 +176,7 @@ fn stretch(legs: [Leg], from: Size, to: Size) -> List<Size> {
   proved require outing.is_chain(legs) and from != to and max(from, to) < post_count(legs)
   proved require from < to or is_ring(legs)
   claim run_between(legs, result, stop_after(legs, from), stop_after(legs, to))
-  claim result.sum(i => legs[i].decameters) == span(legs, from, to)
+  claim result.sum(i => legs[i].hundredths) == span(legs, from, to)
 
   if from < to {
     positions(legs, from, to)
@@ -188,7 +188,7 @@ fn stretch(legs: [Leg], from: Size, to: Size) -> List<Size> {
 fn positions(legs: [Leg], start: Size, end: Size) -> List<Size> {
   proved require start <= end <= legs.size
   claim result.size == end - start and every i in 0..result.size { result[i] == start + i }
-  claim result.sum(i => legs[i].decameters) == milestone(legs, end) - milestone(legs, start)
+  claim result.sum(i => legs[i].hundredths) == milestone(legs, end) - milestone(legs, start)
 
   List<Size>.filled_by(end - start, i => start + i)
 }

@@ -1,7 +1,7 @@
 import ./landscapes { at, plain }
 
-fn leg(from: Stop, to: Stop, decameters: Int, minutes: Int, minutes_back: Int) -> Leg {
-  Leg { ..Leg(plain(), from, to, [at(0, 0)]), decameters, minutes, minutes_back }
+fn leg(from: Stop, to: Stop, hundredths: Int, minutes: Int, minutes_back: Int) -> Leg {
+  Leg { ..Leg(plain(), :kilometers, from, to, [at(0, 0)]), hundredths, minutes, minutes_back }
 }
 
 test "each post points ahead and then back, nearest first" {
@@ -12,7 +12,7 @@ test "each post points ahead and then back, nearest first" {
   posts = along(legs)
   expect posts.map(post => post.at) == [:trailhead, :hut, :lake, :summit]
   expect posts.map(
-    post => post.fingers.map(it => "{it.to.name} {it.decameters} {it.minutes}").join(", ")
+    post => post.fingers.map(it => "{it.to.name} {it.hundredths} {it.minutes}").join(", ")
   )
     == [
       "hut 101 40, lake 331 105, summit 408 135",
@@ -26,7 +26,7 @@ expect along([]) == [Signpost { at: :trailhead, fingers: [] }]
 
 fn board(finger: Finger) -> Text {
   way = if finger.points_back { "back" } else { "on" }
-  "{finger.to.name} {way} {finger.legs.map(i => "{i}").join("+")} {finger.decameters} {finger.minutes}"
+  "{finger.to.name} {way} {finger.legs.map(i => "{i}").join("+")} {finger.hundredths} {finger.minutes}"
 }
 
 test "on a ring, each finger takes the shorter way round, and goes onward on a tie" {
@@ -48,7 +48,7 @@ fn slow_shortest(legs: [Leg], from: Stop, to: Stop, most: Int) -> Int? {
   if most == 0 { return none }
   (legs + legs.map(it => it.reversed()))
     .filter(it => it.from == from)
-    .filter_map(it => slow_shortest(legs, it.to, to, most - 1).map(rest => it.decameters + rest))
+    .filter_map(it => slow_shortest(legs, it.to, to, most - 1).map(rest => it.hundredths + rest))
     .min()
 }
 
@@ -63,7 +63,7 @@ test "no way along the legs is shorter than a finger's" (lengths: [Length; 4], i
     for post in along(legs) {
       expect post.fingers.size == visited
       for finger in post.fingers {
-        expect finger.decameters == slow_shortest(legs, post.at, finger.to, 4)
+        expect finger.hundredths == slow_shortest(legs, post.at, finger.to, 4)
       }
     }
   }

@@ -7,7 +7,7 @@ import ../wording
 
 pub view Totals(legs: [Leg]) {
   <dl class="totals">
-    <div><dt>"Distance"</dt><dd>{wording.kilometers(legs.sum(leg => leg.decameters))}</dd></div>
+    <div><dt>"Distance"</dt><dd>{wording.kilometers(legs.sum(leg => leg.hundredths))}</dd></div>
     <div><dt>"Climb"</dt><dd>{wording.meters(legs.sum(leg => leg.ascent))}</dd></div>
     <div><dt>"Walking time"</dt><dd>{wording.walking_time(legs.sum(leg => leg.minutes))}</dd></div>
     <div><dt>"Switchbacks"</dt><dd>{legs.sum(leg => leg.switchbacks)}</dd></div>
@@ -31,7 +31,7 @@ fn Row.new(position: Size, leg: Leg) -> Row {
   Row {
     position,
     name: "{position + 1}. {leg.from.label} → {leg.to.label}",
-    distance: wording.kilometers(leg.decameters),
+    distance: wording.kilometers(leg.hundredths),
     up: wording.meters(leg.ascent),
     down: wording.meters(leg.descent),
     steepest: "{leg.steepest_percent.to_fixed(1)}%",

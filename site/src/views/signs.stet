@@ -35,7 +35,7 @@ view FingerBoard(post: Stop, finger: Finger) {
       <b class="place">{finger.to.label}</b>
       <b class="time">{wording.walking_time(finger.minutes)}</b>
       <span class="legs">{leg_numbers(finger)}</span>
-      <span class="distance">{wording.kilometers(finger.decameters)}</span>
+      <span class="distance">{wording.kilometers(finger.hundredths)}</span>
     </PickButton>
   </li>
 }

@@ -38,7 +38,7 @@ export fn survey(plan: Plan) -> Scene {
   }
 
   claim every point: Point { result.terrain.rise(point, result.places.summit) >= 0 }
-  claim are_all_contours(result.terrain.heights, result.sheet.contours.lines)
+  claim are_all_contours(result.terrain.heights, :kilometers, result.sheet.contours.lines)
   claim is_honest(result.terrain, plan.grade, result.places, plan.route, :kilometers, result.outing)
   claim marks_just_those_out_of_reach(result)
   claim signposts.are_exact(result.trails(), result.signposts) and signs_each_stop_once(result)
@@ -75,7 +75,7 @@ export fn survey(plan: Plan) -> Scene {
   scene = Scene {
     signposts: signposts.along(walk[..plan.ending.trail_count(walk.size)]),
     profile: profile.unroll(terrain, walk),
-    sheet: Sheet(terrain, plan.shape.seed),
+    sheet: Sheet(terrain, plan.shape.seed, :kilometers),
     captions: captions.arrange(terrain, places, plan.route, walk),
     beyond_reach: if is_thwarted { outline_beyond_reach(terrain, plan) } else { "" },
     plan,

@@ -1,78 +1,98 @@
 // The map's contour lines, and where their heights are written.
-import ../rules/contours { Spot, interval_cm }
+import ../rules/contours { Spot }
 import ../rules/grid { Grid, Point }
 import ../rules/terrain { Height }
+import ../rules/units { Units }
 import ./paths { map_height, map_width }
 
-pub data Contour { key meters: Int, path: Text }
-pub data Label { meters: Int, spot: Spot, degrees: F64 }
+// These heights are in meters or feet.
+pub data Contour { key height: Int, path: Text }
+pub data Label { height: Int, spot: Spot, degrees: F64 }
 pub data Contours { lines: List<Contour>, labels: List<Label> }
 
 // Labels keep this far from one another, and from the map's edge.
 const label_gap = 4_200
 const label_margin = 900
 
+// How far one contour is above the last, in meters or feet.
+pub table interval(units: Units) -> Int {
+  :kilometers => 20
+  :miles      => 100
+}
+
 // An index contour is heavier than the others, and is labeled.
-pub fn is_index(meters: Int) -> Bool { meters % 100 == 0 }
+pub fn is_index(units: Units, height: Int) -> Bool { height % (5 * interval(units)) == 0 }
+
+// The level in centimeters of a multiple of 20 m, or of 100 ft. No other height has a contour.
+spec fn level_of(units: Units, height: Int) -> Height? {
+  match units {
+    :kilometers if height % 20 == 0 => Height.of(height * 100)
+    :miles if height % 100 == 0 => Height.of(height / 100 * 3_048)
+    else => none
+  }
+}
 
 // Its path draws all the rings at its height, just as they were traced, and nothing else.
-spec fn is_faithful(heights: Grid<Height>, line: Contour) -> Bool {
-  level = Height.of(line.meters * 100) else return false
-  line.meters % 20 == 0 and any rings: List<List<Spot>> {
+spec fn is_faithful(heights: Grid<Height>, units: Units, line: Contour) -> Bool {
+  level = level_of(units, line.height) else return false
+  any rings: List<List<Spot>> {
     contours.are_all_rings(heights, level, rings) and line.path.bytes == paths.as_strokes(rings)
   }
 }
 
-spec fn passes_through(heights: Grid<Height>, meters: Int) -> Bool {
-  (any point: Point { heights.at(point) < meters * 100 })
-    and (any point: Point { heights.at(point) >= meters * 100 })
+spec fn passes_through(heights: Grid<Height>, level: Height) -> Bool {
+  (any point: Point { heights.at(point) < level })
+    and (any point: Point { heights.at(point) >= level })
 }
 
-// There's one faithful line for each multiple of 20 m that the land passes through.
+// There's one faithful line for each multiple of 20 m, or of 100 ft, that the land passes through.
 // `nesting.rings_never_meet` proves that such lines can't cross.
-pub spec fn are_all_contours(heights: Grid<Height>, lines: [Contour]) -> Bool {
-  (every line in lines { is_faithful(heights, line) })
-    and (every i in 1..lines.size { lines[i - 1].meters < lines[i].meters })
-    and every meters: Int {
-      if meters % 20 == 0 and passes_through(heights, meters) {
-        lines.any(line => line.meters == meters)
+pub spec fn are_all_contours(heights: Grid<Height>, units: Units, lines: [Contour]) -> Bool {
+  (every line in lines { is_faithful(heights, units, line) })
+    and (every i in 1..lines.size { lines[i - 1].height < lines[i].height })
+    and every height: Int {
+      if level_of(units, height) is some(level) and passes_through(heights, level) {
+        lines.any(line => line.height == height)
       }
     }
 }
 
-pub fn Contours.new(heights: Grid<Height>) -> Contours {
-  claim are_all_contours(heights, result.lines)
+pub fn Contours.new(heights: Grid<Height>, units: Units) -> Contours {
+  claim are_all_contours(heights, units, result.lines)
 
   (lowest, highest) = (heights.values.min() else 0, heights.values.max() else 0)
+  interval_cm = interval(units) * units.height_microns / 10_000
   var drawn = Contours { lines: [], labels: [] }
   for tier in lowest / interval_cm + 1..highest / interval_cm + 1 {
-    invariant every line in drawn.lines { is_faithful(heights, line) and line.meters < 20 * tier }
+    invariant every line in drawn.lines {
+      is_faithful(heights, units, line) and line.height < interval(units) * tier
+    }
+
     invariant every below: Int {
-      if below % 20 == 0 and lowest < below * 100 and below < 20 * tier {
-        drawn.lines.any(line => line.meters == below)
+      if level_of(units, below) is some(level) and lowest < level < tier * interval_cm {
+        drawn.lines.any(line => line.height == below)
       }
     }
 
-    level = tier * interval_cm
-    meters = level / 100
-    rings = contours.rings(heights, level)
-    drawn.lines.push(Contour { meters, path: paths.lines(rings) })
-    if is_index(meters) {
-      for ring in rings { add_labels(edit drawn.labels, meters, ring) }
+    height = tier * interval(units)
+    rings = contours.rings(heights, tier * interval_cm)
+    drawn.lines.push(Contour { height, path: paths.lines(rings) })
+    if is_index(units, height) {
+      for ring in rings { add_labels(edit drawn.labels, height, ring) }
     }
   }
 
   drawn
 }
 
-fn add_labels(edit labels: List<Label>, meters: Int, ring: [Spot]) {
+fn add_labels(edit labels: List<Label>, height: Int, ring: [Spot]) {
   for i in 4..ring.size - 4 {
     (before, spot, after) = (ring[i - 4], ring[i], ring[i + 4])
     is_straight = gap(before, after) > 0.99 * (gap(before, spot) + gap(spot, after))
     if is_straight
         and is_well_inside(spot)
         and labels.all(other => gap(other.spot, spot) > F64(label_gap)) {
-      labels.push(Label { meters, spot, degrees: upright_angle(before, after) })
+      labels.push(Label { height, spot, degrees: upright_angle(before, after) })
     }
   }
 }

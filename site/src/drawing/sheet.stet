@@ -1,6 +1,7 @@
 // The printed map, before any trail is drawn on it. Each Text is an SVG path.
 import ../rules/mountain { Seed }
 import ../rules/terrain { Terrain }
+import ../rules/units { Units }
 import ./contour_lines { Contours }
 import ./cover
 import ./paths
@@ -19,14 +20,14 @@ pub data Sheet {
   water: Text,
 }
 
-pub fn Sheet.new(terrain: Terrain, seed: Seed) -> Sheet {
-  claim contour_lines.are_all_contours(terrain.heights, result.contours.lines)
+pub fn Sheet.new(terrain: Terrain, seed: Seed, units: Units) -> Sheet {
+  claim contour_lines.are_all_contours(terrain.heights, units, result.contours.lines)
 
   Sheet {
     tints: relief.tints(terrain.heights),
     shadows: relief.shadows(terrain.heights),
     woods: cover.woods(terrain.heights, seed),
-    contours: Contours(terrain.heights),
+    contours: Contours(terrain.heights, units),
     stones: cover.stones(terrain),
     cliffs: paths.outline(point => terrain.ground.at(point) is :cliff),
     hachures: cover.hachures(terrain),

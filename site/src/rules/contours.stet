@@ -4,8 +4,6 @@ import ./terrain { Height }
 
 part tracing
 
-pub const interval_cm = 2_000
-
 // Positions are in whole decimeters, and are drawn just as they are, so that no rounding or
 // smoothing can bring two lines together.
 pub const cell_size = 200

@@ -1,15 +1,24 @@
 // The proof that contour lines never cross, or even touch, on any terrain. None of this runs.
 import ./contours {
-  Cell, Edge, Side, Spot, cell_size, crossing, exit, interval_cm, is_entrance, offset,
+  Cell, Edge, Side, Spot, cell_size, crossing, exit, is_entrance, offset,
 }
 import ./grid { Grid }
 import ./terrain { Height }
+import ./units { Units }
+
+// Two levels on one map are at least this far apart, in either units.
+const least_gap_cm = 2_000
 
 // One line's straight way through one cell. `contours.rings` claims to be made of these.
 pub data Piece { level: Height, entrance: Edge }
 
 spec fn is_contour(heights: Grid<Height>, piece: Piece) -> Bool {
-  piece.level % interval_cm == 0 and is_entrance(heights, piece.level, piece.entrance)
+  is_entrance(heights, piece.level, piece.entrance)
+}
+
+// The other piece is at the same level, or at least one contour higher.
+spec fn are_spaced(one: Piece, other: Piece) -> Bool {
+  one.level == other.level or one.level + least_gap_cm <= other.level
 }
 
 spec fn start(heights: Grid<Height>, piece: Piece) -> Spot {
@@ -42,20 +51,23 @@ spec fn Stretch.from(self) -> Spot { @rings[@ring][@end - 1] }
 
 spec fn Stretch.to(self) -> Spot { @rings[@ring][@end] }
 
-spec fn is_on_map(heights: Grid<Height>, stretch: Stretch) -> Bool {
-  stretch.level % 2_000 == 0 and contours.are_all_rings(heights, stretch.level, stretch.rings)
+// Its level is a multiple of 20 m, or of 100 ft.
+spec fn is_on_map(heights: Grid<Height>, units: Units, stretch: Stretch) -> Bool {
+  is_round = if units is :miles { stretch.level % 3_048 == 0 } else { stretch.level % 2_000 == 0 }
+  is_round and contours.are_all_rings(heights, stretch.level, stretch.rings)
 }
 
 // No two stretches meet, whether they're at two levels, on two rings at one level, or on one ring.
 pub proof fn rings_never_meet(
   heights: Grid<Height>,
+  units: Units,
   one: Stretch,
   other: Stretch,
   s: Int,
   t: Int,
   n: Int,
 ) {
-  require is_on_map(heights, one) and is_on_map(heights, other) and 0 <= s < n and 0 <= t < n
+  require is_on_map(heights, units, one) and is_on_map(heights, units, other) and 0 <= s < n and 0 <= t < n
   require one.level < other.level
     or (one.level == other.level
       and identical(one.rings, other.rings)
@@ -131,7 +143,7 @@ pub proof fn contours_never_meet(
   n: Int,
 ) {
   require is_contour(heights, one) and is_contour(heights, other)
-  require one != other and one.level <= other.level and 0 <= s < n and 0 <= t < n
+  require one != other and are_spaced(one, other) and 0 <= s < n and 0 <= t < n
   claim not meet(
     start(heights, one),
     end(heights, one),
@@ -215,23 +227,23 @@ proof fn other_cells_never_meet(
 
 // Rounding never brings two levels together on an edge, even under the tallest cliff.
 proof fn levels_keep_their_order(low: Height, high: Height, lower: Height, higher: Height) {
-  require low < lower and lower + interval_cm <= higher <= high
+  require low < lower and lower + least_gap_cm <= higher <= high
   claim contours.offset_from_low(low, high, lower) < contours.offset_from_low(low, high, higher)
 }
 
 proof fn edge_keeps_order(heights: Grid<Height>, edge: Edge, lower: Height, higher: Height) {
   spec first = contours.corner(heights, edge.cell, edge.side)
   spec second = contours.corner(heights, edge.cell, contours.clockwise(edge.side))
-  claim if first < lower and lower + interval_cm <= higher <= second {
+  claim if first < lower and lower + least_gap_cm <= higher <= second {
     offset(heights, lower, edge) < offset(heights, higher, edge)
   }
 
-  claim if second < lower and lower + interval_cm <= higher <= first {
+  claim if second < lower and lower + least_gap_cm <= higher <= first {
     offset(heights, lower, edge) > offset(heights, higher, edge)
   }
 
   (low, high) = (min(first, second), max(first, second))
-  if low < lower and lower + interval_cm <= higher <= high {
+  if low < lower and lower + least_gap_cm <= higher <= high {
     // Both are measured from the low end, whichever way the edge runs.
     levels_keep_their_order(low, high, lower, higher)
   }
@@ -239,7 +251,7 @@ proof fn edge_keeps_order(heights: Grid<Height>, edge: Edge, lower: Height, high
 
 proof fn starts_differ(heights: Grid<Height>, one: Piece, other: Piece) {
   require is_contour(heights, one) and is_contour(heights, other)
-  require one != other and one.level <= other.level
+  require one != other and are_spaced(one, other)
   claim start(heights, one) != start(heights, other)
 }
 
@@ -307,7 +319,7 @@ proof fn crossing_is_on_the_right(heights: Grid<Height>, piece: Piece, level: He
 
   require is_contour(heights, piece) and edge.cell == piece.entrance.cell
   require min(first, second) < level <= max(first, second)
-  require level >= piece.level + interval_cm
+  require level >= piece.level + least_gap_cm
     or (level == piece.level and edge != piece.entrance and edge != way_out)
 
   claim to_the_right(start(heights, piece), end(heights, piece), crossing(heights, level, edge)) > 0
@@ -319,7 +331,7 @@ proof fn crossing_is_on_the_right(heights: Grid<Height>, piece: Piece, level: He
 
 proof fn higher_is_on_the_right(heights: Grid<Height>, one: Piece, other: Piece) {
   require is_contour(heights, one) and is_contour(heights, other)
-  require one != other and one.level <= other.level and one.entrance.cell == other.entrance.cell
+  require one != other and are_spaced(one, other) and one.entrance.cell == other.entrance.cell
   claim to_the_right(start(heights, one), end(heights, one), start(heights, other)) > 0
   claim to_the_right(start(heights, one), end(heights, one), end(heights, other)) > 0
 

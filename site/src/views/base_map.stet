@@ -47,8 +47,8 @@ view ContourLines(contours: Contours) {
   for line in contours.lines {
     <path
       class="contour"
-      class.index={contour_lines.is_index(line.meters)}
-      data-meters={line.meters}
+      class.index={contour_lines.is_index(:kilometers, line.height)}
+      data-height={line.height}
       d={line.path}
     />
   }
@@ -57,7 +57,7 @@ view ContourLines(contours: Contours) {
       class="contour-label"
       transform="translate({label.spot.x} {label.spot.y}) rotate({label.degrees})"
     >
-      {label.meters}
+      {label.height}
     </text>
   }
 }

@@ -20,7 +20,7 @@ test "a drawn contour keeps to its height, and passes each place once" {
   tab = open("/")
   land = mountain.raise(Plan {}.shape, Plan {}.lake)
   for meters in [1_700, 1_920, 2_240] {
-    path = tab.attribute(css(".contour[data-meters='{meters}']"), "d") else ""
+    path = tab.attribute(css(".contour[data-height='{meters}']"), "d") else ""
     spots = path[1..].split('M').list().flat_map(ring => pairs("M{ring}")[1..].map(spot => spot))
     expect spots.size > 20 and Set.of(spots.map(((x, y)) => "{x},{y}")).size == spots.size
     for (x, y) in spots {
@@ -35,16 +35,16 @@ test "every contour is drawn once and unchanged, and none crosses another" {
   set_time_limit(2m)
   shape = each(Plan {}.shape, Shape { seed: 8, height: 10, ridges: 10, cliffs: 10, scree: 0 })
   tab = open_plan(Plan { shape })
-  lines = Contours(mountain.raise(shape, Plan {}.lake).heights).lines
+  lines = Contours(mountain.raise(shape, Plan {}.lake).heights, :kilometers).lines
   drawn =
-    lines.map(line => tab.attribute(css(".contour[data-meters='{line.meters}']"), "d") else "")
+    lines.map(line => tab.attribute(css(".contour[data-height='{line.height}']"), "d") else "")
   expect tab.count(css(".contour")) == lines.size and drawn == lines.map(line => line.path)
   expect drawn.size > 30 and find_crossing(drawn) is none
 }
 
 test "each layer of the sheet is drawn in its own style" {
   tab = open("/")
-  sheet = Sheet(mountain.raise(Plan {}.shape, Plan {}.lake), Plan {}.shape.seed)
+  sheet = Sheet(mountain.raise(Plan {}.shape, Plan {}.lake), Plan {}.shape.seed, :kilometers)
   drawn = ["cliffs", "hachures", "stones", "water", "brooks", "woods"].map(
     layer => tab.attribute(css(".{layer}"), "d") else ""
   )

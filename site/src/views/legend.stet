@@ -1,10 +1,10 @@
 // The key to the map's symbols, and its scale.
-import ../rules/contours { interval_cm }
+import ../drawing/contour_lines
 
 pub view Legend() {
   <ul class="legend">
     <Entry label="Trail"><path class="key-trail" d="M2,14 20,11 7,6 26,2"/></Entry>
-    <Entry label="{interval_cm / 100} m contours">
+    <Entry label="{contour_lines.interval(:kilometers)} m contours">
       <path class="key-contours" d="M1,5Q14,-2 27,5M1,10Q14,3 27,10M1,15Q14,8 27,15"/>
     </Entry>
     <Entry label="Cliff">

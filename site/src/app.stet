@@ -32,7 +32,9 @@ view Page() {
         <h1>"Switchbacks to the Summit"</h1>
         <p>"Shape a mountain, say how steep a walk you can bear, and watch the trails regrow."</p>
       </hgroup>
-      if session.scene is some(scene) { <Totals legs={scene.itinerary}/> }
+      if session.scene is some(scene) {
+        <Totals legs={scene.itinerary} units={scene.plan.units}/>
+      }
     </header>
     if session.is_link_broken {
       <p class="alert warning" role="alert">
@@ -54,13 +56,13 @@ view Page() {
             <Icon name={icons.link}/>"Copy a link to this walk"
           </button>
           <h2>"Key"</h2>
-          <Legend/>
+          <Legend units={session.shown_units}/>
         </section>
       </div>
       if session.scene is some(scene) {
         <div class="atlas">
           <HikingMap scene={scene}/>
-          <HeightProfile profile={scene.profile}/>
+          <HeightProfile profile={scene.profile} units={scene.plan.units}/>
         </div>
         <section class="signs" aria-label="Signposts">
           <Notices scene={scene}/>
@@ -69,7 +71,7 @@ view Page() {
         </section>
         <section class="logbook" aria-label="Legs">
           <h2>"Leg by leg"</h2>
-          <LegTable legs={scene.itinerary}/>
+          <LegTable legs={scene.itinerary} units={scene.plan.units}/>
         </section>
       } else {
         <p class="waiting" role="status">"Surveying the mountain…"</p>

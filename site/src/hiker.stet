@@ -5,21 +5,21 @@ import ./session
 // A walk of any length plays in this many milliseconds.
 const playing_time = 16_000.0
 
-// This is in meters, and is none until she's put on the trail.
+// This is measured as a Position's is, and is none until she's put on the trail.
 pub var walked: F64? = none
 pub var is_walking = false
 
 live length = session.scene?.profile?.end().walked else 0.0
 
-pub live position: Position? = if @walked is some(meters) {
-  session.scene?.profile?.after(meters)
+pub live position: Position? = if @walked is some(distance) {
+  session.scene?.profile?.after(distance)
 } else {
   none
 }
 
-pub fn stand_at(meters: F64) {
+pub fn stand_at(distance: F64) {
   @is_walking = false
-  @walked = meters.clamp(0.0, @length)
+  @walked = distance.clamp(0.0, @length)
 }
 
 pub fn set_off() {
@@ -33,11 +33,11 @@ task walk {
   run while @is_walking
 
   var last_frame = await Window.next_frame()
-  while @walked is some(meters) and meters < @length {
+  while @walked is some(distance) and distance < @length {
     now = await Window.next_frame()
 
     // A hidden tab gets no frames, and she shouldn't leap ahead when it's shown again.
-    @walked = min(meters + @length * min(now - last_frame, 250.0) / playing_time, @length)
+    @walked = min(distance + @length * min(now - last_frame, 250.0) / playing_time, @length)
     last_frame = now
   }
 

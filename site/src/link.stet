@@ -1,5 +1,6 @@
 // Writes a plan as a row of numbers for the page's address, and reads it back. Any route but the
 // usual one adds a part in words, which comes before the places so that it can't be cut off unseen.
+// For the same reason, miles are named at the very start.
 import ./rules/effort { Dislike }
 import ./rules/grid { Column, Point, Row }
 import ./rules/itinerary { Ending }
@@ -9,13 +10,16 @@ import ./rules/route { Order, Route, lake_first }
 import ./rules/steps { Grade }
 import ./rules/stops { Stop }
 
+const miles_prefix = "miles-"
+
 pub fn write(plan: Plan) -> Text {
   shape = plan.shape
   dials = "{shape.seed}.{shape.height}.{shape.ridges}.{shape.cliffs}.{shape.scree}"
   walk = "{plan.grade}.{plan.dislike}.{write_ending(plan.ending)}"
   places = [plan.trailhead, plan.lake, plan.hut].map(point => "{point.x}.{point.y}")
   route = if plan.route == Route {} { "" } else { "-{write_route(plan.route)}" }
-  "{dials}-{walk}{route}-{places.join("-")}"
+  units = if plan.units is :miles { miles_prefix } else { "" }
+  "{units}{dials}-{walk}{route}-{places.join("-")}"
 }
 
 table write_ending(ending: Ending) -> Str {
@@ -33,7 +37,8 @@ fn write_route(route: Route) -> Text {
 }
 
 pub fn read(code: Str) -> Plan? {
-  var parts = code.split('-').list()
+  in_miles = code.strip_prefix(miles_prefix)
+  var parts = (in_miles else code).split('-').list()
   route = if parts.size == 6 { try read_route(parts.remove(2)) } else { Route {} }
   [dials, walk, trailhead, lake, hut] = parts else return none
   (settings, some(ending)) = walk.cut_last('.') else return none
@@ -47,6 +52,7 @@ pub fn read(code: Str) -> Plan? {
     trailhead: try read_point(trailhead),
     lake: try read_point(lake),
     hut: try read_point(hut),
+    units: if in_miles is none { :kilometers } else { :miles },
   }
 }
 
@@ -131,6 +137,12 @@ test "a link that's cut short is never read as another route" {
   for size in 0..code.size {
     if read(code[..size]) is some(plan) { expect plan.route == read(code)?.route }
   }
+}
+
+test "a link is in miles just if it begins by saying so" {
+  code = "3.5.6.5.4-16.3.0-22.96-52.62-98.62"
+  expect read(code)?.units == :kilometers and read("miles-{code}") == Plan { units: :miles }
+  expect read(each("miles-", "miles-miles-{code}", "feet-{code}", "{code}-miles")) is none
 }
 
 test "a link from before there were routes has the ending that it had" {

@@ -38,14 +38,14 @@ export fn survey(plan: Plan) -> Scene {
   }
 
   claim every point: Point { result.terrain.rise(point, result.places.summit) >= 0 }
-  claim are_all_contours(result.terrain.heights, :kilometers, result.sheet.contours.lines)
-  claim is_honest(result.terrain, plan.grade, result.places, plan.route, :kilometers, result.outing)
+  claim are_all_contours(result.terrain.heights, plan.units, result.sheet.contours.lines)
+  claim is_honest(result.terrain, plan.grade, result.places, plan.route, plan.units, result.outing)
   claim marks_just_those_out_of_reach(result)
   claim signposts.are_exact(result.trails(), result.signposts) and signs_each_stop_once(result)
   claim is_itinerary(result.outing.legs, plan.ending, result.itinerary)
   claim is_chain(result.itinerary)
   claim every leg in result.itinerary {
-    is_sound(result.terrain, plan.grade, result.places, :kilometers, leg)
+    is_sound(result.terrain, plan.grade, result.places, plan.units, leg)
   }
 
   // Whatever the rules above allow, she's never sent anywhere dangerous or the long way round, or
@@ -64,9 +64,9 @@ export fn survey(plan: Plan) -> Scene {
     summit: terrain.summit(),
   }
 
-  outing = Outing(terrain, plan.grade, plan.dislike, places, plan.route, :kilometers)
+  outing = Outing(terrain, plan.grade, plan.dislike, places, plan.route, plan.units)
   walk =
-    itinerary.of(terrain, plan.grade, plan.dislike, places, :kilometers, outing.legs, plan.ending)
+    itinerary.of(terrain, plan.grade, plan.dislike, places, plan.units, outing.legs, plan.ending)
   prove every leg in walk { steps.is_safe(terrain, plan.grade, leg.trail) } by {
     steps.walkable_trails_are_safe(terrain, plan.grade, leg.trail)
   }
@@ -74,8 +74,8 @@ export fn survey(plan: Plan) -> Scene {
   is_thwarted = outing.misses.any(miss => not plan.route.skips(miss.stop))
   scene = Scene {
     signposts: signposts.along(walk[..plan.ending.trail_count(walk.size)]),
-    profile: profile.unroll(terrain, walk),
-    sheet: Sheet(terrain, plan.shape.seed, :kilometers),
+    profile: profile.unroll(terrain, plan.units, walk),
+    sheet: Sheet(terrain, plan.shape.seed, plan.units),
     captions: captions.arrange(terrain, places, plan.route, walk),
     beyond_reach: if is_thwarted { outline_beyond_reach(terrain, plan) } else { "" },
     plan,
@@ -160,7 +160,7 @@ spec fn signs_each_stop_once(scene: Scene) -> Bool {
 
 proof fn is_walked_to_or_marked(scene: Scene, stop: Stop) {
   require is_honest(
-    scene.terrain, scene.plan.grade, scene.places, scene.plan.route, :kilometers, scene.outing,
+    scene.terrain, scene.plan.grade, scene.places, scene.plan.route, scene.plan.units, scene.outing,
   )
   claim scene.is_missed(stop) != reach.is_in_reach(
     scene.terrain,
@@ -193,7 +193,7 @@ proof fn trails_are_the_outing(scene: Scene) {
 
 proof fn marks_and_signs_follow_the_outing(scene: Scene) {
   require is_honest(
-    scene.terrain, scene.plan.grade, scene.places, scene.plan.route, :kilometers, scene.outing,
+    scene.terrain, scene.plan.grade, scene.places, scene.plan.route, scene.plan.units, scene.outing,
   )
   require is_itinerary(scene.outing.legs, scene.plan.ending, scene.itinerary)
   require signposts.are_complete(scene.trails(), scene.signposts)
@@ -207,7 +207,7 @@ proof fn marks_and_signs_follow_the_outing(scene: Scene) {
 
 proof fn signs_show_the_shortest_ways(scene: Scene) {
   require is_honest(
-    scene.terrain, scene.plan.grade, scene.places, scene.plan.route, :kilometers, scene.outing,
+    scene.terrain, scene.plan.grade, scene.places, scene.plan.route, scene.plan.units, scene.outing,
   )
   require is_itinerary(scene.outing.legs, scene.plan.ending, scene.itinerary)
     and is_chain(scene.itinerary)

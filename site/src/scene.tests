@@ -1,9 +1,11 @@
 import random
 import ./drawing/crossings { find_crossing, first_crossed }
 import ./rules/grid { Point }
+import ./rules/itinerary { Ending }
 import ./rules/mountain { Shape }
 import ./rules/route { Order, Route }
 import ./rules/steps
+import ./rules/units { Units }
 
 fn switchbacks(seed: Int, grade: Int) -> Int {
   scene = survey(Plan { grade, shape: Shape { ..Plan {}.shape, seed } })
@@ -80,9 +82,22 @@ test "any route goes to her stops that are in reach, in her order, and safely ho
   }
 }
 
+fn without_figures(leg: Leg) -> Leg { Leg { ..leg, hundredths: 0, ascent: 0, descent: 0 } }
+
+test "the units change a leg's distance, climb and descent, and nothing else about the walk" {
+  set_time_limit(3m)
+  seed = each(0..9)
+  plan = Plan { ..random_plan(seed), route: random_route(seed).1, ending: Ending.all[seed / 3] }
+  (before, after) = (survey(plan), survey(Plan { ..plan, units: :miles }))
+  expect after.terrain == before.terrain and after.outing.misses == before.outing.misses
+  expect after.itinerary.map(without_figures) == before.itinerary.map(without_figures)
+  expect after.beyond_reach == before.beyond_reach and after.captions == before.captions
+  expect Sheet { ..after.sheet, contours: before.sheet.contours } == before.sheet
+}
+
 test "no two contours cross on any of these mountains" {
   set_time_limit(2m)
-  lines = survey(random_plan(each(0..8))).sheet.contours.lines
+  lines = survey(Plan { ..random_plan(each(0..8)), units: each(Units.all) }).sheet.contours.lines
   expect lines.size > 10 and find_crossing(lines.map(line => line.path)) is none
 }
 

@@ -15,6 +15,9 @@ pub live is_link_broken = link.read(@code) is none
 pub var scene: Scene? = none
 pub live is_surveying = @scene?.plan != @plan
 
+// What shows even before there's a scene has to wait for the next one too, or the units would mix.
+pub live shown_units = @scene?.plan.units else @plan.units
+
 // For a button, each of whose presses is a step of the history.
 pub fn choose(wanted: Plan) { router.step("?plan={link.write(wanted)}") }
 

@@ -1,7 +1,8 @@
 // The scales of the height profile. Places on the chart are in percent from its top left corner.
 import ../rules/profile { Profile }
 
-// All of these are in meters.
+// As in the profile, the length is in thousandths of a kilometer or of a mile, and the rest are in
+// meters or feet.
 pub data Axes { length: Int, low: Int, high: Int, height_step: Int }
 
 pub fn Axes.new(profile: Profile) -> Axes {

@@ -1,7 +1,5 @@
 // The proof that contour lines never cross, or even touch, on any terrain. None of this runs.
-import ./contours {
-  Cell, Edge, Side, Spot, cell_size, crossing, exit, is_entrance, offset,
-}
+import ./contours { Cell, Edge, Side, Spot, cell_size, crossing, exit, is_entrance, offset }
 import ./grid { Grid }
 import ./terrain { Height }
 import ./units { Units }
@@ -67,7 +65,10 @@ pub proof fn rings_never_meet(
   t: Int,
   n: Int,
 ) {
-  require is_on_map(heights, units, one) and is_on_map(heights, units, other) and 0 <= s < n and 0 <= t < n
+  require is_on_map(heights, units, one)
+    and is_on_map(heights, units, other)
+    and 0 <= s < n
+    and 0 <= t < n
   require one.level < other.level
     or (one.level == other.level
       and identical(one.rings, other.rings)

@@ -6,6 +6,7 @@ import ./mountain { Shape }
 import ./route { Route }
 import ./steps { Grade }
 import ./stops { Stop }
+import ./units { Units }
 
 pub data Plan {
   shape: Shape = Shape { seed: 3, height: 5, ridges: 6, cliffs: 5, scree: 4 },
@@ -16,6 +17,7 @@ pub data Plan {
   trailhead: Point = Point { x: 22, y: 96 },
   lake: Point = Point { x: 52, y: 62 },
   hut: Point = Point { x: 98, y: 62 },
+  units: Units = :kilometers,
 }
 
 // Returns none for the summit, whose place is the mountain's choice.

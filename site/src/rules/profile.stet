@@ -3,9 +3,10 @@ import ./grid { distance_cm }
 import ./legs { Leg, step_minutes, step_percent, steps_of }
 import ./stops { Stop }
 import ./terrain { Terrain }
+import ./units { Units }
 
-// A moment of the walk. X and y count survey points, `walked` and `height` are in meters, and
-// `percent` is the grade of the step that led here.
+// A moment of the walk. X and y count survey points, `height` is in meters or feet, `walked` is in
+// thousandths of a kilometer or of a mile, and `percent` is the grade of the step that led here.
 pub data Position {
   x: F64,
   y: F64,
@@ -19,25 +20,29 @@ pub data Profile { positions: List<Position>, stops: List<(Stop, Position)> }
   where positions.size > 0
 
 // Returns none if there's no distance to walk.
-pub fn unroll(terrain: Terrain, legs: [Leg]) -> Profile? {
+pub fn unroll(terrain: Terrain, units: Units, legs: [Leg]) -> Profile? {
   if legs.all(leg => leg.hundredths == 0) { return none }
 
-  start = standing_at(terrain, legs[0].trail[0])
+  start = standing_at(terrain, units, legs[0].trail[0])
   var profile = Profile { positions: [start], stops: [(legs[0].from, start)] }
   for leg in legs {
-    profile.positions.append(along(terrain, leg, profile.end()))
+    profile.positions.append(along(terrain, units, leg, profile.end()))
     profile.stops.push((leg.to, profile.end()))
   }
 
   profile
 }
 
-fn standing_at(terrain: Terrain, point: grid.Point) -> Position {
-  Position { x: F64(point.x), y: F64(point.y), height: F64(terrain.heights.at(point)) / 100.0 }
+fn standing_at(terrain: Terrain, units: Units, point: grid.Point) -> Position {
+  Position {
+    x: F64(point.x),
+    y: F64(point.y),
+    height: units.unrounded_height(terrain.heights.at(point)),
+  }
 }
 
 // The steps share out the leg's rounded figures, so the profile agrees with the signposts.
-fn along(terrain: Terrain, leg: Leg, start: Position) -> List<Position> {
+fn along(terrain: Terrain, units: Units, leg: Leg, start: Position) -> List<Position> {
   steps = steps_of(leg.trail)
   all_cm = steps.sum(((from, to)) => distance_cm(from, to))
   all_minutes = steps.sum(((from, to)) => step_minutes(terrain, from, to))
@@ -46,7 +51,7 @@ fn along(terrain: Terrain, leg: Leg, start: Position) -> List<Position> {
     cm += distance_cm(from, to)
     minutes += step_minutes(terrain, from, to)
     positions.push(Position {
-      ..standing_at(terrain, to),
+      ..standing_at(terrain, units, to),
       walked: start.walked + F64(10 * leg.hundredths) * (F64(cm) / F64(all_cm)),
       minutes: start.minutes + F64(leg.minutes) * (minutes / all_minutes),
       percent: step_percent(terrain, from, to),
@@ -58,7 +63,7 @@ fn along(terrain: Terrain, leg: Leg, start: Position) -> List<Position> {
 
 pub fn Profile.end(self) -> Position { @positions[@positions.size - 1] }
 
-// Where the hiker is after so many meters.
+// Where the hiker is once she has walked so far.
 pub fn Profile.after(self, walked: F64) -> Position {
   next = @positions.partition_point(position => position.walked < walked)
   if next == 0 { return @positions[0] }

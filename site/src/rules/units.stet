@@ -1,9 +1,9 @@
 // The land and the trails are always in centimeters. These are what the hiker reads them in.
 
 // The sizes are those of a kilometer or a mile in millimeters, and of a meter or a foot in microns.
-pub table Units | distance_mm: Int | height_microns: Int {
-  kilometers    | 1_000_000        | 1_000_000
-  miles         | 1_609_344        | 304_800
+pub table Units | distance_mm: Int | height_microns: Int | distance_mark: Str | height_mark: Str {
+  kilometers    | 1_000_000        | 1_000_000           | "km"               | "m"
+  miles         | 1_609_344        | 304_800             | "mi"               | "ft"
 }
 
 // A distance, in hundredths of a kilometer or of a mile.
@@ -29,6 +29,10 @@ pub fn Units.whole_height(self, centimeters: Size) -> Int {
   }
 
   rounded(10_000 * centimeters, @height_microns)
+}
+
+pub fn Units.unrounded_height(self, centimeters: Size) -> F64 {
+  F64(10_000 * centimeters) / F64(@height_microns)
 }
 
 fn rounded(amount: Int, unit: Int) -> Int { (amount + unit / 2) / unit }

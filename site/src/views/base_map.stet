@@ -2,9 +2,10 @@
 import ../drawing/contour_lines { Contours }
 import ../drawing/paths { map_height, map_width }
 import ../drawing/sheet { Sheet }
+import ../rules/units { Units }
 import ./legend { ScaleBar }
 
-pub view BaseMap(sheet: Sheet) {
+pub view BaseMap(sheet: Sheet, units: Units) {
   <svg
     class="sheet"
     viewBox="0 0 {map_width} {map_height}"
@@ -31,23 +32,23 @@ pub view BaseMap(sheet: Sheet) {
     <path class="stones" d={sheet.stones}/>
     <path class="hachures" d={sheet.hachures}/>
     <path class="brooks" d={sheet.brooks}/>
-    <ContourLines contours={sheet.contours}/>
+    <ContourLines contours={sheet.contours} units={units}/>
     <path class="water" d={sheet.water}/>
     <path
       class="kilometers"
       d="M10000,0V{map_height}M20000,0V{map_height}M0,2000H{map_width}M0,12000H{map_width}"
     />
-    <ScaleBar/>
+    <ScaleBar units={units}/>
     // This also hides where the contours close, just off the map.
     <rect class="neatline" width={map_width} height={map_height}/>
   </svg>
 }
 
-view ContourLines(contours: Contours) {
+view ContourLines(contours: Contours, units: Units) {
   for line in contours.lines {
     <path
       class="contour"
-      class.index={contour_lines.is_index(:kilometers, line.height)}
+      class.index={contour_lines.is_index(units, line.height)}
       data-height={line.height}
       d={line.path}
     />

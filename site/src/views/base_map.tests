@@ -17,15 +17,19 @@ fn height_at(land: Terrain, x: F64, y: F64) -> F64 {
 }
 
 test "a drawn contour keeps to its height, and passes each place once" {
-  tab = open("/")
+  (units, heights, in_meters) = each(
+    (Units.kilometers, [1_700, 1_920, 2_240], 1.0),
+    (Units.miles, [5_500, 6_300, 7_300], 0.3048),
+  )
+  tab = open_plan(Plan { units })
   land = mountain.raise(Plan {}.shape, Plan {}.lake)
-  for meters in [1_700, 1_920, 2_240] {
-    path = tab.attribute(css(".contour[data-height='{meters}']"), "d") else ""
+  for height in heights {
+    path = tab.attribute(css(".contour[data-height='{height}']"), "d") else ""
     spots = path[1..].split('M').list().flat_map(ring => pairs("M{ring}")[1..].map(spot => spot))
     expect spots.size > 20 and Set.of(spots.map(((x, y)) => "{x},{y}")).size == spots.size
     for (x, y) in spots {
       if 0.0 <= x <= 30_000.0 and 0.0 <= y <= 22_000.0 {
-        expect height_at(land, x / 200.0, y / 200.0).is_near(F64(meters), 0.3)
+        expect height_at(land, x / 200.0, y / 200.0).is_near(F64(height) * in_meters, 0.3)
       }
     }
   }
@@ -34,12 +38,13 @@ test "a drawn contour keeps to its height, and passes each place once" {
 test "every contour is drawn once and unchanged, and none crosses another" {
   set_time_limit(2m)
   shape = each(Plan {}.shape, Shape { seed: 8, height: 10, ridges: 10, cliffs: 10, scree: 0 })
-  tab = open_plan(Plan { shape })
-  lines = Contours(mountain.raise(shape, Plan {}.lake).heights, :kilometers).lines
+  (units, fewest) = each((Units.kilometers, 31), (Units.miles, 23))
+  tab = open_plan(Plan { shape, units })
+  lines = Contours(mountain.raise(shape, Plan {}.lake).heights, units).lines
   drawn =
     lines.map(line => tab.attribute(css(".contour[data-height='{line.height}']"), "d") else "")
   expect tab.count(css(".contour")) == lines.size and drawn == lines.map(line => line.path)
-  expect drawn.size > 30 and find_crossing(drawn) is none
+  expect drawn.size >= fewest and find_crossing(drawn) is none
 }
 
 test "each layer of the sheet is drawn in its own style" {
@@ -56,11 +61,26 @@ test "the markers give their heights, and the summit's is the greatest on the ma
   land = mountain.raise(Plan {}.shape, Plan {}.lake)
   heights = [Plan {}.trailhead, Plan {}.lake, Plan {}.hut].map(point => land.heights.at(point))
   highest = land.heights.values.max() else 0
-  expect open("/").texts(css(".altitude")) == (heights + [highest]).map(wording.altitude)
+  expect open("/").texts(css(".altitude"))
+    == (heights + [highest]).map(it => wording.altitude(:kilometers, it))
 }
 
 test "the scale's 500 m are a sixth of the map's 3 km" {
   tab = open("/")
-  expect tab.bounding_box(css(".hundreds")).width
+  expect tab.bounding_box(css(".fifths")).width
     .is_near(tab.bounding_box(css("#map")).width / 6.0, 0.5)
+}
+
+test "in miles, the contours are at every 100 ft, and the scale is a quarter of a mile" {
+  tab = open("/?plan=miles-3.5.6.5.4-16.3.0-auto.nolake.nohut.summit-22.96-52.62-98.62")
+  heights = List.filled_by(23, i => 5_200 + 100 * i)
+  expect tab.count(css(".contour")) == 23
+    and heights.all(feet => tab.count(css(".contour[data-height='{feet}']")) == 1)
+  expect heights.filter(feet => tab.count(css(".index[data-height='{feet}']")) == 1)
+    == [5_500, 6_000, 6_500, 7_000]
+  expect Set.of(tab.texts(css(".contour-label"))) == Set.of<Text>(["5500", "6000", "6500", "7000"])
+  expect tab.is_visible("100 ft contours")
+    and tab.texts(css(".scale text")) == ["N", "0", "0.25 mi"]
+  expect tab.bounding_box(css(".fifths")).width
+    .is_near(tab.bounding_box(css("#map")).width * 402.336 / 3_000.0, 0.5)
 }

@@ -3,17 +3,18 @@ import icons { Icon }
 import ../drawing/axes { Axes }
 import ../hiker
 import ../rules/profile { Position, Profile }
+import ../rules/units { Units }
 import ../wording
 import ./markers { StopIcon }
 
-pub view HeightProfile(profile: Profile?) {
+pub view HeightProfile(profile: Profile?, units: Units) {
   <section class="profile" aria-label="Height profile">
     <header>
       <h2>"Height profile"</h2>
       if profile is not none {
         <p class="readout">
           if hiker.position is some(here) {
-            {describe(here)}
+            {describe(here, units)}
           } else {
             "Point at it to find the place on the map."
           }
@@ -31,19 +32,19 @@ pub view HeightProfile(profile: Profile?) {
       }
     </header>
     if profile is some(walk) {
-      <Chart profile={walk}/>
+      <Chart profile={walk} units={units}/>
     } else {
       <p class="no-walk">"There’s no walk to show yet."</p>
     }
   </section>
 }
 
-view Chart(profile: Profile) {
+view Chart(profile: Profile, units: Units) {
   live axes = Axes(profile)
   live line = @axes.line(profile)
 
   <div class="chart">
-    <Ticks axes={@axes}/>
+    <Ticks axes={@axes} units={units}/>
     <svg
       viewBox="0 0 100 100"
       preserveAspectRatio="none"
@@ -70,16 +71,16 @@ view Chart(profile: Profile) {
         style.top="{@axes.down(here.height)}%"
       ></span>
     }
-    <Scrubber length={@axes.length}/>
+    <Scrubber length={@axes.length} units={units}/>
   </div>
 }
 
 // An unseen slider lies over the chart, so that keys and fingers can move the hiker too.
-view Scrubber(length: Int) {
+view Scrubber(length: Int, units: Units) {
   <input
     type="range"
     aria-label="Place along the walk"
-    aria-valuetext={hiker.position.map(here => describe(here))}
+    aria-valuetext={hiker.position.map(here => describe(here, units))}
     min="0"
     max={length}
     step="10"
@@ -89,23 +90,24 @@ view Scrubber(length: Int) {
   />
 }
 
-fn describe(here: Position) -> Text {
-  distance = wording.kilometers(rounded(here.walked / 10.0))
+fn describe(here: Position, units: Units) -> Text {
+  distance = wording.distance(units, rounded(here.walked / 10.0))
   time = wording.walking_time(rounded(here.minutes))
-  "{distance} · {time} · {wording.meters(rounded(here.height))} · {wording.slope(rounded(here.percent))}"
+  height = wording.height(units, rounded(here.height))
+  "{distance} · {time} · {height} · {wording.slope(rounded(here.percent))}"
 }
 
 fn rounded(amount: F64) -> Int { amount.round().to_int_clamped() }
 
-view Ticks(axes: Axes) {
+view Ticks(axes: Axes, units: Units) {
   for height in axes.height_ticks() {
     <div class="height-tick" style.top="{axes.down(F64(height))}%">
-      <span>{wording.meters(height)}</span>
+      <span>{wording.height(units, height)}</span>
     </div>
   }
-  for meters in axes.distance_ticks() {
-    <div class="distance-tick" style.left="{axes.across(F64(meters))}%">
-      <span>{wording.short_kilometers(meters)}</span>
+  for walked in axes.distance_ticks() {
+    <div class="distance-tick" style.left="{axes.across(F64(walked))}%">
+      <span>{wording.short_distance(units, walked)}</span>
     </div>
   }
 }

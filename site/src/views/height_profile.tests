@@ -34,6 +34,24 @@ test "read against its axes, the profile has the height and distance of each poi
   expect at_1800_m.is_near(chart.height * 0.75, 1.0)
 }
 
+test "in miles, its scales are at round miles and feet, and are true to the map" {
+  tab = open_plan(Plan { units: :miles })
+  land = mountain.raise(Plan {}.shape, Plan {}.lake)
+  trail = drawn_trail(tab, :lake) + drawn_trail(tab, :hut)[1..] + drawn_trail(tab, :summit)[1..]
+  expect tab.texts(css(".height-tick"))
+    == ["5,000 ft", "5,500 ft", "6,000 ft", "6,500 ft", "7,000 ft", "7,500 ft"]
+  line = pairs(tab.attribute(css(".skyline"), "d") else "")
+  expect line.size == trail.size
+  for i, (_, down) in line {
+    expect (7_500.0 - 25.0 * down).is_near(F64(land.heights.at(trail[i])) / 30.48, 0.02)
+  }
+
+  chart = tab.bounding_box(css(".chart"))
+  expect tab.texts(css(".distance-tick")) == ["0 mi", "1 mi", "2 mi", "3 mi"]
+  at_2_miles = tab.bounding_boxes(css(".distance-tick"))[2].x - chart.x
+  expect at_2_miles.is_near(chart.width * 2.0 / 3.46, 1.0)
+}
+
 test "with the trailhead in the lake, there's no profile" {
   tab = open_plan(Plan { trailhead: Point { x: 57, y: 60 } })
   expect tab.is_visible("There’s no walk to show yet.")

@@ -25,4 +25,4 @@ svg { flex: none; width: 26px; fill: none; stroke-linecap: round; stroke-linejoi
 .scale { fill: var(--ink); font: 480px var(--font-heading); text-anchor: middle }
 .plate { fill: var(--paper); fill-opacity: 0.88 }
 .bar { fill: white; stroke: var(--ink); stroke-width: 30 }
-.hundreds { stroke: var(--ink); stroke-width: 200; stroke-dasharray: 1000; stroke-linecap: butt }
+.fifths { stroke: var(--ink); stroke-width: 200; stroke-dasharray: 1; stroke-linecap: butt }

@@ -1,10 +1,12 @@
 // The key to the map's symbols, and its scale.
 import ../drawing/contour_lines
+import ../rules/units { Units }
+import ../wording
 
-pub view Legend() {
+pub view Legend(units: Units) {
   <ul class="legend">
     <Entry label="Trail"><path class="key-trail" d="M2,14 20,11 7,6 26,2"/></Entry>
-    <Entry label="{contour_lines.interval(:kilometers)} m contours">
+    <Entry label="{wording.height(units, contour_lines.interval(units))} contours">
       <path class="key-contours" d="M1,5Q14,-2 27,5M1,10Q14,3 27,10M1,15Q14,8 27,15"/>
     </Entry>
     <Entry label="Cliff">
@@ -26,15 +28,23 @@ view Entry(label: Str, children: view()) {
   <li><svg viewBox="0 0 28 16" aria-hidden="true">children()</svg>{label}</li>
 }
 
+// The bar's length in decimeters, and what it says.
+table scale_bar(units: Units) -> (F64, Str) {
+  :kilometers => (5_000.0, "500 m")
+  :miles      => (4_023.36, "0.25 mi")
+}
+
 // This is drawn on the map, in decimeters, so that it stays true at any zoom.
-pub view ScaleBar() {
+pub view ScaleBar(units: Units) {
+  (length, label) = scale_bar(units)
+
   <g class="scale" transform="translate(500 500)">
-    <rect class="plate" width="7500" height="1500" rx="100"/>
+    <rect class="plate" width={length + 2_500.0} height="1500" rx="100"/>
     <path d="M650,700l220,620l-220,-170l-220,170z"/>
     <text x="650" y="600">"N"</text>
-    <rect class="bar" x="1500" y="950" width="5000" height="200"/>
-    <path class="hundreds" d="M1500,1050h5000"/>
+    <rect class="bar" x="1500" y="950" width={length} height="200"/>
+    <path class="fifths" d="M1500,1050h{length}" pathLength="5"/>
     <text x="1500" y="700">"0"</text>
-    <text x="6500" y="700">"500 m"</text>
+    <text x={1_500.0 + length} y="700">{label}</text>
   </g>
 }

@@ -1,6 +1,6 @@
 // These work out each figure afresh, from the line that's drawn on the map.
 import test_tabs { css }
-import ../browsing { column, drawn_trail, open, settle, turn }
+import ../browsing { column, drawn_trail, open, open_plan, settle, turn }
 import ../rules/grid { Point }
 import ../rules/mountain
 import ../rules/plan { Plan }
@@ -43,7 +43,7 @@ fn in_fives(minutes: F64) -> Int { 5 * whole((minutes / 5.0).ceil()) }
 
 fn totals(legs: [Tally]) -> List<Text> {
   [
-    wording.kilometers(legs.sum(leg => whole(leg.length / 10.0))),
+    wording.distance(:kilometers, legs.sum(leg => whole(leg.length / 10.0))),
     "{legs.sum(leg => whole(leg.up))} m",
     wording.walking_time(legs.sum(leg => in_fives(leg.minutes))),
     "{legs.sum(leg => leg.turns)}",
@@ -81,4 +81,30 @@ test "the way back is listed and profiled, and takes as long as the signposts sa
   trails = [Stop.lake, Stop.hut, Stop.summit].map(stop => drawn_trail(tab, stop))
   legs = (trails + trails.map(trail => trail.reversed())).map(trail => tally(land, trail))
   expect tab.texts(css(".totals dd")) == totals(legs)
+}
+
+test "in miles, the table describes the trails that are drawn, and the totals add up its rows" {
+  set_time_limit(2m)
+  tab = open_plan(Plan { grade: each(13, 27), ending: :same_way, units: :miles })
+  land = mountain.raise(Plan {}.shape, Plan {}.lake)
+  trails = [Stop.lake, Stop.hut, Stop.summit].map(stop => drawn_trail(tab, stop))
+  legs =
+    (trails + trails.reversed().map(trail => trail.reversed())).map(trail => tally(land, trail))
+  lengths = legs.map(leg => whole(leg.length / 16.09344))
+  climbs = legs.map(leg => whole(leg.up / 0.3048))
+
+  expect column(tab, 2) == lengths.map(length => "{(F64(length) / 100.0).to_fixed(2)} mi")
+  expect column(tab, 3) == climbs.map(climb => "{climb.with_commas()} ft")
+  expect column(tab, 4) == legs.map(leg => "{whole(leg.down / 0.3048).with_commas()} ft")
+  expect column(tab, 7) == legs.map(leg => wording.walking_time(in_fives(leg.minutes)))
+  expect tab.texts(css(".totals dd"))[..2]
+    == ["{(F64(lengths.sum()) / 100.0).to_fixed(2)} mi", "{climbs.sum().with_commas()} ft"]
+}
+
+test "the note gives the pace in the units that are shown" {
+  (units, words) = each(
+    (Units.kilometers, "15 minutes a kilometer, plus 10 for each 100 m up and 3 for each 100 m"),
+    (Units.miles, "about 24 minutes a mile, plus 30 for each 1,000 ft up and 9 for each 1,000 ft"),
+  )
+  expect open_plan(Plan { units }).has_text(css(".pace"), "Times allow {words} down, and half as")
 }

@@ -19,7 +19,7 @@ pub view HikingMap(scene: Scene) {
         class.picking={not spotlight.legs.is_empty()}
         style.--zoom={@zoom.scale}
       >
-        <BaseMap sheet={scene.sheet}/>
+        <BaseMap sheet={scene.sheet} units={scene.plan.units}/>
         <svg class="overlay" viewBox="0 0 {map_width} {map_height}" role="img" aria-label="Trails">
           <pattern
             id="hatching"

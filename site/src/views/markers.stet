@@ -27,7 +27,9 @@ pub view Marker(scene: Scene, stop: Stop, side: Side) {
     if stop is :summit { <span class="peak"></span> } else { <Handle stop={stop} place={@place}/> }
     <span class="caption caption-{side.name}">
       <b>{name_of(scene, stop)}</b>
-      <span class="altitude">{wording.altitude(scene.terrain.heights.at(@place))}</span>
+      <span class="altitude">
+        {wording.altitude(scene.plan.units, scene.terrain.heights.at(@place))}
+      </span>
       for note in notes_on(scene, stop) { <i>{note}</i> }
     </span>
   </div>

@@ -1,6 +1,7 @@
 // The yellow signposts.
 import ../rules/signposts { Finger }
 import ../rules/stops { Stop }
+import ../rules/units { Units }
 import ../scene { Scene }
 import ../spotlight { Pick, PickButton }
 import ../wording
@@ -11,10 +12,14 @@ pub view Signposts(scene: Scene) {
       <article class="post" data-at={post.at.name}>
         <h3>
           "{post.at.label} "
-          <span>{wording.altitude(scene.terrain.heights.at(scene.places.at(post.at)))}</span>
+          <span>
+            {wording.altitude(scene.plan.units, scene.terrain.heights.at(scene.places.at(post.at)))}
+          </span>
         </h3>
         <ul>
-          for finger in post.fingers { <FingerBoard post={post.at} finger={finger}/> }
+          for finger in post.fingers {
+            <FingerBoard post={post.at} finger={finger} units={scene.plan.units}/>
+          }
         </ul>
         if post.fingers.is_empty() { <p>"No trail leaves from here."</p> }
       </article>
@@ -22,7 +27,7 @@ pub view Signposts(scene: Scene) {
   </div>
 }
 
-view FingerBoard(post: Stop, finger: Finger) {
+view FingerBoard(post: Stop, finger: Finger, units: Units) {
   live pick = Pick { source: "{post.name} to {finger.to.name}", legs: finger.legs }
 
   <li>
@@ -35,7 +40,7 @@ view FingerBoard(post: Stop, finger: Finger) {
       <b class="place">{finger.to.label}</b>
       <b class="time">{wording.walking_time(finger.minutes)}</b>
       <span class="legs">{leg_numbers(finger)}</span>
-      <span class="distance">{wording.kilometers(finger.hundredths)}</span>
+      <span class="distance">{wording.distance(units, finger.hundredths)}</span>
     </PickButton>
   </li>
 }

@@ -7,11 +7,13 @@ import ../rules/route { Order, Route }
 with test_tabs
 
 fn hundredths(distance: Str) -> Int {
-  distance.replace(".", "").replace(" km", "").to_int() else panic("that isn't a distance")
+  distance.replace(".", "").replace(" km", "").replace(" mi", "").to_int()
+    else panic("that isn't a distance")
 }
 
 test "each signpost's distances are the sums of the legs in the table" {
-  tab = open("/")
+  set_time_limit(2m)
+  tab = open_plan(Plan { units: each(Units.all) })
   [a, b, c] = column(tab, 2).map(text => hundredths(text)) else panic("there are three legs")
   (post, places, legs, distances) = each(
     ("trailhead", "Lake, Hut, Summit", "leg 1, legs 1 + 2, legs 1 + 2 + 3", [a, a + b, a + b + c]),
@@ -122,4 +124,10 @@ test "on a tie a finger points onward, and 10 m less turns it back" {
 
   close = open_plan(Plan { grade: 6, ending: :direct_way })
   expect finger(close, "trailhead", "lake") == "back, leg 2, 4.73 km, 1 h 40 min"
+}
+
+test "a finger goes by the distances that are listed, so those 10 m make a tie in miles" {
+  tab = open_plan(Plan { grade: 6, ending: :direct_way, units: :miles })
+  expect column(tab, 2) == ["2.94 mi", "2.94 mi"]
+  expect finger(tab, "trailhead", "lake") == "onward, leg 1, 2.94 mi, 1 h 40 min"
 }

@@ -56,6 +56,7 @@ body { background: #f1ebdb }
   border-bottom: 3px double var(--rule);
 }
 
+.masthead hgroup { margin-right: auto }
 .masthead h1 { margin: 0; font-size: 1.75rem; line-height: 1.15 }
 .masthead p { margin: 0; font: italic 1rem var(--font-heading); color: var(--muted-foreground) }
 
@@ -82,6 +83,11 @@ h2 { margin: 0; font-size: 0.8rem; letter-spacing: 0.12em; text-transform: upper
 :is(.controls, .profile, .notice) button:not(.sortable-handle):hover { background: white; border-color: var(--ink) }
 
 .surveying { cursor: progress }
+
+/* The subtitle takes two lines, to leave the totals and the units their place beside it. */
+@media (70rem <= width < 77rem) {
+  .masthead hgroup { max-width: 24rem }
+}
 
 @media (width < 70rem) {
   .masthead hgroup { flex-basis: 100% }

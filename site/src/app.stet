@@ -9,6 +9,7 @@ import ./views/logbook { LegTable, Totals }
 import ./views/notices { Notices }
 import ./views/route_picker { Endings, StopList }
 import ./views/signs { Signposts }
+import ./views/units_picker { UnitsPicker }
 import ./session
 import ./views/dials { MountainDials, WalkDials }
 import ./views/map { HikingMap }
@@ -35,6 +36,7 @@ view Page() {
       if session.scene is some(scene) {
         <Totals legs={scene.itinerary} units={scene.plan.units}/>
       }
+      <UnitsPicker/>
     </header>
     if session.is_link_broken {
       <p class="alert warning" role="alert">

@@ -8,11 +8,19 @@ import ./paths { map_height, map_width }
 // These heights are in meters or feet.
 pub data Contour { key height: Int, path: Text }
 pub data Label { height: Int, spot: Spot, degrees: F64 }
-pub data Contours { lines: List<Contour>, labels: List<Label> }
+
+// `choices` has every label that could be written, and `labels` has a few that are well spread out.
+pub data Contours { lines: List<Contour>, choices: List<Label>, labels: List<Label> }
 
 // Labels keep this far from one another, and from the map's edge.
 const label_gap = 4_200
 const label_margin = 900
+
+// How far a label reaches from its middle, at any angle.
+pub const label_reach = 550
+
+// The far corner of the scale's plate, which views/legend.stet draws in the northwest.
+const plate_corner = Spot { x: 8_000, y: 2_000 }
 
 // How far one contour is above the last, in meters or feet.
 pub table interval(units: Units) -> Int {
@@ -62,7 +70,7 @@ pub fn Contours.new(heights: Grid<Height>, units: Units) -> Contours {
 
   (lowest, highest) = (heights.values.min() else 0, heights.values.max() else 0)
   interval_cm = interval(units) * units.height_microns / 10_000
-  var drawn = Contours { lines: [], labels: [] }
+  var drawn = Contours { lines: [], choices: [], labels: [] }
   for tier in lowest / interval_cm + 1..highest / interval_cm + 1 {
     invariant every line in drawn.lines {
       is_faithful(heights, units, line) and line.height < interval(units) * tier
@@ -78,21 +86,45 @@ pub fn Contours.new(heights: Grid<Height>, units: Units) -> Contours {
     rings = contours.rings(heights, tier * interval_cm)
     drawn.lines.push(Contour { height, path: paths.lines(rings) })
     if is_index(units, height) {
-      for ring in rings { add_labels(edit drawn.labels, height, ring) }
+      for ring in rings { add_choices(edit drawn.choices, height, ring) }
     }
+  }
+
+  for choice in drawn.choices {
+    if choice.is_apart(drawn.labels, label_gap) { drawn.labels.push(choice) }
   }
 
   drawn
 }
 
-fn add_labels(edit labels: List<Label>, height: Int, ring: [Spot]) {
+// The labels that nothing hides. A height that has none gets one wherever there's room.
+pub fn Contours.clear_labels(self, is_hidden: fn(Spot) -> Bool) -> List<Label> {
+  var clear = @labels.filter(label => not (label.is_on_plate() or is_hidden(label.spot)))
+  for choice in @choices {
+    if clear.all(label => label.height != choice.height)
+        and choice.is_apart(clear, 3 * label_reach)
+        and not (choice.is_on_plate() or is_hidden(choice.spot)) {
+      clear.push(choice)
+    }
+  }
+
+  clear
+}
+
+fn Label.is_apart(self, others: [Label], distance: Int) -> Bool {
+  others.all(other => gap(other.spot, @spot) > F64(distance))
+}
+
+fn Label.is_on_plate(self) -> Bool {
+  @spot.x < plate_corner.x + label_reach and @spot.y < plate_corner.y + label_reach
+}
+
+fn add_choices(edit choices: List<Label>, height: Int, ring: [Spot]) {
   for i in 4..ring.size - 4 {
     (before, spot, after) = (ring[i - 4], ring[i], ring[i + 4])
     is_straight = gap(before, after) > 0.99 * (gap(before, spot) + gap(spot, after))
-    if is_straight
-        and is_well_inside(spot)
-        and labels.all(other => gap(other.spot, spot) > F64(label_gap)) {
-      labels.push(Label { height, spot, degrees: upright_angle(before, after) })
+    if is_straight and is_well_inside(spot) {
+      choices.push(Label { height, spot, degrees: upright_angle(before, after) })
     }
   }
 }

@@ -1,5 +1,6 @@
 // Finds room on the map for each leg's number and arrow. These and the markers keep their size
 // while the map shrinks, so the work here is in pixels, for several sizes of map at once.
+import ../rules/contours { Spot, cell_size }
 import ../rules/grid { Grid, Point, columns, rows }
 import ../rules/legs { Leg, steps_of }
 import ./captions { Side }
@@ -40,22 +41,48 @@ type Layout { scale: F64, taken: List<Patch> }
 
 // Each leg's number, by the leg's position. A leg that has no steps gets none.
 pub fn arrange(legs: [Leg], markers: [Marker], screen: Screen) -> Map<Size, Number> {
-  var layouts = screen.scales().map(scale => Layout {
-    scale,
-    taken: markers.flat_map(marker => marker.patches(screen, scale)),
-  })
+  var layouts = layouts_of(markers, screen)
 
   // The shortest legs have the least choice, so they go first.
   var numbers = Map<Size, Number>()
   for position in List<Size>.filled_by(legs.size, i => i).sorted_by(i => legs[i].hundredths) {
     number = clearest(candidates(legs, position), layouts) else continue
     numbers[position] = number
-    for edit layout in layouts {
-      layout.taken.push(square(number.middle(layout.scale), reach))
-    }
+    make_room(edit layouts, number)
   }
 
   numbers
+}
+
+fn layouts_of(markers: [Marker], screen: Screen) -> List<Layout> {
+  screen.scales().map(scale => Layout {
+    scale,
+    taken: markers.flat_map(marker => marker.patches(screen, scale)),
+  })
+}
+
+fn make_room(edit layouts: List<Layout>, number: Number) {
+  for edit layout in layouts {
+    layout.taken.push(square(number.middle(layout.scale), reach))
+  }
+}
+
+// The parts of the sheet that are under a marker or a number.
+pub type Clutter { layouts: List<Layout> }
+
+pub fn Clutter.new(markers: [Marker], numbers: [Number], screen: Screen) -> Clutter {
+  var layouts = layouts_of(markers, screen)
+  for number in numbers { make_room(edit layouts, number) }
+  Clutter { layouts }
+}
+
+// Whether it hides any of the square that reaches so many decimeters from a spot.
+pub fn Clutter.hides(self, spot: Spot, decimeters: Int) -> Bool {
+  @layouts.any(layout => {
+    pixels = layout.scale / F64(cell_size)
+    patch = square((F64(spot.x) * pixels, F64(spot.y) * pixels), F64(decimeters) * pixels)
+    layout.taken.any(other => patch.shared_area(other) > 0.0)
+  })
 }
 
 // The first that's clear, on the shortest stem that any is. Failing that, the one that hides least.

@@ -1,11 +1,11 @@
 // Draws the printed sheet.
-import ../drawing/contour_lines { Contours }
+import ../drawing/contour_lines { Contour, Label }
 import ../drawing/paths { map_height, map_width }
 import ../drawing/sheet { Sheet }
 import ../rules/units { Units }
 import ./legend { ScaleBar }
 
-pub view BaseMap(sheet: Sheet, units: Units) {
+pub view BaseMap(sheet: Sheet, labels: [Label], units: Units) {
   <svg
     class="sheet"
     viewBox="0 0 {map_width} {map_height}"
@@ -32,7 +32,7 @@ pub view BaseMap(sheet: Sheet, units: Units) {
     <path class="stones" d={sheet.stones}/>
     <path class="hachures" d={sheet.hachures}/>
     <path class="brooks" d={sheet.brooks}/>
-    <ContourLines contours={sheet.contours} units={units}/>
+    <ContourLines lines={sheet.contours.lines} labels={labels} units={units}/>
     <path class="water" d={sheet.water}/>
     <path
       class="kilometers"
@@ -44,8 +44,8 @@ pub view BaseMap(sheet: Sheet, units: Units) {
   </svg>
 }
 
-view ContourLines(contours: Contours, units: Units) {
-  for line in contours.lines {
+view ContourLines(lines: [Contour], labels: [Label], units: Units) {
+  for line in lines {
     <path
       class="contour"
       class.index={contour_lines.is_index(units, line.height)}
@@ -53,7 +53,7 @@ view ContourLines(contours: Contours, units: Units) {
       d={line.path}
     />
   }
-  for i, label in contours.labels key i {
+  for i, label in labels key i {
     <text
       class="contour-label"
       transform="translate({label.spot.x} {label.spot.y}) rotate({label.degrees})"

@@ -1,5 +1,6 @@
 import test_tabs { css }
 import ../browsing { open, open_plan, pairs }
+import ../drawing/contour_lines { Contours }
 import ../drawing/crossings { find_crossing }
 import ../rules/grid { Point }
 import ../rules/mountain { Shape }

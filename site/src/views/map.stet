@@ -1,15 +1,20 @@
 // The map, with the trails and the stops laid over the printed sheet.
 import extra/zoomable { Zoom, Zoomable }
+import ../drawing/contour_lines { Label, label_reach }
+import ../drawing/leg_numbers { Clutter }
 import ../drawing/paths { map_height, map_width }
 import ../rules/legs { Leg }
 import ../scene { Scene }
 import ../spotlight
 import ./base_map { BaseMap }
 import ./markers { Hiker, Marker }
-import ./numbers { LegNumbers }
+import ./numbers { LegNumbers, markers_on }
 
 pub view HikingMap(scene: Scene) {
   var zoom = Zoom.new()
+  live footprints = markers_on(scene)
+  live placed = leg_numbers.arrange(scene.trails(), @footprints, numbers.screen)
+  live labels = contour_labels(scene, Clutter(@footprints, @placed.values(), numbers.screen))
 
   <figure class="map">
     <Zoomable label="Hiking map" most={4.0} zoom={edit @zoom}>
@@ -19,7 +24,7 @@ pub view HikingMap(scene: Scene) {
         class.picking={not spotlight.legs.is_empty()}
         style.--zoom={@zoom.scale}
       >
-        <BaseMap sheet={scene.sheet} units={scene.plan.units}/>
+        <BaseMap sheet={scene.sheet} labels={@labels} units={scene.plan.units}/>
         <svg class="overlay" viewBox="0 0 {map_width} {map_height}" role="img" aria-label="Trails">
           <pattern
             id="hatching"
@@ -34,7 +39,7 @@ pub view HikingMap(scene: Scene) {
           <path class="beyond" fill="url(#hatching)" d={scene.beyond_reach}/>
           <Trails scene={scene}/>
         </svg>
-        <LegNumbers scene={scene}/>
+        <LegNumbers scene={scene} numbers={@placed}/>
         for stop, side in scene.captions { <Marker scene={scene} stop={stop} side={side}/> }
         <Hiker/>
       </div>
@@ -43,6 +48,12 @@ pub view HikingMap(scene: Scene) {
       "Drag the trailhead, the lake or the hut to move it, or select one and use the arrow keys."
     </figcaption>
   </figure>
+}
+
+// The map in kilometers keeps its labels where its links have always had them.
+fn contour_labels(scene: Scene, clutter: Clutter) -> List<Label> {
+  if scene.plan.units is :kilometers { return scene.sheet.contours.labels }
+  scene.sheet.contours.clear_labels(spot => clutter.hides(spot, label_reach))
 }
 
 // The direct way home is drawn under the way out, and is wider, so both show where they share

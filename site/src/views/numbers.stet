@@ -9,7 +9,7 @@ fn current_screen() -> Screen {
   if Window.matches_media("(width < 40rem)") { :phone } else { :wide }
 }
 
-var screen = current_screen()
+pub var screen = current_screen()
 
 task follow_window {
   loop {
@@ -18,18 +18,18 @@ task follow_window {
   }
 }
 
-pub view LegNumbers(scene: Scene) {
-  live markers = scene.captions.map((stop, side) => Marker {
+pub fn markers_on(scene: Scene) -> List<Marker> {
+  scene.captions.map((stop, side) => Marker {
     place: scene.places.at(stop),
     side,
     name: name_of(scene, stop),
     notes: notes_on(scene, stop).size,
   })
+}
 
-  live numbers = leg_numbers.arrange(scene.trails(), @markers, @screen)
-
+pub view LegNumbers(scene: Scene, numbers: Map<Size, Number>) {
   for position, leg in scene.trails() key position {
-    number = @numbers.get(position) else continue
+    number = numbers.get(position) else continue
     picked = scene.leg_on(position, spotlight.legs)
 
     // A leg of the same way back borrows its trail's number while it's picked out.

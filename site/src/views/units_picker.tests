@@ -1,5 +1,5 @@
-import test_tabs { BrowserTab, css, open_tab }
-import ../browsing { column, drawn_trail, open, settle, totals, turn }
+import test_tabs { BrowserTab, css, open_tab, wait }
+import ../browsing { column, drawn_trail, is_within, open, settle, totals, turn }
 
 with test_tabs
 
@@ -120,4 +120,42 @@ test "the units are never mixed, before the first map or while the trails regrow
     },
   )
   expect units_shown(tab) == [:kilometers]
+}
+
+test "on a phone, a tap chooses Miles, and no figure is cut off or overlaps another" {
+  set_time_limit(3m)
+  tab = open(summit_alone)
+  tab.resize(390, 800)
+  tab.tap("Miles")
+  settle(tab)
+  go_to_the_end(tab)
+  wait(1s)
+  expect tab.is_checked("Miles") and totals(tab).0 == "3.23 mi"
+  expect not tab.overflows_horizontally(css("html, .totals, .readout, .legend, .finger, td"))
+  expect Set.of(tab.texts(css(".contour-label"))).size == 4
+
+  page = tab.bounding_box(css(".page"))
+  figures = tab.bounding_boxes(
+    css(
+      "dd, .units label, .plate, .contour-label, .caption, .handle, .peak, .leg-number circle, "
+        + ".readout, .height-tick span, .distance-tick span, .legend li, .post h3, .finger, td"
+    )
+  )
+  for i, figure in figures {
+    expect is_within(figure, page) and not figures[..i].any(other => other.overlaps(figure))
+  }
+}
+
+test "at any width, no label in feet is under the scale, a marker or a leg's number" {
+  set_time_limit(5m)
+  code =
+    each("3.5.6.5.4-8.3.direct-22.96-52.62-80.42", "8.10.10.10.0-30.3.direct-30.20-52.62-98.62")
+  tab = open("/?plan=miles-{code}")
+  for width in [320, 390, 770, 1280] {
+    tab.resize(width, 800)
+    wait(1s)
+    taken = tab.bounding_boxes(css(".plate, .handle, .peak, .caption, .tag"))
+    labels = tab.bounding_boxes(css(".contour-label"))
+    expect labels.size > 10 and not labels.any(label => taken.any(box => box.overlaps(label)))
+  }
 }

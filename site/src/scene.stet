@@ -7,7 +7,7 @@ import ./rules/grid { Point }
 import ./rules/itinerary { is_itinerary }
 import ./rules/legs { Leg }
 import ./rules/mountain
-import ./rules/outing { Miss, Outing, bad_footing, is_chain, is_honest, is_sound }
+import ./rules/outing { Miss, Outing, bad_footing, is_chain, is_found, is_honest, is_sound }
 import ./rules/plan { Plan }
 import ./rules/profile { Profile }
 import ./rules/reach
@@ -15,6 +15,7 @@ import ./rules/signposts { Signpost }
 import ./rules/steps
 import ./rules/stops { Places, Stop }
 import ./rules/terrain { Terrain }
+import ./rules/units { Units }
 
 // `itinerary` has the outing's legs, and then those of the way back if there is one.
 // `beyond_reach` outlines the land that no trail can get to, but only if a chosen stop is there.
@@ -44,6 +45,7 @@ export fn survey(plan: Plan) -> Scene {
   claim signposts.are_exact(result.trails(), result.signposts) and signs_each_stop_once(result)
   claim is_itinerary(result.outing.legs, plan.ending, result.itinerary)
   claim is_chain(result.itinerary)
+  claim owes_nothing_to_the_units(result)
   claim every leg in result.itinerary {
     is_sound(result.terrain, plan.grade, result.places, plan.units, leg)
   }
@@ -128,7 +130,66 @@ pub fn Scene.is_missed(self, stop: Stop) -> Bool {
   }
 }
 
-// The rest of this file is for the claims of `survey`.
+// Changing the units never changes the land, a trail, which stops are in reach, or a leg's time.
+pub proof fn the_units_leave_the_walk_alone(plan: Plan, units: Units) {
+  claim if survey(plan) returns before {
+    if survey(Plan { ..plan, units }) returns after {
+      identical(after.terrain, before.terrain)
+        and after.places == before.places
+        and (every stop: Stop { after.is_missed(stop) == before.is_missed(stop) })
+        and are_same_walk(before.itinerary, after.itinerary)
+    }
+  }
+
+  if survey(plan) returns before {
+    if survey(Plan { ..plan, units }) returns after { the_walk_is_the_same(before, after) }
+  }
+}
+
+// The rest of this file is for the claims above.
+
+spec fn is_same_leg(one: Leg, other: Leg) -> Bool {
+  one.from == other.from
+    and one.to == other.to
+    and one.trail == other.trail
+    and one.minutes == other.minutes
+}
+
+spec fn are_same_walk(one: [Leg], other: [Leg]) -> Bool {
+  one.size == other.size and every i in 0..one.size { is_same_leg(one[i], other[i]) }
+}
+
+spec fn follows_its_plan(scene: Scene) -> Bool {
+  is_honest(
+    scene.terrain, scene.plan.grade, scene.places, scene.plan.route, scene.plan.units, scene.outing,
+  )
+    and is_itinerary(scene.outing.legs, scene.plan.ending, scene.itinerary)
+    and owes_nothing_to_the_units(scene)
+}
+
+proof fn the_walk_is_the_same(one: Scene, other: Scene) {
+  require follows_its_plan(one) and follows_its_plan(other)
+  require other.plan == Plan { ..one.plan, units: other.plan.units } and other.places == one.places
+  claim are_same_walk(one.itinerary, other.itinerary)
+
+  (a, b) = (one.outing.legs, other.outing.legs)
+  trails_are_the_outing(one)
+  trails_are_the_outing(other)
+  prove a.map(leg => leg.to) == b.map(leg => leg.to)
+  prove a.size == b.size and every i in 0..a.size { a[i].to == b[i].to }
+  prove every i in 0..a.size { a[i].from == b[i].from }
+  prove every i in 0..a.size {
+    is_same_leg(a[i], b[i]) and a[i].minutes_back == b[i].minutes_back
+  }
+}
+
+spec fn owes_nothing_to_the_units(scene: Scene) -> Bool {
+  identical(scene.terrain, mountain.raise(scene.plan.shape, scene.plan.lake))
+    and scene.places.summit == scene.terrain.summit()
+    and every leg in scene.trails() {
+      is_found(scene.terrain, scene.plan.grade, scene.plan.dislike, scene.places, leg)
+    }
+}
 
 spec fn marks_just_those_out_of_reach(scene: Scene) -> Bool {
   every stop: Stop {

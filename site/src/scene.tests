@@ -5,7 +5,6 @@ import ./rules/itinerary { Ending }
 import ./rules/mountain { Shape }
 import ./rules/route { Order, Route }
 import ./rules/steps
-import ./rules/units { Units }
 
 fn switchbacks(seed: Int, grade: Int) -> Int {
   scene = survey(Plan { grade, shape: Shape { ..Plan {}.shape, seed } })

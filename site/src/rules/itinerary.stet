@@ -52,6 +52,10 @@ pub fn of(
   }
 
   claim is_itinerary(there, ending, result)
+  claim if ending is :direct_way and result.last() is some(leg) {
+    outing.is_found(terrain, grade, dislike, places, leg)
+  }
+
   claim is_chain(result) and every leg in result { is_sound(terrain, grade, places, units, leg) }
 
   last = there.last() else return []

@@ -34,6 +34,11 @@ pub spec fn Leg.is_measured(self, units: Units) -> Bool {
   units.is_nearest_distance(@hundredths, length_cm(@trail))
 }
 
+// Its times follow from the land and the trail, and nothing else.
+pub spec fn Leg.is_timed(self, terrain: Terrain) -> Bool {
+  (@minutes, @minutes_back) == times(terrain, @trail)
+}
+
 pub fn Leg.new(
   terrain: Terrain,
   units: Units,
@@ -42,21 +47,22 @@ pub fn Leg.new(
   take trail: List<Point>,
 ) -> Leg {
   claim result.from == from and result.to == to and result.trail == trail
-  claim result.is_measured(units)
+  claim result.is_measured(units) and result.is_timed(terrain)
 
   steps = steps_of(trail)
   prove every n in 0..trail.size {
     steps[..n].sum(((a, b)) => distance_cm(a, b)) == length_cm(trail[..n + 1])
   }
 
+  (minutes, minutes_back) = times(terrain, trail)
   Leg {
     from,
     to,
     hundredths: units.hundredths(steps.sum(((a, b)) => distance_cm(a, b))),
     ascent: units.whole_height(steps.sum(((a, b)) => max(terrain.rise(a, b), 0))),
     descent: units.whole_height(steps.sum(((a, b)) => max(terrain.rise(b, a), 0))),
-    minutes: posted_minutes(steps.sum(((a, b)) => step_minutes(terrain, a, b))),
-    minutes_back: posted_minutes(steps.sum(((a, b)) => step_minutes(terrain, b, a))),
+    minutes,
+    minutes_back,
     switchbacks: count_switchbacks(trail),
     steepest_percent: steps.map(((a, b)) => step_percent(terrain, a, b).abs()).max() else 0.0,
     trail,
@@ -119,6 +125,15 @@ pub fn step_minutes(terrain: Terrain, from: Point, to: Point) -> F64 {
     + if hundreds_up > 0.0 { 10.0 * hundreds_up } else { -3.0 * hundreds_up }
   is_loose = terrain.ground.at(from) is :scree or terrain.ground.at(to) is :scree
   if is_loose { 1.5 * minutes } else { minutes }
+}
+
+// The minutes that a trail takes, there and back.
+fn times(terrain: Terrain, trail: [Point]) -> (Int, Int) {
+  steps = steps_of(trail)
+  (
+    posted_minutes(steps.sum(((a, b)) => step_minutes(terrain, a, b))),
+    posted_minutes(steps.sum(((a, b)) => step_minutes(terrain, b, a))),
+  )
 }
 
 // Signs give times in fives, and err on the long side. The first rounding only removes float noise.

@@ -29,6 +29,18 @@ pub spec fn is_sound(
     and leg.is_measured(units)
 }
 
+// Its trail is the one that the search finds between its stops. The units have no part in this.
+pub spec fn is_found(
+  terrain: Terrain,
+  grade: Grade,
+  dislike: Dislike,
+  places: Places,
+  leg: Leg,
+) -> Bool {
+  search.find_trail(terrain, grade, dislike, places.at(leg.from), places.at(leg.to)) == leg.trail
+    and leg.is_timed(terrain)
+}
+
 // The first leg leaves the trailhead, and each of the others leaves from the end of the one before.
 pub spec fn is_chain(legs: [Leg]) -> Bool {
   every i in 0..legs.size {
@@ -87,6 +99,7 @@ pub fn Outing.new(
   units: Units,
 ) -> Outing {
   claim is_honest(terrain, grade, places, route, units, result)
+  claim every leg in result.legs { is_found(terrain, grade, dislike, places, leg) }
 
   area = reach.reachable(terrain, grade, places.trailhead)
   var outing = Outing { legs: [], misses: [] }
@@ -136,6 +149,7 @@ pub fn find_leg(
   proved require is_in_reach(terrain, grade, places.trailhead, places.at(from))
   proved require is_in_reach(terrain, grade, places.trailhead, places.at(to))
   claim result.from == from and result.to == to and is_sound(terrain, grade, places, units, result)
+  claim is_found(terrain, grade, dislike, places, result)
 
   (start, goal) = (places.at(from), places.at(to))
   trail = search.find_trail(terrain, grade, dislike, start, goal)

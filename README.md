@@ -50,30 +50,33 @@ A stop is *in reach* if a chain of allowed steps leads to it from the trailhead.
 
 A leg is measured afresh from its trail, and the totals and fingers add up the listed figures, so they may differ a little from a conversion of the other units' sums. Where the two ways round a ring are nearly equal, they may tie in just one of the units, or swap places, and a finger then points the other way, with that way's time. Grades are always in percent.
 
+In miles, a contour's label is left out if it would be under the scale, a marker or a leg's number, and a height that has no label gets one wherever there's room. In kilometers the labels stay where they were, even under those.
+
 The page never shows a mixture: every figure, the key and the note under the table keep the old units until the new map is ready, and then change together. The choice is part of the plan, so making it lets go of any legs that are picked out, and takes the hiker off the profile.
 
 **A link** in miles begins with `miles-`, and any other opens in kilometers. One from before there were routes opens the same walk. One that names a stop twice, or skips all three, is damaged.
 
-These are proved for any terrain, of every survey that finishes. The proofs end at the scene that `survey` returns, so all that the views do with it is only tested.
+These are proved for any terrain and in both units, of every survey that finishes. The proofs end at the scene that `survey` returns, so all that the views do with it is only tested.
 
 | Rule | Proved | Only tested |
 |-|-|-|
 | **The walk goes to just the chosen stops that are in reach, in your order.** | The way out has one leg to each stop that's in reach and isn't skipped, in the route's order, and no other. The same way back retraces it, and the direct way adds one leg from its end, if it has any legs. Either ends at the trailhead. Any stop but the last one left can be skipped, and that changes nothing else in the route. | The automatic order, that the list and the link give the route that's walked, and that skipping leaves the land alone. |
 | **No step exceeds the chosen grade or crosses a cliff.** | Each leg runs from one stop to the next. On every route and with every ending, no step is steeper than the grade, and no part of a trail touches a square of cliff or water, even at a corner. A stroke that's made for a square of cliff lies inside that square. | That the map draws a trail through exactly its points, that its center line crosses none of the strokes and outlines that are drawn for cliffs and the lake, and that the search finds the cheapest one. |
 | **An unreachable stop is marked as such.** | A stop is listed as missed if and only if it's out of reach, whether it's skipped or not. The lake, the hut or the summit is listed for a notice just if it's missed and isn't skipped. The reason for missing one of those is true, and a grade that's offered is the gentlest that gets there. A step on one of the headings is only refused if it's too steep, touches a cliff or water, or fails the 2 m check. | The marks, notices and hatching on the page, and the reason that's given for a bad trailhead. |
-| **Signpost distances are exact sums of the listed legs.** | A leg's distance is the sum of its steps' lengths on the map, each to the nearest centimeter, rounded once to 10 m. The trailhead and each stop that's walked to have one post, which names each of the others once, and nothing else. A finger's legs lead from its post to the stop that it names, and its distance and time are their sums, in the direction that it points. No other way along the listed legs is shorter, and on a ring a tie goes with the walk. | Printing the figures and the legs' numbers on the posts and in the table, and the order of a post's fingers. |
-| **Contour lines never cross.** | There's one SVG path for each multiple of 20 m that the land passes through. It's made of closed rings, which pass just once between any two neighboring points on either side of that height. No two of their straight pieces have a place in common, at one height or at two. A piece's far end counts as the start of the next. | That the page shows each path once and unchanged, just where a line falls between two points, and the labels. |
+| **Signpost distances are exact sums of the listed legs.** | A leg's distance is the sum of its steps' lengths on the map, each to the nearest centimeter, rounded once to a hundredth of a kilometer or of a mile. The trailhead and each stop that's walked to have one post, which names each of the others once, and nothing else. A finger's legs lead from its post to the stop that it names, and its distance and time are their sums, in the direction that it points. No other way along the listed legs is shorter, and on a ring a tie goes with the walk. | Printing the figures and the legs' numbers on the posts and in the table, and the order of a post's fingers. |
+| **Contour lines never cross.** | There's one SVG path for each multiple of 20 m, or in miles of 100 ft, that the land passes through. It's made of closed rings, which pass just once between any two neighboring points on either side of that height. No two of their straight pieces have a place in common, at one height or at two. A piece's far end counts as the start of the next. | That the page shows each path once and unchanged, just where a line falls between two points, which lines are heavier, and the labels. |
+| **The units never change the walk.** | Two plans that differ only in their units have the same land, the same stops out of reach, and the same legs, with the same trails and walking times. | The choice, the link, that each figure is printed in the chosen units, and that the page never mixes them. |
 
-It isn't proved that a survey always finishes, or never panics. Indexes, overflow and the ranges of numbers are checked at run time wherever the compiler can't rule out a fault, and the page would report an error. Tests run it on 40 random plans, and on 18 random routes.
+It isn't proved that a survey always finishes, or never panics. Indexes, overflow and the ranges of numbers are checked at run time wherever the compiler can't rule out a fault, and the page would report an error. Tests run it on 40 random plans, on 18 random routes, and on 9 routes in both units.
 
-The summit is proved to be the highest point. The mountain's shape, a leg's climb, switchbacks and walking time, the totals, the profile, the numbers on the map and picking out legs are only tested.
+The summit is proved to be the highest point, and rounding a height is proved to give the nearest meter or foot. The mountain's shape, a leg's climb, switchbacks and walking time, the totals, the profile, the numbers on the map and picking out legs are only tested.
 
 ## Limits
 
 - A zoomed map doesn't follow the keyboard. A stop that has the focus can be outside the frame, until the map is panned or zoomed out.
 - A canceled drag of a marker leaves a step in the history, so the next Back changes nothing.
 - A link has no check digit. One that loses only its last digit or two can still be read, with the hut somewhere else.
-- Room for a leg's number is judged from estimates of the captions' sizes. Where there's none on the trail, the number stands beside it on a thin stem.
+- Room for a leg's number, and for a label in feet, is judged from estimates of the captions' sizes. Where there's none on its trail, a number stands beside it on a thin stem.
 
 ## The code
 

@@ -56,20 +56,24 @@ The page never shows a mixture: every figure, the key and the note under the tab
 
 **A link** in miles begins with `miles-`, and any other opens in kilometers. One from before there were routes opens the same walk. One that names a stop twice, or skips all three, is damaged.
 
-These are proved for any terrain and in both units, of every survey that finishes. The proofs end at the scene that `survey` returns, so all that the views do with it is only tested.
+## What's proved
+
+A *plan* is all that you've chosen: the dials, the stops, the route, the ending and the units. A *survey* works out the land, the trails and the figures for one plan. The proofs are about the survey's answer, for any plan and any land.
+
+What comes before and after it is only tested: that the controls and the link give the plan that you meant, and that the page draws and prints the answer faithfully. While the trails regrow, the map and its figures are still those of an earlier plan.
 
 | Rule | Proved | Only tested |
 |-|-|-|
-| **The walk goes to just the chosen stops that are in reach, in your order.** | The way out has one leg to each stop that's in reach and isn't skipped, in the route's order, and no other. The same way back retraces it, and the direct way adds one leg from its end, if it has any legs. Either ends at the trailhead. Any stop but the last one left can be skipped, and that changes nothing else in the route. | The automatic order, that the list and the link give the route that's walked, and that skipping leaves the land alone. |
-| **No step exceeds the chosen grade or crosses a cliff.** | Each leg runs from one stop to the next. On every route and with every ending, no step is steeper than the grade, and no part of a trail touches a square of cliff or water, even at a corner. A stroke that's made for a square of cliff lies inside that square. | That the map draws a trail through exactly its points, that its center line crosses none of the strokes and outlines that are drawn for cliffs and the lake, and that the search finds the cheapest one. |
-| **An unreachable stop is marked as such.** | A stop is listed as missed if and only if it's out of reach, whether it's skipped or not. The lake, the hut or the summit is listed for a notice just if it's missed and isn't skipped. The reason for missing one of those is true, and a grade that's offered is the gentlest that gets there. A step on one of the headings is only refused if it's too steep, touches a cliff or water, or fails the 2 m check. | The marks, notices and hatching on the page, and the reason that's given for a bad trailhead. |
-| **Signpost distances are exact sums of the listed legs.** | A leg's distance is the sum of its steps' lengths on the map, each to the nearest centimeter, rounded once to a hundredth of a kilometer or of a mile. The trailhead and each stop that's walked to have one post, which names each of the others once, and nothing else. A finger's legs lead from its post to the stop that it names, and its distance and time are their sums, in the direction that it points. No other way along the listed legs is shorter, and on a ring a tie goes with the walk. | Printing the figures and the legs' numbers on the posts and in the table, and the order of a post's fingers. |
-| **Contour lines never cross.** | There's one SVG path for each multiple of 20 m, or in miles of 100 ft, that the land passes through. It's made of closed rings, which pass just once between any two neighboring points on either side of that height. No two of their straight pieces have a place in common, at one height or at two. A piece's far end counts as the start of the next. | That the page shows each path once and unchanged, just where a line falls between two points, which lines are heavier, and the labels. |
-| **The units never change the walk.** | Two plans that differ only in their units have the same land, the same stops out of reach, and the same legs, with the same trails and walking times. | The choice, the link, that each figure is printed in the chosen units, and that the page never mixes them. |
-
-It isn't proved that a survey always finishes, or never panics. Indexes, overflow and the ranges of numbers are checked at run time wherever the compiler can't rule out a fault, and the page would report an error. Tests run it on 40 random plans, on 18 random routes, and on 9 routes in both units.
+| **The walk goes to just the chosen stops that are in reach, in your order.** | The way out has one leg to each stop that's in reach and isn't skipped, in the route's order, and no other leg. The same way back retraces it. The direct way adds one leg, from the last stop reached. Both end at the trailhead. Any stop but the last one left can be skipped, and that changes nothing else in the route. | The automatic order, that the route's order is the one that you gave, and that skipping leaves the land alone. |
+| **No step exceeds the chosen grade or crosses a cliff.** | Each leg runs from one stop to the next. No step, out or back, is steeper than the grade from end to end, though the ground under it may be. No part of a trail touches a square of cliff or water, even at a corner. Each stroke of a cliff's symbol lies inside its own square. | That a trail's center line crosses nothing that's drawn for a cliff or the lake, and that the search finds the best trail. |
+| **An unreachable stop is marked as such.** | The survey calls a stop out of reach when it is, and never otherwise, even if it's skipped. For the lake, the hut and the summit, the reason that it gives is true, and a grade that it offers is the gentlest that gets there. It picks out those of them that aren't skipped for a notice. A step on one of the headings is only refused if it's too steep, touches a cliff or water, or fails the 2 m check. | The hatching, and the trailhead's own notice. If the trailhead is on a cliff or in the water, that notice stands in for those of the stops on good ground. |
+| **Signpost distances are exact sums of the listed legs.** | A leg's distance is the sum of its steps' lengths on the map, each to the nearest centimeter, rounded once to 0.01 km or 0.01 mi. The trailhead and each stop that's walked to have one post, with one finger for each of the others and no more. A finger's legs lead from its post to the stop that it names. Its distance and time are their sums, in the direction that it points. By the listed distances, no other way along the legs is shorter, and on a ring a tie goes with the walk. | The order of a post's fingers. |
+| **Contour lines never cross.** | Each multiple of 20 m, or in miles of 100 ft, that the land passes through has its contour. That's made of closed rings, which pass just once between any two neighboring points on either side of its height. No line crosses or touches another, or itself. | Just where a line falls between two points, which lines are heavier, and the labels. |
+| **The units never change the walk.** | Two plans that differ only in their units have the same land, the same stops out of reach, and the same legs, with the same trails and walking times. This leaves out the fingers, whose way and time can change on a ring. | That each figure is printed in the chosen units, and that the page never mixes them. |
 
 The summit is proved to be the highest point, and rounding a height is proved to give the nearest meter or foot. The mountain's shape, a leg's climb, switchbacks and walking time, the totals, the profile, the numbers on the map and picking out legs are only tested.
+
+It isn't proved that a survey always finishes, or never stops with an error. Wherever the compiler can't rule out a number that's out of range, it's checked as the page runs, and the page would report the error. Tests survey 40 random plans, 18 random routes, and 9 routes in both units.
 
 ## Limits
 

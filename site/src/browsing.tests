@@ -1,5 +1,5 @@
 // Steps that the page tests share.
-import test_tabs { BoundingBox, BrowserTab, becomes_true, css, open_tab }
+import test_tabs { BoundingBox, BrowserTab, becomes_true, css, open_blank_tab, open_tab }
 import ./rules/grid { Point }
 import ./link
 import ./rules/plan { Plan }
@@ -16,6 +16,19 @@ pub fn open(address: Str) -> BrowserTab {
 }
 
 pub fn open_plan(plan: Plan) -> BrowserTab { open("/?plan={link.write(plan)}") }
+
+pub const phone = 390
+pub const wide_page = 1_440
+
+// A window that's no wider than a phone has a touch screen.
+pub fn open_at(width: Int, code: Str) -> BrowserTab {
+  tab = open_blank_tab()
+  if width <= phone { tab.add_touch_screen() }
+  tab.resize(width, 900)
+  tab.visit("/?plan={code}")
+  settle(tab)
+  tab
+}
 
 pub fn turn(tab: BrowserTab, dial: Str, setting: Int) {
   tab.type(dial, "{setting}")

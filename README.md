@@ -38,6 +38,8 @@ A stop is *in reach* if a chain of allowed steps leads to it from the trailhead.
 
 **The map** gives each leg that's drawn a number and an arrow, clear of the markers wherever there's room. The direct way home is blue dashes, under the red of the way out. A leg of no length isn't drawn. Nor is the same way back, so picking out one of its legs shows its number and arrow on the trail that it retraces.
 
+**A caption** stands to the right of its marker, to the left, above or below, and is all on the map. The four keep clear of the markers and of one another if any choice of sides allows it, even if they then cover some trail. So a caption may change sides when the map is resized or zoomed.
+
 **The units** never change the land, a trail, which stops are in reach, or a leg's walking time. A mile is 1,609.344 m, and a foot is 0.3048 m.
 
 | | Kilometers | Miles |

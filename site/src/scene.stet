@@ -18,6 +18,7 @@ import ./rules/terrain { Terrain }
 import ./rules/units { Units }
 
 // `itinerary` has the outing's legs, and then those of the way back if there is one.
+// `captions` has the sides of each marker, best first.
 // `beyond_reach` outlines the land that no trail can get to, but only if a chosen stop is there.
 pub data Scene {
   plan: Plan,
@@ -28,7 +29,7 @@ pub data Scene {
   signposts: List<Signpost>,
   profile: Profile?,
   sheet: Sheet,
-  captions: Map<Stop, captions.Side>,
+  captions: Map<Stop, List<captions.Side>>,
   beyond_reach: Text,
 }
 
@@ -78,7 +79,7 @@ export fn survey(plan: Plan) -> Scene {
     signposts: signposts.along(walk[..plan.ending.trail_count(walk.size)]),
     profile: profile.unroll(terrain, plan.units, walk),
     sheet: Sheet(terrain, plan.shape.seed, plan.units),
-    captions: captions.arrange(terrain, places, plan.route, walk),
+    captions: captions.rank(terrain, places, plan.route, walk),
     beyond_reach: if is_thwarted { outline_beyond_reach(terrain, plan) } else { "" },
     plan,
     terrain,

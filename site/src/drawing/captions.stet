@@ -1,9 +1,11 @@
-// Puts each stop's name where it hides the least.
+// Puts each stop's name where it hides the least. The survey ranks the sides of each marker by the
+// trail that a caption would cover. The page, which knows the sizes, then chooses among them.
 import ../rules/grid { Point }
 import ../rules/legs { Leg }
 import ../rules/route { Route }
 import ../rules/stops { Places, Stop }
 import ../rules/terrain { Terrain }
+import ./patches { Extent, Patch, map_size, position_of, square }
 
 // Each side's offset is to the middle of the caption, in survey points, on a map of ordinary size.
 // Its room is the offset to the caption's far end on the smallest phone.
@@ -20,24 +22,92 @@ const half_height = 3
 // The word "skipped" makes a caption this much taller, on the smallest phone.
 const skipped_line = 7
 
-pub fn arrange(terrain: Terrain, places: Places, route: Route, legs: [Leg]) -> Map<Stop, Side> {
+// Half the width of the summit's triangle, with its edge.
+const peak_reach = 9.0
+
+// It's this much worse for a caption to meet a marker than another caption.
+const marker_weight = 4.0
+
+// Each stop's sides, best first. Those with room on any screen lead, so that a caption seldom moves
+// as the map changes size.
+pub fn rank(terrain: Terrain, places: Places, route: Route, legs: [Leg]) -> Map<Stop, List<Side>> {
   var taken = Set.of(legs.flat_map(leg => leg.trail))
   for stop in Stop.all { take_up(edit taken, patch(places.at(stop), 0, 0, 2, 2)) }
 
-  var sides = Map<Stop, Side>()
+  var ranked = Map<Stop, List<Side>>()
   for stop in Stop.all {
     place = places.at(stop)
     extra = if route.skips(stop) { skipped_line } else { 0 }
-    roomy = Side.all.filter(
-      side => place.moved(side.room_x, side.room_y + side.dy.clamp(-1, 1) * extra) is not none
+    sides = Side.all.sorted_by(
+      side => (
+        place.moved(side.room_x, side.room_y + side.dy.clamp(-1, 1) * extra) is none,
+        covered(place, side).sum(point => clutter(terrain, taken, point)),
+      )
     )
-    best = roomy.min_by(side => covered(place, side).sum(point => clutter(terrain, taken, point)))
-      else panic("a place is near two edges at most")
-    sides[stop] = best
-    take_up(edit taken, covered(place, best))
+    take_up(edit taken, covered(place, sides[0]))
+    ranked[stop] = sides
   }
 
-  sides
+  ranked
+}
+
+// Its sides are best first.
+pub data Caption { stop: Stop, place: Point, sides: List<Side>, extent: Extent }
+
+// Sides for some of the captions, and what's wrong with them.
+type Draft {
+  sides: Map<Stop, Side> = Map(),
+  taken: List<Patch> = [],
+  overhang: F64 = 0.0,
+  overlap: F64 = 0.0,
+  ranks: Int = 0,
+}
+
+// Tries every choice of sides, since one caption may have to give up its best to make room for
+// another. Staying on the map comes first, then overlapping nothing, and only then the ranking.
+// `handle` is the radius of a marker's circle.
+pub fn arrange(captions: [Caption], handle: F64, scale: F64) -> Map<Stop, Side> {
+  markers = captions.map(
+    it => square(position_of(it.place, scale), if it.stop is :summit { peak_reach } else { handle })
+  )
+  var drafts: List<Draft> = [Draft {}]
+  for caption in captions {
+    drafts = drafts.flat_map(
+      draft => caption.sides.map(side => draft.adding(caption, side, markers, scale))
+    )
+  }
+
+  drafts.min_by(draft => (draft.overhang, draft.overlap, draft.ranks))?.sides
+    else panic("every caption has a side")
+}
+
+fn Draft.adding(self, caption: Caption, side: Side, markers: [Patch], scale: F64) -> Draft {
+  box = side.patch(caption.place, caption.extent, scale)
+  var draft = self
+  draft.sides[caption.stop] = side
+  draft.taken.push(box)
+  draft.overhang += box.overhang(scale).round()  // One that has slid may be a hair over.
+  draft.overlap += marker_weight * markers.sum(marker => box.shared_area(marker))
+    + @taken.sum(other => box.shared_area(other))
+  draft.ranks += caption.sides.find(side) else panic("it's one of the caption's own")
+  draft
+}
+
+// Where views/markers.css puts a caption, which slides along its side to stay on the map.
+pub fn Side.patch(self, place: Point, extent: Extent, scale: F64) -> Patch {
+  (x, y) = position_of(place, scale)
+  (width, height) = (extent.width, extent.height)
+  (map_width, map_height) = map_size(scale)
+  centered_left = max(min(x - width / 2.0, map_width - width), 0.0)
+  centered_top = max(min(y - height / 2.0, map_height - height), 0.0)
+  (left, top) = match self {
+    :right => (x + 17.0, centered_top)
+    :left => (x - 17.0 - width, centered_top)
+    :above => (centered_left, y - 16.0 - height)
+    :below => (centered_left, y + 16.0)
+  }
+
+  Patch { left, top, width, height }
 }
 
 fn covered(place: Point, side: Side) -> List<Point?> {

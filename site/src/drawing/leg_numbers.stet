@@ -1,9 +1,10 @@
 // Finds room on the map for each leg's number and arrow. These and the markers keep their size
 // while the map shrinks, so the work here is in pixels, for several sizes of map at once.
 import ../rules/contours { Spot, cell_size }
-import ../rules/grid { Grid, Point, columns, rows }
+import ../rules/grid { Grid, Point }
 import ../rules/legs { Leg, steps_of }
 import ./captions { Side }
+import ./patches { Extent, Patch, position_of, square }
 
 // The sizes follow views/markers.css, with some to spare for other fonts.
 pub table Screen | handle: F64 | letter_width: F64 | bare_caption_height: F64 {
@@ -33,8 +34,6 @@ pub data Marker { place: Point, side: Side, name: Text, notes: Int }
 
 // X and y are a place on the trail, in survey points, and the heading is the trail's there.
 pub data Number { x: F64, y: F64, heading: F64, stem_x: F64 = 0.0, stem_y: F64 = 0.0 }
-
-type Patch { left: F64, top: F64, width: F64, height: F64 }
 
 // What's taken on a map of one size.
 type Layout { scale: F64, taken: List<Patch> }
@@ -155,46 +154,21 @@ fn Number.on_stem(self, length: F64, angle: F64) -> Number {
 
 fn Number.middle(self, scale: F64) -> (F64, F64) { (@x * scale + @stem_x, @y * scale + @stem_y) }
 
-fn square(middle: (F64, F64), half: F64) -> Patch {
-  Patch { left: middle.0 - half, top: middle.1 - half, width: 2.0 * half, height: 2.0 * half }
-}
-
-fn map_size(scale: F64) -> (F64, F64) { (F64(columns - 1) * scale, F64(rows - 1) * scale) }
-
 // How many square pixels of a number would be over something else, or off the map.
 fn Layout.overlap(self, number: Number) -> F64 {
   patch = square(number.middle(@scale), reach)
-  (width, height) = map_size(@scale)
-  past_edge = max(
-    max(-patch.left, patch.left + patch.width - width),
-    max(-patch.top, patch.top + patch.height - height),
-  )
-  max(past_edge, 0.0) * patch.width + @taken.sum(other => patch.shared_area(other))
+  patch.overhang(@scale) * patch.width + @taken.sum(other => patch.shared_area(other))
 }
 
-fn Patch.shared_area(self, other: Patch) -> F64 {
-  across = min(@left + @width, other.left + other.width) - max(@left, other.left)
-  down = min(@top + @height, other.top + other.height) - max(@top, other.top)
-  max(across, 0.0) * max(down, 0.0)
-}
-
-// Its handle, and its caption, which slides to stay on the map.
+// Its handle and its caption.
 fn Marker.patches(self, screen: Screen, scale: F64) -> List<Patch> {
-  (x, y) = (F64(@place.x) * scale, F64(@place.y) * scale)
   width = max(
     10.0 + screen.letter_width * F64(max(@name.size, 6)),
     if @notes > 0 { note_width } else { 0.0 },
   )
   height = screen.bare_caption_height + note_height * F64(@notes)
-  (map_width, map_height) = map_size(scale)
-  centered_left = (x - width / 2.0).clamp(0.0, map_width - width)
-  centered_top = (y - height / 2.0).clamp(0.0, map_height - height)
-  (left, top) = match @side {
-    :right => (x + 17.0, centered_top)
-    :left => (x - 17.0 - width, centered_top)
-    :above => (centered_left, y - 16.0 - height)
-    :below => (centered_left, y + 16.0)
-  }
-
-  [square((x, y), screen.handle), Patch { left, top, width, height }]
+  [
+    square(position_of(@place, scale), screen.handle),
+    @side.patch(@place, Extent { width, height }, scale),
+  ]
 }

@@ -1,9 +1,14 @@
 // The map, with the trails and the stops laid over the printed sheet.
+import browser
 import extra/zoomable { Zoom, Zoomable }
+import ../drawing/captions { Caption }
 import ../drawing/contour_lines { Label, label_reach }
 import ../drawing/leg_numbers { Clutter }
 import ../drawing/paths { map_height, map_width }
+import ../drawing/patches { Extent }
+import ../rules/grid { columns }
 import ../rules/legs { Leg }
+import ../rules/stops { Stop }
 import ../scene { Scene }
 import ../spotlight
 import ./base_map { BaseMap }
@@ -12,7 +17,17 @@ import ./numbers { LegNumbers, markers_on }
 
 pub view HikingMap(scene: Scene) {
   var zoom = Zoom.new()
-  live footprints = markers_on(scene)
+
+  // These are measured, since they depend on the window and on its fonts.
+  var width = 0.0
+  var extents = Map<Stop, Extent>()
+
+  live sides = captions.arrange(
+    captions_on(scene, @extents),
+    numbers.screen.handle,
+    @width * @zoom.scale / F64(columns - 1),
+  )
+  live footprints = markers_on(scene, @sides)
   live placed = leg_numbers.arrange(scene.trails(), @footprints, numbers.screen)
   live labels = contour_labels(scene, Clutter(@footprints, @placed.values(), numbers.screen))
 
@@ -23,6 +38,7 @@ pub view HikingMap(scene: Scene) {
         class="layers"
         class.picking={not spotlight.legs.is_empty()}
         style.--zoom={@zoom.scale}
+        on.mount={ResizeObserver(_ => @width = F64(element.offset_width)).observe(element)}
       >
         <BaseMap sheet={scene.sheet} labels={@labels} units={scene.plan.units}/>
         <svg class="overlay" viewBox="0 0 {map_width} {map_height}" role="img" aria-label="Trails">
@@ -40,7 +56,9 @@ pub view HikingMap(scene: Scene) {
           <Trails scene={scene}/>
         </svg>
         <LegNumbers scene={scene} numbers={@placed}/>
-        for stop, side in scene.captions { <Marker scene={scene} stop={stop} side={side}/> }
+        for stop, side in @sides {
+          <Marker scene={scene} stop={stop} side={side} on.measure={@extents[stop] = value}/>
+        }
         <Hiker/>
       </div>
     </Zoomable>
@@ -48,6 +66,16 @@ pub view HikingMap(scene: Scene) {
       "Drag the trailhead, the lake or the hut to move it, or select one and use the arrow keys."
     </figcaption>
   </figure>
+}
+
+// A caption takes no room until it has been measured.
+fn captions_on(scene: Scene, extents: Map<Stop, Extent>) -> List<Caption> {
+  scene.captions.map((stop, sides) => Caption {
+    stop,
+    place: scene.places.at(stop),
+    sides,
+    extent: extents.get(stop) else Extent { width: 0.0, height: 0.0 },
+  })
 }
 
 // The map in kilometers keeps its labels where its links have always had them.

@@ -1,9 +1,11 @@
 // The stops on the map. They're HTML, so that they keep their size on any screen and at any zoom.
+import browser
 import icons { Icon }
 import page
 import ../rules/grid { Point, columns, rows }
 import ../rules/stops { Stop }
 import ../drawing/captions { Side }
+import ../drawing/patches { Extent }
 import ../hiker
 import ../names
 import ../scene { Scene }
@@ -13,7 +15,7 @@ import ../wording
 // How many points a marker moves for an arrow key while Shift is held.
 const long_nudge = 5
 
-pub view Marker(scene: Scene, stop: Stop, side: Side) {
+pub view Marker(scene: Scene, stop: Stop, side: Side, on.measure: Extent) {
   // A marker follows the plan, and not the scene, so that it never lags behind the pointer.
   live place = session.plan.place_of(stop) else scene.places.summit
 
@@ -25,7 +27,10 @@ pub view Marker(scene: Scene, stop: Stop, side: Side) {
     style.--down={percent_down(F64(@place.y))}
   >
     if stop is :summit { <span class="peak"></span> } else { <Handle stop={stop} place={@place}/> }
-    <span class="caption caption-{side.name}">
+    <span
+      class="caption caption-{side.name}"
+      on.mount={ResizeObserver(_ => on.measure(extent_of(element))).observe(element)}
+    >
       <b>{name_of(scene, stop)}</b>
       <span class="altitude">
         {wording.altitude(scene.plan.units, scene.terrain.heights.at(@place))}
@@ -33,6 +38,11 @@ pub view Marker(scene: Scene, stop: Stop, side: Side) {
       for note in notes_on(scene, stop) { <i>{note}</i> }
     </span>
   </div>
+}
+
+// The browser rounds these, so a pixel is added to be safe.
+fn extent_of(caption: HTMLElement) -> Extent {
+  Extent { width: F64(caption.offset_width + 1), height: F64(caption.offset_height + 1) }
 }
 
 pub fn name_of(scene: Scene, stop: Stop) -> Text {

@@ -1,6 +1,8 @@
 // Each leg's number on the map, with an arrow for the way that it's walked.
 import page
+import ../drawing/captions { Side }
 import ../drawing/leg_numbers { Marker, Number, Screen }
+import ../rules/stops { Stop }
 import ../scene { Scene }
 import ../spotlight
 import ./markers { name_of, notes_on, percent_across, percent_down }
@@ -18,8 +20,8 @@ task follow_window {
   }
 }
 
-pub fn markers_on(scene: Scene) -> List<Marker> {
-  scene.captions.map((stop, side) => Marker {
+pub fn markers_on(scene: Scene, sides: Map<Stop, Side>) -> List<Marker> {
+  sides.map((stop, side) => Marker {
     place: scene.places.at(stop),
     side,
     name: name_of(scene, stop),

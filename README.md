@@ -38,7 +38,7 @@ A stop is *in reach* if a chain of allowed steps leads to it from the trailhead.
 
 **The map** gives each leg that's drawn a number and an arrow, clear of the markers wherever there's room. The direct way home is blue dashes, under the red of the way out. A leg of no length isn't drawn. Nor is the same way back, so picking out one of its legs shows its number and arrow on the trail that it retraces.
 
-**A caption** stands to the right of its marker, to the left, above or below, and is all on the map. The four keep clear of the markers and of one another if any choice of sides allows it, even if they then cover some trail. So a caption may change sides when the map is resized or zoomed.
+**A caption** stands to the right of its marker, to the left, above or below, and is all on the map. The four keep clear of the markers and of one another if any choice of sides allows it, even if they then cover some trail. So a caption may change sides when the map is resized or zoomed. Every marker shows on top of every caption, even while it's faded or dragged.
 
 **The units** never change the land, a trail, which stops are in reach, or a leg's walking time. A mile is 1,609.344 m, and a foot is 0.3048 m.
 
@@ -79,6 +79,7 @@ It isn't proved that a survey always finishes, or never stops with an error. Whe
 
 ## Limits
 
+- Where there's no room beside their markers, captions overlap one another or pass under a marker, which hides some of their words. So can one during a drag, until the trails have regrown.
 - A zoomed map doesn't follow the keyboard. A stop that has the focus can be outside the frame, until the map is panned or zoomed out.
 - A canceled drag of a marker leaves a step in the history, so the next Back changes nothing.
 - A link has no check digit. One that loses only its last digit or two can still be read, with the hut somewhere else.

@@ -28,7 +28,7 @@
 /* She's drawn on both the map and the profile. */
 .hiker {
   position: absolute;
-  z-index: 2;
+  z-index: 5;
   width: 15px;
   height: 15px;
   translate: -50% -50%;

@@ -35,19 +35,20 @@ const chromium = spawn(
 setTimeout(() => { throw new Error("this took over three minutes") }, 180_000).unref()
 
 // The DevTools protocol is JSON, with a zero byte after each message.
-const replies = []
-let unread = "", sessionId
+const awaited = {}
+let unread = "", lastId = 0, sessionId
 chromium.stdio[4].setEncoding("utf8").on("data", text => {
   const messages = (unread + text).split("\0")
   unread = messages.pop()
-  for (const message of messages.map(it => JSON.parse(it))) replies[message.id]?.(message)
+  for (const message of messages.map(it => JSON.parse(it))) awaited[message.id ?? message.method]?.(message)
 })
 
+const next = idOrEvent => new Promise(resolve => { awaited[idOrEvent] = resolve })
+
 async function send(method, params = {}) {
-  const { result, error } = await new Promise(resolve => {
-    const id = replies.push(resolve) - 1
-    chromium.stdio[3].write(JSON.stringify({ id, sessionId, method, params }) + "\0")
-  })
+  const id = ++lastId
+  chromium.stdio[3].write(JSON.stringify({ id, sessionId, method, params }) + "\0")
+  const { result, error } = await next(id)
   if (error || result.exceptionDetails) throw new Error(JSON.stringify(error ?? result))
   return result
 }
@@ -108,15 +109,13 @@ const mouse = (type, at) => send("Input.dispatchMouseEvent", { type, ...at, butt
 
 const { targetId } = await send("Target.createTarget", { url: "about:blank" })
 sessionId = (await send("Target.attachToTarget", { targetId, flatten: true })).sessionId
+await send("Page.enable")
 await send("Emulation.setFocusEmulationEnabled", { enabled: true })
 await send("Emulation.setDeviceMetricsOverride", { width: 390, height: 800, deviceScaleFactor: 1, mobile: true })
 
 for (const plan of plans) {
-  await send("Page.navigate", { url: `${process.env.URL}/?plan=${plan}` })
-  while (!await inPage(code => location.search.endsWith(code) && !!document.querySelector(".peak"), plan)) {
-    await sleep(50)
-  }
-
+  await Promise.all([next("Page.loadEventFired"), send("Page.navigate", { url: `${process.env.URL}/?plan=${plan}` })])
+  while (!await inPage(() => document.querySelector(".peak") !== null)) await sleep(50)
   await inPage(floodCaptions)
   await check(plan)
   for (const handle of [0, 1, 2]) {

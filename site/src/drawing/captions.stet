@@ -22,7 +22,7 @@ const half_height = 3
 // The word "skipped" makes a caption this much taller, on the smallest phone.
 const skipped_line = 7
 
-// Half the width of the summit's triangle, with its edge.
+// How far the summit's triangle reaches from its place.
 const peak_reach = 9.0
 
 // It's this much worse for a caption to meet a marker than another caption.

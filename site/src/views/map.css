@@ -14,7 +14,7 @@ figcaption {
   color: var(--muted-foreground);
 }
 
-.layers { position: relative; width: 100cqw; user-select: none }
+.layers { position: relative; isolation: isolate; width: 100cqw; user-select: none }
 
 /* On a layer of its own, the overlay can change without the sheet being painted again. */
 .overlay {

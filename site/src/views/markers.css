@@ -1,20 +1,38 @@
+/* A marker's parts are stacked with those of the other markers, so it mustn't have a scale, an
+   opacity or a z-index of its own. From the bottom up, they're the captions, the backings and the
+   symbols, and of each, the one that has the focus is on top. */
 .marker {
+  --size: 28px;
+  --lift: 0;
   position: absolute;
   left: calc(var(--across) * 1%);
   top: calc(var(--down) * 1%);
   width: 0;
   height: 0;
-  scale: calc(1 / var(--zoom));
 }
 
-.marker:focus-within { z-index: 1 }
+.marker:focus-within { --lift: 1 }
+.pin, .marker::before, .handle, .peak { position: absolute; scale: calc(1 / var(--zoom)) }
+.pin { z-index: var(--lift) }
+.marker::before { z-index: 2 }
+.handle, .peak { z-index: calc(3 + var(--lift)) }
+
+/* Without a backing, a caption would show through a faded symbol, or swallow a purple peak. */
+.marker::before {
+  content: "";
+  width: var(--size);
+  height: var(--size);
+  translate: -50% -50%;
+  border-radius: 50%;
+  background: var(--paper);
+  pointer-events: none;
+}
 
 .handle {
-  position: absolute;
   display: grid;
   place-items: center;
-  width: 28px;
-  height: 28px;
+  width: var(--size);
+  height: var(--size);
   min-height: 0;
   padding: 0;
   translate: -50% -50%;
@@ -26,22 +44,21 @@
   box-shadow: 0 1px 4px #0008;
   cursor: grab;
   touch-action: none;
-  transition: scale 0.12s;
+  transition: transform 0.12s;
 }
 
 /* This gives a finger more to aim at. */
 .handle::before { content: ""; position: absolute; inset: -9px; border-radius: 50% }
-.handle:hover, .handle.held { scale: 1.18 }
+.handle:hover, .handle.held { transform: scale(1.18) }
 .handle.held { cursor: grabbing }
 
-.peak {
-  position: absolute;
-  width: 16px;
-  height: 14px;
+.peak { width: 16px; height: 14px; background: var(--tint); pointer-events: none }
+.marker-summit::before { width: 21px; height: 18px; border-radius: 0 }
+
+.peak, .marker-summit::before {
   translate: -50% -60%;
-  background: var(--tint);
+  transform-origin: 50% 60%;
   clip-path: polygon(50% 0, 100% 100%, 0 100%);
-  pointer-events: none;
 }
 
 /* It's centered on its marker, unless it has to slide to stay on the map, which is 15 by 11. */
@@ -76,7 +93,8 @@
 .skipped .caption { opacity: 0.75 }
 
 @media (width < 40rem) {
-  .handle { width: 24px; height: 24px; font-size: 12px }
+  .marker { --size: 24px }
+  .handle { font-size: 12px }
   .caption b { font-size: 12px }
   .altitude { display: none }
 }

@@ -27,15 +27,17 @@ pub view Marker(scene: Scene, stop: Stop, side: Side, on.measure: Extent) {
     style.--down={percent_down(F64(@place.y))}
   >
     if stop is :summit { <span class="peak"></span> } else { <Handle stop={stop} place={@place}/> }
-    <span
-      class="caption caption-{side.name}"
-      on.mount={ResizeObserver(_ => on.measure(extent_of(element))).observe(element)}
-    >
-      <b>{name_of(scene, stop)}</b>
-      <span class="altitude">
-        {wording.altitude(scene.plan.units, scene.terrain.heights.at(@place))}
+    <span class="pin">
+      <span
+        class="caption caption-{side.name}"
+        on.mount={ResizeObserver(_ => on.measure(extent_of(element))).observe(element)}
+      >
+        <b>{name_of(scene, stop)}</b>
+        <span class="altitude">
+          {wording.altitude(scene.plan.units, scene.terrain.heights.at(@place))}
+        </span>
+        for note in notes_on(scene, stop) { <i>{note}</i> }
       </span>
-      for note in notes_on(scene, stop) { <i>{note}</i> }
     </span>
   </div>
 }

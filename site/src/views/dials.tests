@@ -1,0 +1,59 @@
+import test_tabs { BrowserTab, css }
+import ../browsing { open_at, phone, settle, totals }
+
+with test_tabs
+
+const first_mountain = "3.5.6.5.4-16.3.0-22.96-52.62-98.62"
+const grade = "Steepest grade"
+
+// Puts a finger on a dial, this far along it, and returns where that is in the window.
+fn touch(tab: BrowserTab, dial: Str, share: F64) -> (F64, F64) {
+  size = tab.bounding_box(dial)
+  (x, y) = (8.0 + share * (size.width - 16.0), size.height / 2.0)
+  tab.finger_down(dial, x, y)
+  (x, y)
+}
+
+fn readings(tab: BrowserTab) -> List<Text> {
+  tab.texts(css(".reading")) + tab.texts(css(".dial > :first-child")).map(dial => tab.value(dial))
+}
+
+test "a swipe up from the end of any dial scrolls the page, and gives Back nothing to undo" {
+  set_time_limit(2m)
+  tab = open_at(phone, first_mountain)
+  tab.click("Back the same way")
+  (address, before) = (tab.address(), readings(tab))
+  expect before.size == 12 and before[0] == "16%"
+  for dial in tab.texts(css(".dial > :first-child")) {
+    (x, y) = touch(tab, dial, 1.0)
+    top = tab.bounding_box(dial).y
+    tab.finger_move(dial, x, y - 200.0)
+    tab.finger_up()
+    expect tab.bounding_box(dial).y < top - 100.0
+    expect tab.address() == address and readings(tab) == before
+  }
+
+  tab.back()
+  settle(tab)
+  expect tab.is_checked("One way") and totals(tab).0 == "5.56 km"
+}
+
+test "a tap and a sideways slide each turn a dial, as one step for Back" {
+  set_time_limit(2m)
+  tab = open_at(phone, first_mountain)
+  _ = touch(tab, grade, 1.0)
+  tab.finger_up()
+  settle(tab)
+  expect readings(tab)[0] == "40%" and tab.value(grade) == "40" and totals(tab).0 == "2.76 km"
+  tab.back()
+  expect readings(tab)[0] == "16%" and tab.value(grade) == "16"
+
+  (_, y) = touch(tab, grade, 10.0 / 34.0)
+  tab.finger_move(grade, 0.0, y)
+  settle(tab)
+  expect readings(tab)[0] == "6%" and tab.value(grade) == "6" and totals(tab).0 == "4.74 km"
+  tab.finger_up()
+  expect readings(tab)[0] == "6%"
+  tab.back()
+  expect readings(tab)[0] == "16%" and tab.value(grade) == "16"
+}

@@ -1,3 +1,4 @@
+import random
 import test_tabs { BrowserTab, css }
 import ../browsing { open_at, phone, settle, totals }
 
@@ -56,4 +57,60 @@ test "a tap and a sideways slide each turn a dial, as one step for Back" {
   expect readings(tab)[0] == "6%"
   tab.back()
   expect readings(tab)[0] == "16%" and tab.value(grade) == "16"
+}
+
+fn between(low: F64, high: F64, edit rng: random.Rng) -> F64 { low + (high - low) * rng.float() }
+
+// The finger wavers as it lands, sets off up or down at a slant, and then veers to one side.
+fn scroll_from(tab: BrowserTab, control: Str, edit rng: random.Rng) {
+  size = tab.bounding_box(control)
+  x = between(4.0, size.width - 4.0, edit rng)
+  y = between(4.0, size.height - 4.0, edit rng)
+  rise = between(60.0, 150.0, edit rng) * if rng.below(3) == 0 { -1.0 } else { 1.0 }
+  tab.finger_down(control, x, y)
+  tab.finger_move(control, x + between(-7.0, 7.0, edit rng), y)
+  tab.finger_move(control, x + rise * between(-0.6, 0.6, edit rng), y - rise)
+  tab.finger_move(control, x + between(-150.0, 150.0, edit rng), y - rise / 2.0)
+  tab.finger_up()
+}
+
+test "no scroll changes the plan, whichever control it starts on, and the dials still work" {
+  set_time_limit(5m)
+  var rng = random.new(u64(each(0..3)))
+  tab = open_at(phone, first_mountain)
+  tab.click("Back the same way")
+  settle(tab)
+  (address, before) = (tab.address(), readings(tab))
+  dials = tab.texts(css(".dial > :first-child"))
+  others: List<Text> = [
+    "Miles",
+    "Visit the hut",
+    "One way",
+    "Another mountain",
+    "Place along the walk",
+  ]
+  always(
+    () => tab.address() == address,
+    () => {
+      for control in dials + others + dials {
+        scroll_from(tab, control, edit rng)
+        expect readings(tab) == before
+      }
+    },
+  )
+
+  tab.back()
+  expect tab.is_checked("One way")
+
+  scroll_from(tab, grade, edit rng)
+  tab.press_in(grade, "right")
+  expect readings(tab)[0] == "17%"
+
+  scroll_from(tab, grade, edit rng)
+  size = tab.bounding_box(grade)
+  tab.point_at(grade, size.width - 4.0, size.height / 2.0)
+  tab.pointer_down()
+  expect readings(tab)[0] == "40%"
+  tab.point_at(grade, 0.0, -100.0)
+  expect readings(tab)[0] == "6%"
 }

@@ -61,7 +61,56 @@ fn raise_another() {
 
 fn reshape(dial: Str, shape: Shape) { session.adjust(dial, Plan { ..session.plan, shape }) }
 
+// A browser knows whether a finger is scrolling by the time that it has moved this many pixels.
+const slack = 16.0
+
+// A slider jumps to a finger as it lands, though it may have come to scroll the page. So the
+// setting that's `wanted` waits until the finger lifts or slides sideways.
+type Touch = absent | landed(start: PointerEvent, wanted: Int) | sliding(from: Int) | scrolling
+
 view Dial(label: Str, setting: Int, reading: Str, least: Int = 0, most: Int = 10, on.turn: Int) {
+  var touch = Touch.absent
+
+  fn turn_to(wanted: Int) {
+    if wanted != setting { on.turn(wanted) }
+  }
+
+  fn land(event: PointerEvent) {
+    if not (event.touch or event.pen) {
+      @touch = :absent
+    } else if @touch is :absent {
+      @touch = :landed(event, setting)
+    }
+  }
+
+  fn hear(wanted: Int) {
+    match @touch {
+      :landed(start, _) => @touch = :landed(start, wanted)
+      :scrolling => return
+      :absent | :sliding(_) => on.turn(wanted)
+    }
+  }
+
+  fn slide(event: PointerEvent) {
+    :landed(start, wanted) = @touch else return
+    (across, down) = (event.client_x - start.client_x, event.client_y - start.client_y)
+    if event.id == start.id and across.abs() > max(down.abs(), slack) {
+      @touch = :sliding(setting)
+      turn_to(wanted)
+    }
+  }
+
+  fn lift() {
+    if @touch is :landed(_, wanted) { turn_to(wanted) }
+    @touch = :absent
+  }
+
+  // The slider may go on following a finger that the browser has taken over, until it lifts.
+  fn give_way() {
+    if @touch is :sliding(from) { turn_to(from) }
+    @touch = :scrolling
+  }
+
   <label class="dial">
     <span>{label}</span>
     <span class="reading">{reading}</span>
@@ -72,7 +121,13 @@ view Dial(label: Str, setting: Int, reading: Str, least: Int = 0, most: Int = 10
       min={least}
       max={most}
       value={setting}
-      on.input={on.turn(value)}
+      on.input={hear(value)}
+      on.pointerdown={land(event)}
+      on.pointermove={slide(event)}
+      on.pointerup={lift()}
+      on.pointercancel={give_way()}
+      on.touchend={@touch = :absent}
+      on.touchcancel={@touch = :absent}
     />
   </label>
 }

@@ -1,5 +1,5 @@
 import random
-import test_tabs { BrowserTab, css }
+import test_tabs { BoundingBox, BrowserTab, css }
 import ../browsing { open_at, phone, settle, totals }
 
 with test_tabs
@@ -7,9 +7,16 @@ with test_tabs
 const first_mountain = "3.5.6.5.4-16.3.0-22.96-52.62-98.62"
 const grade = "Steepest grade"
 
-// Puts a finger on a dial, this far along it, and returns where that is in the window.
+// Scrolls a control to the middle of the window, so that a finger has room all round it.
+fn bring_up(tab: BrowserTab, control: Str) -> BoundingBox {
+  tab.hover(control)
+  tab.scroll_by(control, 0.0, tab.bounding_box(control).y - 450.0)
+  tab.bounding_box(control)
+}
+
+// Puts a finger on a dial, this far along it, and returns that point of the dial.
 fn touch(tab: BrowserTab, dial: Str, share: F64) -> (F64, F64) {
-  size = tab.bounding_box(dial)
+  size = bring_up(tab, dial)
   (x, y) = (8.0 + share * (size.width - 16.0), size.height / 2.0)
   tab.finger_down(dial, x, y)
   (x, y)
@@ -63,14 +70,18 @@ fn between(low: F64, high: F64, edit rng: random.Rng) -> F64 { low + (high - low
 
 // The finger wavers as it lands, sets off up or down at a slant, and then veers to one side.
 fn scroll_from(tab: BrowserTab, control: Str, edit rng: random.Rng) {
-  size = tab.bounding_box(control)
+  size = bring_up(tab, control)
   x = between(4.0, size.width - 4.0, edit rng)
   y = between(4.0, size.height - 4.0, edit rng)
   rise = between(60.0, 150.0, edit rng) * if rng.below(3) == 0 { -1.0 } else { 1.0 }
   tab.finger_down(control, x, y)
-  tab.finger_move(control, x + between(-7.0, 7.0, edit rng), y)
-  tab.finger_move(control, x + rise * between(-0.6, 0.6, edit rng), y - rise)
-  tab.finger_move(control, x + between(-150.0, 150.0, edit rng), y - rise / 2.0)
+  for (sway, up) in [(7.0, 0.0), (0.6 * rise, rise), (150.0, rise / 2.0)] {
+    // The finger stays in the window, while the control scrolls.
+    across = (size.x + x + between(-sway, sway, edit rng)).clamp(1.0, F64(phone - 1))
+    down = max(size.y + y - up, 1.0)
+    tab.finger_move(control, across - size.x, down - tab.bounding_box(control).y)
+  }
+
   tab.finger_up()
 }
 
@@ -113,4 +124,24 @@ test "no scroll changes the plan, whichever control it starts on, and the dials 
   expect readings(tab)[0] == "40%"
   tab.point_at(grade, 0.0, -100.0)
   expect readings(tab)[0] == "6%"
+}
+
+test "a swipe at exactly 45 degrees scrolls the page, though the slider takes it for a slide" {
+  tab = open_at(phone, first_mountain)
+  (address, before, top) = (tab.address(), readings(tab), tab.bounding_box(grade).y)
+  tab.finger_down(grade, 160.0, 12.0)
+  tab.finger_move(grade, 0.0, -148.0)
+  tab.finger_up()
+  expect tab.bounding_box(grade).y < top and tab.address() == address and readings(tab) == before
+}
+
+test "a slide that's interrupted puts the dial back" {
+  tab = open_at(phone, first_mountain)
+  (_, y) = touch(tab, grade, 0.5)
+  tab.finger_move(grade, 0.0, y)
+  expect readings(tab)[0] == "6%"
+  tab.cancel_touch()
+  expect readings(tab)[0] == "16%" and tab.value(grade) == "16"
+  tab.press_in(grade, "right")
+  expect readings(tab)[0] == "17%"
 }

@@ -1,6 +1,6 @@
 import random
 import test_tabs { BrowserTab, css }
-import ../browsing { is_within, open, open_plan, settle }
+import ../browsing { is_within, open, open_at, open_plan, phone, settle, wide_page }
 import ../rules/mountain { Shape }
 import ../rules/plan { Plan }
 import ../rules/route { Route }
@@ -98,6 +98,64 @@ test "a stop that's dragged off the map stays in the corner, and can be picked u
   point_at_place(tab, 51.0, 61.0)
   tab.pointer_up()
   expect end_of_trail(tab, :lake) == "10400,12400"
+}
+
+// In pixels from the window's corner.
+fn middle_of(tab: BrowserTab, stop: Stop) -> (F64, F64) {
+  box = tab.bounding_box("Move the {stop.name}")
+  (box.x + box.width / 2.0, box.y + box.height / 2.0)
+}
+
+// A finger on a phone, or else the mouse. Its positions are in the window, whatever the page does.
+type Hand { tab: BrowserTab, is_finger: Bool }
+
+fn Hand.new(width: Int, code: Str) -> Hand {
+  Hand { tab: open_at(width, code), is_finger: width <= phone }
+}
+
+fn Hand.on_map(self, at: (F64, F64)) -> (F64, F64) {
+  map = @tab.bounding_box(css("#map"))
+  (at.0 - map.x, at.1 - map.y)
+}
+
+fn Hand.press(self, at: (F64, F64)) {
+  (x, y) = @on_map(at)
+  if @is_finger {
+    @tab.finger_down(css("#map"), x, y)
+  } else {
+    @tab.point_at(css("#map"), x, y)
+    @tab.pointer_down()
+  }
+}
+
+fn Hand.move(self, to: (F64, F64)) {
+  (x, y) = @on_map(to)
+  if @is_finger { @tab.finger_move(css("#map"), x, y) } else { @tab.point_at(css("#map"), x, y) }
+}
+
+fn Hand.lift(self) {
+  if @is_finger { @tab.finger_up() } else { @tab.pointer_up() }
+}
+
+test "a drag from the middle of a marker takes it, though another is close by" {
+  set_time_limit(2m)
+  (width, hut, stop, below, rise, ending) = each(
+    (phone, "52.69", Stop.lake, 0.0, 49.0, "-52.42-52.69"),
+    (phone, "52.69", Stop.hut, 0.0, 49.0, "-52.62-52.49"),
+    (wide_page, "52.65", Stop.lake, 0.0, 54.0, "-52.52-52.65"),
+    (phone, "98.62", Stop.hut, 17.0, 49.0, "-52.62-98.42"),  // This is the room round its circle.
+  )
+  hand = Hand(width, "3.5.6.5.4-16.3.0-22.96-52.62-{hut}")
+
+  // The hut swells under the mouse, which mustn't win it the lake's middle.
+  if not hand.is_finger { hand.tab.hover("Move the hut") }
+  test_tabs.wait(1s)
+
+  (x, y) = middle_of(hand.tab, stop)
+  hand.press((x, y + below))
+  hand.move((x, y + below - rise))
+  hand.lift()
+  expect hand.tab.address().ends_with(ending)
 }
 
 test "on a phone, a stop near the map's edge still says that it's out of reach" {

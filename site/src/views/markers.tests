@@ -1,6 +1,7 @@
 import random
 import test_tabs { BrowserTab, css }
 import ../browsing { is_within, open, open_at, open_plan, phone, settle, wide_page }
+import ../link
 import ../rules/mountain { Shape }
 import ../rules/plan { Plan }
 import ../rules/route { Route }
@@ -156,6 +157,53 @@ test "a drag from the middle of a marker takes it, though another is close by" {
   hand.move((x, y + below - rise))
   hand.lift()
   expect hand.tab.address().ends_with(ending)
+}
+
+const movable = [Stop.trailhead, Stop.lake, Stop.hut]
+
+fn scatter(spread: F64, edit rng: random.Rng) -> F64 { spread * (2.0 * rng.float() - 1.0) }
+
+test "among huddled markers, a press takes the circle that shows there, or else one that's near" {
+  set_time_limit(5m)
+  (width, radius, spread) = each((phone, 12.0, 7.0), (wide_page, 14.0, 4.0))
+  is_zoomed = each(false, true)
+  var rng = random.new(u64(each(0..2)))
+  places = List.filled_by(3, _ => {
+    Point.nearest(75.0 + scatter(spread, edit rng), 55.0 + scatter(spread, edit rng))
+  })
+
+  hand = Hand(width, link.write(Plan {
+    route: Route { skips_hut: rng.below(2) == 0 },
+    trailhead: places[0],
+    lake: places[1],
+    hut: places[2],
+  }))
+
+  if is_zoomed { hand.tab.click("Zoom in") }
+  test_tabs.wait(1s)
+
+  middles = Map.of(movable, stop => (stop, middle_of(hand.tab, stop)))
+  for _ in 0..30 {
+    around = middles[movable[rng.below(3)]]
+    at = (around.0 + scatter(radius + 2.0, edit rng), around.1 + scatter(radius + 2.0, edit rng))
+    gaps = Map.of(movable, stop => {
+      (stop, (middles[stop].0 - at.0).hypot(middles[stop].1 - at.1) - radius)
+    })
+
+    // The browser rounds a press to a pixel, so one that's right on an edge could go either way.
+    if gaps.any((_, gap) => gap.abs() < 1.5) or gaps.all((_, gap) => gap > 5.5) { continue }
+
+    // The one that has the focus is on top, and otherwise the last.
+    showing = movable
+      .filter(stop => gaps[stop] < 0.0)
+      .max_by(stop => (hand.tab.is_focused("Move the {stop.name}"), Int(stop)))
+    hand.press(at)
+    taken = movable.filter(stop => hand.tab.count(css(".marker-{stop.name} .held")) == 1)
+    hand.lift()
+    expect taken.size == 1
+    if showing is some(stop) { expect taken == [stop] } else { expect gaps[taken[0]] < 8.5 }
+    test_tabs.wait(1s)  // Two quick presses would zoom the map.
+  }
 }
 
 test "on a phone, a stop near the map's edge still says that it's out of reach" {

@@ -14,7 +14,7 @@ It's a page of HTML and SVG, written in Stet. Stet's pages are experimental, and
 - **Lower the steepest grade,** and more switchbacks appear. **Sharp turns** says how much further you'd walk to avoid one. A trail also shuns loose rock, and keeps near the straight line between its stops.
 - **Shape the mountain** with the dials for its height, ridges, cliffs and loose rock, or ask for another.
 - **On a touch screen,** tap a dial or slide it sideways. A touch that scrolls the page, or is interrupted, leaves the dial as it was.
-- **Drag the trailhead, the lake and the hut.** Escape cancels a drag. The arrow keys move them too, and further with Shift.
+- **Drag the trailhead, the lake and the hut.** A press takes the marker whose circle shows there, or else one that's within 7 pixels. Escape cancels a drag. The arrow keys move them too, and further with Shift.
 - **Choose the stops** under "Your walk". Untick one to skip it. To move one, drag it, or tap its handle and then its new place. From the keyboard, Space lifts it by its handle, the arrows move it, and Space puts it down.
 - **Choose the ending:** one way, back the same way, or back the direct way.
 - **Choose "Kilometers" or "Miles",** beside the totals. The page opens in kilometers, and the choice lasts through every other change.

@@ -1,6 +1,7 @@
-/* A marker's parts are stacked with those of the other markers, so it mustn't have a scale, an
-   opacity or a z-index of its own. From the bottom up, they're the captions, the backings and the
-   symbols, and of each, the one that has the focus is on top. */
+/* A marker's parts are stacked with those of the other markers, so neither it nor its handle may
+   have a scale, an opacity or a z-index of its own. From the bottom up, they're the captions and
+   the room round the circles, then the backings, and then the symbols. Of each, the one that has
+   the focus is on top. */
 .marker {
   --size: 28px;
   --lift: 0;
@@ -12,45 +13,65 @@
 }
 
 .marker:focus-within { --lift: 1 }
-.pin, .marker::before, .handle, .peak { position: absolute; scale: calc(1 / var(--zoom)) }
-.pin { z-index: var(--lift) }
-.marker::before { z-index: 2 }
-.handle, .peak { z-index: calc(3 + var(--lift)) }
 
-/* Without a backing, a caption would show through a faded symbol, or swallow a purple peak. */
-.marker::before {
-  content: "";
-  width: var(--size);
-  height: var(--size);
-  translate: -50% -50%;
-  border-radius: 50%;
-  background: var(--paper);
-  pointer-events: none;
+.pin, .marker::before, .handle::before, .handle::after, .face, .peak {
+  position: absolute;
+  scale: calc(1 / var(--zoom));
 }
 
-.handle {
-  display: grid;
-  place-items: center;
+.pin, .handle::before { z-index: var(--lift) }
+.marker::before { z-index: 2 }
+.handle::after, .face, .peak { z-index: calc(3 + var(--lift)) }
+
+.marker::before, .handle::before, .handle::after, .face {
+  left: 50%;
+  top: 50%;
   width: var(--size);
   height: var(--size);
-  min-height: 0;
-  padding: 0;
   translate: -50% -50%;
-  border: 2px solid white;
   border-radius: 50%;
+}
+
+/* Without a backing, a caption would show through a faded symbol, or swallow a purple peak. */
+.marker::before { content: ""; background: var(--paper); pointer-events: none }
+
+.handle {
+  --span: calc(var(--size) / var(--zoom));
+  position: absolute;
+  width: var(--span);
+  height: var(--span);
+  margin: calc(var(--span) / -2);
+  border: 0;
+  outline: none;
+  cursor: grab;
+  touch-action: none;
+}
+
+/* These take the presses. The first gives a finger more to aim at, and the second is the circle,
+   which doesn't swell with the face and so never gains on another's. It's clipped, since a browser
+   counts a press that's a pixel outside a rounded border. */
+.handle::before { content: ""; width: calc(var(--size) + 14px); height: calc(var(--size) + 14px) }
+.handle::after { content: ""; clip-path: circle() }
+
+.face {
+  display: grid;
+  place-items: center;
+  border: 2px solid white;
   background: var(--tint);
   color: white;
   font-size: 14px;
   box-shadow: 0 1px 4px #0008;
-  cursor: grab;
-  touch-action: none;
+  pointer-events: none;
   transition: transform 0.12s;
 }
 
-/* This gives a finger more to aim at. */
-.handle::before { content: ""; position: absolute; inset: -9px; border-radius: 50% }
-.handle:hover, .handle.held { transform: scale(1.18) }
+.handle:focus-visible .face { outline: 2px solid var(--ring); outline-offset: 2px }
 .handle.held { cursor: grabbing }
+.held .face { transform: scale(1.18) }
+
+@media (hover: hover) {
+  .handle:hover .face { transform: scale(1.18) }
+}
 
 .peak { width: 16px; height: 14px; background: var(--tint); pointer-events: none }
 .marker-summit::before { width: 21px; height: 18px; border-radius: 0 }
@@ -84,17 +105,17 @@
 .caption-below { top: 16px; translate: var(--slide-x); text-align: center }
 
 .marker.missed { --tint: var(--beyond) }
-.missed .handle { border-style: dashed }
+.missed .face { border-style: dashed }
 .missed .caption { background: var(--beyond); color: white }
 
 /* The words fade less than the symbol, since they still have to be read. */
-.skipped :is(.handle, .peak) { opacity: 0.5 }
-.skipped .handle:focus-visible { opacity: 1 }
+.skipped :is(.face, .peak) { opacity: 0.5 }
+.skipped .handle:focus-visible .face { opacity: 1 }
 .skipped .caption { opacity: 0.75 }
 
 @media (width < 40rem) {
   .marker { --size: 24px }
-  .handle { font-size: 12px }
+  .face { font-size: 12px }
   .caption b { font-size: 12px }
   .altitude { display: none }
 }

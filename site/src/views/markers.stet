@@ -133,7 +133,7 @@ view Handle(stop: Stop, place: Point) {
     on.pointercancel={put_back()}
     on.keydown={press(event)}
   >
-    <StopIcon stop={stop}/>
+    <span class="face"><StopIcon stop={stop}/></span>
   </button>
 }
 

@@ -206,6 +206,26 @@ test "among huddled markers, a press takes the circle that shows there, or else 
   }
 }
 
+test "after a damaged link, the map stays still for the first drag, and then the warning goes" {
+  set_time_limit(2m)
+  (width, distance) = each((phone, 25.0), (wide_page, 54.0))
+  hand = Hand(width, "junk")
+  map = hand.tab.bounding_box(css("#map"))
+  expect hand.tab.count(css(".alert")) == 1
+
+  (x, y) = middle_of(hand.tab, :hut)
+  hand.press((x, y))
+  for share in [0.5, 1.0] {
+    hand.move((x + share * distance, y))
+    settle(hand.tab)
+    expect hand.tab.bounding_box(css("#map")) == map
+  }
+
+  hand.lift()
+  expect hand.tab.address() == "/?plan=3.5.6.5.4-16.3.0-22.96-52.62-108.62"
+  expect hand.tab.count(css(".alert")) == 0
+}
+
 test "on a phone, a stop near the map's edge still says that it's out of reach" {
   tab = open("/?plan=3.10.10.10.4-6.3.0-22.96-52.62-128.104")
   tab.resize(360, 700)

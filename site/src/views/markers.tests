@@ -226,6 +226,57 @@ test "after a damaged link, the map stays still for the first drag, and then the
   expect hand.tab.count(css(".alert")) == 0
 }
 
+fn plan_of(tab: BrowserTab) -> Plan { link.read(tab.address().cut('=').1 else "") else Plan {} }
+
+// These drags rewrap the totals, reorder the list of stops, and shorten or lengthen the page.
+test "whatever a drag does to the page, the map stays still and the stop goes as the pointer does" {
+  set_time_limit(5m)
+  (width, height, scroll) =
+    each((320, 640, 0.0), (phone, 640, 200.0), (wide_page, 900, 0.0), (wide_page, 900, 2_000.0))
+  code = each(link.write(Plan { ending: :same_way }), "junk")
+  hand = Hand(width, code)
+  hand.tab.resize(width, height)
+  hand.tab.scroll_by(css("h1"), 0.0, scroll)
+  var rng = random.new(u64(width + code.size))
+  for stop in movable {
+    (before, map) = (plan_of(hand.tab), hand.tab.bounding_box(css("#map")))
+    from = before.place_of(stop) else panic("it can be moved")
+    start = middle_of(hand.tab, stop)
+    scale = map.width / 150.0
+    hand.press(start)
+    always(
+      () => hand.tab.bounding_box(css("#map")) == map,
+      () => {
+        // The first place is on a cliff.
+        for to in [Point { x: 80, y: 42 }, lower_place(edit rng), lower_place(edit rng)] {
+          hand.move((start.0 + scale * F64(to.x - from.x), start.1 + scale * F64(to.y - from.y)))
+          settle(hand.tab)
+          expect plan_of(hand.tab) == before.with_stop(stop, to)
+        }
+      },
+    )
+
+    hand.lift()
+    expect hand.tab.count(css(".alert")) == 0
+  }
+}
+
+// It's in sight even when the page is scrolled to its end.
+fn lower_place(edit rng: random.Rng) -> Point {
+  Point { x: 10 + rng.below(130), y: 85 + rng.below(20) }
+}
+
+test "a stop that's held doesn't move when the page scrolls under it" {
+  hand = Hand(wide_page, "junk")
+  (x, y) = middle_of(hand.tab, :hut)
+  hand.press((x, y))
+  hand.tab.scroll_by("Move the hut", 0.0, 100.0)
+  hand.move((x, y))
+  hand.lift()
+  expect middle_of(hand.tab, :hut) == (x, y - 100.0)
+  expect hand.tab.address() == "/?plan=junk" and hand.tab.count(css(".alert")) == 1
+}
+
 test "on a phone, a stop near the map's edge still says that it's out of reach" {
   tab = open("/?plan=3.10.10.10.4-6.3.0-22.96-52.62-128.104")
   tab.resize(360, 700)

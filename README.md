@@ -57,6 +57,8 @@ In miles, a contour's label is left out if it would be under the scale, a marker
 
 The page never shows a mixture: every figure, the key and the note under the table keep the old units until the new map is ready, and then change together. The choice is part of the plan, so making it lets go of any legs that are picked out, and takes the hiker off the profile.
 
+**A drag** moves a stop only as far as the pointer moves, even if the page is scrolled meanwhile. The map stays still until the stop is let go, so the warning about a damaged link stays until then too.
+
 **A link** in miles begins with `miles-`, and any other opens in kilometers. One from before there were routes opens the same walk. One that names a stop twice, or skips all three, is damaged.
 
 ## What's proved

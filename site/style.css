@@ -82,6 +82,10 @@ h2 { margin: 0; font-size: 0.8rem; letter-spacing: 0.12em; text-transform: upper
 :is(.controls, .profile, .notice) button:not(.sortable-handle) { border: 1px solid #b9ad91; background: var(--paper) }
 :is(.controls, .profile, .notice) button:not(.sortable-handle):hover { background: white; border-color: var(--ink) }
 
+/* While a stop is held, nothing may push or scroll the map. */
+.holding { min-height: calc(var(--page-height) * 1px); overflow-anchor: none }
+.holding .masthead { height: calc(var(--masthead-height) * 1px); overflow: clip }
+
 .surveying { cursor: progress }
 
 /* The subtitle takes two lines, to leave the totals and the units their place beside it. */

@@ -10,6 +10,7 @@ import ./views/notices { Notices }
 import ./views/route_picker { Endings, StopList }
 import ./views/signs { Signposts }
 import ./views/units_picker { UnitsPicker }
+import ./holding
 import ./session
 import ./views/dials { MountainDials, WalkDials }
 import ./views/map { HikingMap }
@@ -27,7 +28,12 @@ action copy_link() {
 }
 
 view Page() {
-  <div class="page light">
+  <div
+    class="page light"
+    class.holding={holding.layout is not none}
+    style.--masthead-height={holding.layout?.masthead_height}
+    style.--page-height={holding.layout?.page_height}
+  >
     <header class="masthead">
       <hgroup>
         <h1>"Switchbacks to the Summit"</h1>
@@ -38,7 +44,7 @@ view Page() {
       }
       <UnitsPicker/>
     </header>
-    if session.is_link_broken {
+    if (holding.layout?.is_link_broken else session.is_link_broken) {
       <p class="alert warning" role="alert">
         "That link is damaged, so here’s the first mountain instead."
       </p>

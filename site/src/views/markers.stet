@@ -7,6 +7,7 @@ import ../rules/stops { Stop }
 import ../drawing/captions { Side }
 import ../drawing/patches { Extent }
 import ../hiker
+import ../holding
 import ../names
 import ../scene { Scene }
 import ../session
@@ -81,31 +82,42 @@ pub view StopIcon(stop: Stop) {
   }
 }
 
-// Where a drag began: the stop's place, and the pointer's position on the grid.
-type Grip { pointer: Int, place: Point, x: F64, y: F64 }
+// `place` is where the drag began. X and y are where it has got to, in survey points.
+type Grip { last: PointerEvent, place: Point, x: F64, y: F64 }
 
 view Handle(stop: Stop, place: Point) {
   var grip: Grip? = none
 
   fn move_to(target: Point) {
-    session.adjust(stop.name, session.plan.with_stop(stop, target))
+    moved = session.plan.with_stop(stop, target)
+    if moved != session.plan { session.adjust(stop.name, moved) }
   }
 
   fn grab(event: PointerEvent) {
     if event.button != 0 or @grip is not none { return }
-    (x, y) = grid_position(event) else return
-    @grip = Grip { pointer: event.id, place, x, y }
+    @grip = Grip { last: event, place, x: F64(place.x), y: F64(place.y) }
+    holding.take_hold(stop)
   }
 
+  // The pointer's travel is measured in the window, so scrolling or zooming moves no stop.
   fn drag(event: PointerEvent) {
     held = @grip else return
-    if event.id != held.pointer { return }
-    (x, y) = grid_position(event) else return
-    move_to(Point.nearest(F64(held.place.x) + x - held.x, F64(held.place.y) + y - held.y))
+    if event.id != held.last.id { return }
+    map = page.rect("#map") else return
+    x = held.x + (event.client_x - held.last.client_x) / map.width * F64(columns - 1)
+    y = held.y + (event.client_y - held.last.client_y) / map.height * F64(rows - 1)
+    @grip = Grip { ..held, last: event, x, y }
+    move_to(Point.nearest(x, y))
+  }
+
+  fn let_go() {
+    @grip = none
+    holding.let_go(stop)
   }
 
   fn put_back() {
-    if @grip.take() is some(held) { move_to(held.place) }
+    if @grip is some(held) { move_to(held.place) }
+    let_go()
   }
 
   fn press(event: KeyEvent) {
@@ -129,20 +141,12 @@ view Handle(stop: Stop, place: Point) {
       grab(event)
     }
     on.pointermove={drag(event)}
-    on.pointerup={@grip = none}
+    on.pointerup={let_go()}
     on.pointercancel={put_back()}
     on.keydown={press(event)}
   >
     <span class="face"><StopIcon stop={stop}/></span>
   </button>
-}
-
-fn grid_position(event: PointerEvent) -> (F64, F64)? {
-  map = try page.rect("#map")
-  (
-    (event.client_x - map.x) / map.width * F64(columns - 1),
-    (event.client_y - map.y) / map.height * F64(rows - 1),
-  )
 }
 
 table arrow(key: Str) -> (Int, Int)? {

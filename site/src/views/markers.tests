@@ -239,11 +239,14 @@ test "whatever a drag does to the page, the map stays still and the stop goes as
   hand.tab.scroll_by(css("h1"), 0.0, scroll)
   var rng = random.new(u64(width + code.size))
   for stop in movable {
-    (before, map) = (plan_of(hand.tab), hand.tab.bounding_box(css("#map")))
+    before = plan_of(hand.tab)
     from = before.place_of(stop) else panic("it can be moved")
-    start = middle_of(hand.tab, stop)
+    hand.press(middle_of(hand.tab, stop))
+
+    // A test's tab only applies `text-transform` while it measures, so at 320 pixels the page may
+    // be held with its totals on fewer lines than were measured before the press.
+    (start, map) = (middle_of(hand.tab, stop), hand.tab.bounding_box(css("#map")))
     scale = map.width / 150.0
-    hand.press(start)
     always(
       () => hand.tab.bounding_box(css("#map")) == map,
       () => {
@@ -275,6 +278,19 @@ test "a stop that's held doesn't move when the page scrolls under it" {
   hand.lift()
   expect middle_of(hand.tab, :hut) == (x, y - 100.0)
   expect hand.tab.address() == "/?plan=junk" and hand.tab.count(css(".alert")) == 1
+}
+
+test "two fingers drag two stops, and the warning stays until both have let go" {
+  tab = open_at(phone, "junk")
+  (map, scale) = (css("#map"), 366.0 / 150.0)
+  tab.finger_down(map, 52.0 * scale, 62.0 * scale, finger: 1)
+  tab.finger_down(map, 98.0 * scale, 62.0 * scale, finger: 2)
+  tab.finger_move(map, 40.0 * scale, 62.0 * scale, finger: 1)
+  tab.finger_up(finger: 1)
+  tab.finger_move(map, 110.0 * scale, 62.0 * scale, finger: 2)
+  expect tab.count(css(".alert")) == 1
+  tab.finger_up(finger: 2)
+  expect tab.count(css(".alert")) == 0 and tab.address().ends_with("-40.62-110.62")
 }
 
 test "on a phone, a stop near the map's edge still says that it's out of reach" {

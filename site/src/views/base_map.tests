@@ -1,5 +1,5 @@
-import test_tabs { css }
-import ../browsing { open, open_plan, pairs }
+import test_tabs { BrowserTab, css }
+import ../browsing { open, open_at, open_plan, pairs, totals, wide_page }
 import ../drawing/contour_lines { Contours }
 import ../drawing/crossings { find_crossing }
 import ../rules/grid { Point }
@@ -84,4 +84,17 @@ test "in miles, the contours are at every 100 ft, and the scale is a quarter of 
     and tab.texts(css(".scale text")) == ["N", "0", "0.25 mi"]
   expect tab.bounding_box(css(".fifths")).width
     .is_near(tab.bounding_box(css("#map")).width * 402.336 / 3_000.0, 0.5)
+}
+
+fn hidden_labels(tab: BrowserTab) -> Int {
+  taken = tab.bounding_boxes(css(".plate, .handle, .peak, .caption, .tag"))
+  tab.bounding_boxes(css(".contour-label")).count(label => taken.any(box => box.overlaps(label)))
+}
+
+test "in kilometers, nothing hides a label on the first mountain, and each height still has one" {
+  tab = open_at(wide_page, "3.5.6.5.4-16.3.0-22.96-52.62-98.62")
+  expect hidden_labels(tab) == 0
+  labels = tab.texts(css(".contour-label"))
+  expect ["1600", "1700", "1800", "1900", "2000", "2100"].all(height => labels.has(height))
+  expect totals(tab) == ("5.56 km", "2 h 45 min")
 }

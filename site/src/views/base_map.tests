@@ -1,4 +1,5 @@
-import test_tabs { BrowserTab, css }
+import random
+import test_tabs { BrowserTab, css, wait }
 import ../browsing { open, open_at, open_plan, pairs, totals, wide_page }
 import ../drawing/contour_lines { Contours }
 import ../drawing/crossings { find_crossing }
@@ -97,4 +98,26 @@ test "in kilometers, nothing hides a label on the first mountain, and each heigh
   labels = tab.texts(css(".contour-label"))
   expect ["1600", "1700", "1800", "1900", "2000", "2100"].all(height => labels.has(height))
   expect totals(tab) == ("5.56 km", "2 h 45 min")
+}
+
+test "in either units and at any width, no label is under the scale, a marker, a caption or a number" {
+  set_time_limit(5m)
+  seed = each(0..4)
+  var rng = random.new(u64(seed))
+  places = List.filled_by(3, _ => Point.at_index(rng.below(grid.point_count)))
+  tab = open_plan(Plan {
+    shape: Shape { ..Plan {}.shape, seed },
+    grade: 6 + rng.below(20),
+    ending: :direct_way,
+    trailhead: places[0],
+    lake: places[1],
+    hut: places[2],
+    units: each(Units.all),
+  })
+
+  for width in [320, 390, 820, 1_440, 400 + rng.below(1_000)] {
+    tab.resize(width, 900)
+    wait(1s)
+    expect tab.count(css(".contour-label")) > 10 and hidden_labels(tab) == 0
+  }
 }

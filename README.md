@@ -53,7 +53,7 @@ A stop is *in reach* if a chain of allowed steps leads to it from the trailhead.
 
 A leg is measured afresh from its trail, and the totals and fingers add up the listed figures, so they may differ a little from a conversion of the other units' sums. Where the two ways round a ring are nearly equal, they may tie in just one of the units, or swap places, and a finger then points the other way, with that way's time. Grades are always in percent.
 
-In miles, a contour's label is left out if it would be under the scale, a marker or a leg's number, and a height that has no label gets one wherever there's room. In kilometers the labels stay where they were, even under those.
+In either units, a contour's label is left out if it would be under the scale, a marker, a caption or a leg's number, and a height that has no label gets one wherever there's room.
 
 The page never shows a mixture: every figure, the key and the note under the table keep the old units until the new map is ready, and then change together. The choice is part of the plan, so making it lets go of any legs that are picked out, and takes the hiker off the profile.
 
@@ -86,7 +86,7 @@ It isn't proved that a survey always finishes, or never stops with an error. Whe
 - A zoomed map doesn't follow the keyboard. A stop that has the focus can be outside the frame, until the map is panned or zoomed out.
 - A canceled drag of a marker leaves a step in the history, so the next Back changes nothing.
 - A link has no check digit. One that loses only its last digit or two can still be read, with the hut somewhere else.
-- Room for a leg's number, and for a label in feet, is judged from estimates of the captions' sizes. Where there's none on its trail, a number stands beside it on a thin stem.
+- Room for a leg's number, and for a contour's label, is judged from estimates of the captions' sizes. Where there's none on its trail, a number stands beside it on a thin stem.
 
 ## The code
 

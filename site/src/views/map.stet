@@ -2,7 +2,7 @@
 import browser
 import extra/zoomable { Zoom, Zoomable }
 import ../drawing/captions { Caption }
-import ../drawing/contour_lines { Label, label_reach }
+import ../drawing/contour_lines { label_reach }
 import ../drawing/leg_numbers { Clutter }
 import ../drawing/paths { map_height, map_width }
 import ../drawing/patches { Extent }
@@ -29,7 +29,8 @@ pub view HikingMap(scene: Scene) {
   )
   live footprints = markers_on(scene, @sides)
   live placed = leg_numbers.arrange(scene.trails(), @footprints, numbers.screen)
-  live labels = contour_labels(scene, Clutter(@footprints, @placed.values(), numbers.screen))
+  live clutter = Clutter(@footprints, @placed.values(), numbers.screen)
+  live labels = scene.sheet.contours.clear_labels(spot => @clutter.hides(spot, label_reach))
 
   <figure class="map">
     <Zoomable label="Hiking map" most={4.0} zoom={edit @zoom}>
@@ -76,12 +77,6 @@ fn captions_on(scene: Scene, extents: Map<Stop, Extent>) -> List<Caption> {
     sides,
     extent: extents.get(stop) else Extent { width: 0.0, height: 0.0 },
   })
-}
-
-// The map in kilometers keeps its labels where its links have always had them.
-fn contour_labels(scene: Scene, clutter: Clutter) -> List<Label> {
-  if scene.plan.units is :kilometers { return scene.sheet.contours.labels }
-  scene.sheet.contours.clear_labels(spot => clutter.hides(spot, label_reach))
 }
 
 // The direct way home is drawn under the way out, and is wider, so both show where they share

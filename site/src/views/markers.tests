@@ -228,11 +228,13 @@ test "after a damaged link, the map stays still for the first drag, and then the
 
 fn plan_of(tab: BrowserTab) -> Plan { link.read(tab.address().cut('=').1 else "") else Plan {} }
 
+fn inland(edit rng: random.Rng) -> Point { Point { x: 10 + rng.below(130), y: 10 + rng.below(90) } }
+
 // These drags rewrap the totals, reorder the list of stops, and shorten or lengthen the page.
 test "whatever a drag does to the page, the map stays still and the stop goes as the pointer does" {
   set_time_limit(5m)
   (width, height, scroll) =
-    each((320, 640, 0.0), (phone, 640, 200.0), (wide_page, 900, 0.0), (wide_page, 900, 2_000.0))
+    each((wide_page, 1_300, 2_000.0), (wide_page, 900, 0.0), (phone, 640, 150.0), (320, 640, 0.0))
   code = each(link.write(Plan { ending: :same_way }), "junk")
   hand = Hand(width, code)
   hand.tab.resize(width, height)
@@ -251,7 +253,7 @@ test "whatever a drag does to the page, the map stays still and the stop goes as
       () => hand.tab.bounding_box(css("#map")) == map,
       () => {
         // The first place is on a cliff.
-        for to in [Point { x: 80, y: 42 }, lower_place(edit rng), lower_place(edit rng)] {
+        for to in [Point { x: 80, y: 42 }, inland(edit rng), inland(edit rng)] {
           hand.move((start.0 + scale * F64(to.x - from.x), start.1 + scale * F64(to.y - from.y)))
           settle(hand.tab)
           expect plan_of(hand.tab) == before.with_stop(stop, to)
@@ -262,11 +264,6 @@ test "whatever a drag does to the page, the map stays still and the stop goes as
     hand.lift()
     expect hand.tab.count(css(".alert")) == 0
   }
-}
-
-// It's in sight even when the page is scrolled to its end.
-fn lower_place(edit rng: random.Rng) -> Point {
-  Point { x: 10 + rng.below(130), y: 85 + rng.below(20) }
 }
 
 test "a stop that's held doesn't move when the page scrolls under it" {

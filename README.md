@@ -6,7 +6,7 @@ It's a page of HTML and SVG, written in Stet. Stet's pages are experimental, and
 
     stet run --watch                  # serves the page, and needs Node 22.15 or later
     stet prove --thorough             # proves the claims
-    stet test --thorough --scripts    # runs the tests, some of them in Chromium
+    stet test --thorough --scripts    # runs the tests, the page's in Chromium
     stet release                      # writes the site to site/dist
 
 ## Using it
@@ -76,24 +76,31 @@ What comes before and after it is only tested: that the controls and the link gi
 | **Contour lines never cross.** | Each multiple of 20 m, or in miles of 100 ft, that the land passes through has its contour. That's made of closed rings, which pass just once between any two neighboring points on either side of its height. No line crosses or touches another, or itself. | Just where a line falls between two points, which lines are heavier, and the labels. |
 | **The units never change the walk.** | Two plans that differ only in their units have the same land, the same stops out of reach, and the same legs, with the same trails and walking times. This leaves out the fingers, whose way and time can change on a ring. | That each figure is printed in the chosen units, and that the page never mixes them. |
 
-The summit is proved to be the highest point, and rounding a height is proved to give the nearest meter or foot. The mountain's shape, a leg's climb, switchbacks and walking time, the totals, the profile, the numbers on the map and picking out legs are only tested.
+The summit is proved to be the highest point, and rounding a height is proved to give the nearest meter or foot. The mountain's shape, a leg's climb, switchbacks and walking time, the totals, the profile, the numbers on the map and picking out legs are only tested. So are the rules that no caption hides a marker, that a drag takes the stop that was pressed and follows the pointer, and that scrolling never changes the plan. Those are tried in Chromium on random plans and gestures, with an emulated touch screen.
 
 It isn't proved that a survey always finishes, or never stops with an error. Wherever the compiler can't rule out a number that's out of range, it's checked as the page runs, and the page would report the error. Tests survey 40 random plans, 18 random routes, and 9 routes in both units.
 
 ## Limits
 
-- Where there's no room beside their markers, captions overlap one another or pass under a marker, which hides some of their words. So can one during a drag, until the trails have regrown.
+- Where no choice of sides leaves them room, captions overlap one another or pass under a marker, which hides some of their words. That can also happen while a stop is moved, until the trails have regrown.
+- Stops that are close together can hide one another's marks, on the map and on the profile.
+- A marker on the map's edge is partly cut off, and a caption may cover the scale.
+- On a phone, the height of a stop that's skipped or out of reach isn't shown.
 - A zoomed map doesn't follow the keyboard. A stop that has the focus can be outside the frame, until the map is panned or zoomed out.
-- A canceled drag of a marker leaves a step in the history, so the next Back changes nothing.
+- A canceled drag of a marker, or an interrupted slide of a dial, leaves a step in the history, so the next Back changes nothing.
+- Dragging two markers at once leaves many steps for Back.
+- A tap on the profile can be a little off.
+- Printing needs backgrounds turned on.
+- The direct way home can be longer than the same way back. `650684.0.10.4.10-33.10.direct-nosummit.nohut.lake-143.65-46.96-134.68` is 2.23 km out and 2.39 km home.
 - A link has no check digit. One that loses only its last digit or two can still be read, with the hut somewhere else.
 - Room for a leg's number, and for a contour's label, is judged from estimates of the captions' sizes. Where there's none on its trail, a number stands beside it on a thin stem.
 
 ## The code
 
-All of it is in site/src.
+All of it is in site/src, but for a script in test/ that checks pictures of the built site for a caption over a marker.
 
 - **rules/** has the mountain, the search and the figures, with their claims. Begin with steps.stet. The longer proofs are searching.stet, that the search misses nothing, shortcuts.stet, that no way is shorter than a finger's, tracing.stet, that every contour is traced once, and nesting.stet, that they never cross.
 - **drawing/** turns a terrain into SVG paths and finds room for captions and numbers, and **views/** has the markup and its styles.
-- **scene.stet** works out everything for one plan, as Wasm in a worker, and claims the rules of the whole. **session.stet**, **hiker.stet** and **spotlight.stet** hold the page's state.
+- **scene.stet** works out everything for one plan, as Wasm in a worker, and claims the rules of the whole. **session.stet**, **holding.stet**, **hiker.stet** and **spotlight.stet** hold the page's state.
 
 The page uses Stet's look, icons, toasts, extra/zoomable, extra/sortable and extra/data_table. It leaves out extra/undo, since Back already does that job, and widgets/shortcuts, since its only keys belong to whichever marker or row has the focus. It has no extra/panes, since the map's shape is fixed, and no widgets/tooltips, since the dials and buttons beside the map are labeled in words.

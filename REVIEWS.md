@@ -1,5 +1,7 @@
 # Reviews
 
+The bugs below have been fixed, and the owner has settled the questions. A scroll no longer turns a dial. The rest stay as they are, and README.md gives them.
+
 ## 2027-01-08, a second look (8cfaf24)
 
 **Three bugs were found, all in the map's markers.** No figure or trail was wrong. They were seen on the released site in Chromium, where a phone is an emulated touch screen, 390 px wide.

@@ -3,6 +3,7 @@
 // this takes pictures of the built site in Chromium. Each caption is made green and as large as the
 // map, so that it meets every marker, and no marker may have any green in it.
 import { spawn } from "node:child_process"
+import { once } from "node:events"
 import { mkdtempSync, readFileSync, rmSync } from "node:fs"
 import { createServer } from "node:http"
 import { tmpdir } from "node:os"
@@ -17,14 +18,16 @@ const plans = [
 
 const types = { ".html": "text/html", ".js": "text/javascript", ".wasm": "application/wasm" }
 const server = createServer((request, response) => {
-  const path = new URL(request.url, process.env.URL).pathname.replace(/^\/$/, "/index.html")
+  const path = request.url.split("?")[0].replace(/^\/$/, "/index.html")
   try {
     const body = readFileSync(join(process.env.SITE, path))
     response.writeHead(200, { "content-type": types[extname(path)] ?? "" }).end(body)
   } catch {
     response.writeHead(404).end()
   }
-}).listen(process.env.PORT, "127.0.0.1")
+})
+await once(server.listen(0, "127.0.0.1"), "listening")
+const site = `http://127.0.0.1:${server.address().port}`
 
 const profile = mkdtempSync(join(tmpdir(), "markers-"))
 const chromium = spawn(
@@ -114,7 +117,7 @@ await send("Emulation.setFocusEmulationEnabled", { enabled: true })
 await send("Emulation.setDeviceMetricsOverride", { width: 390, height: 800, deviceScaleFactor: 1, mobile: true })
 
 for (const plan of plans) {
-  await Promise.all([next("Page.loadEventFired"), send("Page.navigate", { url: `${process.env.URL}/?plan=${plan}` })])
+  await Promise.all([next("Page.loadEventFired"), send("Page.navigate", { url: `${site}/?plan=${plan}` })])
   while (!await inPage(() => document.querySelector(".peak") !== null)) await sleep(50)
   await inPage(floodCaptions)
   await check(plan)

@@ -44,7 +44,7 @@ view Page() {
       }
       <UnitsPicker/>
     </header>
-    if (holding.layout?.is_link_broken else session.is_link_broken) {
+    if holding.layout?.is_link_broken else session.is_link_broken {
       <p class="alert warning" role="alert">
         "That link is damaged, so here’s the first mountain instead."
       </p>

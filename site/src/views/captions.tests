@@ -1,6 +1,6 @@
 import random
 import test_tabs { BoundingBox, BrowserTab, css, wait }
-import ../browsing { is_within, open_at, phone, settle, totals }
+import ../browsing { is_within, open_at, phone, settle, totals, wide_page }
 import ../link
 import ../rules/grid { Point }
 import ../rules/mountain { Shape }
@@ -41,6 +41,22 @@ test "with the hut near the summit, no caption covers a marker, a caption or a l
 test "the walk that ends beside a summit that's out of reach is 10.36 km" {
   tab = open_at(phone, "3.5.6.5.4-6.3.0-22.96-52.62-128.45")
   expect tab.texts(css(".marker-summit i")) == ["out of reach"] and totals(tab).0 == "10.36 km"
+}
+
+fn side_of(caption: BoundingBox, marker: BoundingBox) -> Str {
+  if caption.x >= marker.x + marker.width { return "right" }
+  if caption.x + caption.width <= marker.x { return "left" }
+  if caption.y > marker.y { "below" } else { "above" }
+}
+
+test "the summit's caption changes sides when a wider map has room for it" {
+  (width, sides) = each((phone, "right left below left"), (wide_page, "right left below right"))
+  tab = open_at(width, "3.5.6.5.4-6.3.0-22.96-52.62-128.45")
+  wait(1s)
+  captions = tab.bounding_boxes(css(".caption"))
+  markers = tab.bounding_boxes(css(".handle, .peak"))
+  expect tab.texts(css(".caption b")) == ["Trailhead", "Lake", "Hut", "Gentianspitz"]
+  expect List.filled_by(4, i => side_of(captions[i], markers[i])).join(" ") == sides
 }
 
 // Where a caption could be: to the right of its marker, to the left, above and below. Each box has

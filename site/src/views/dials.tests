@@ -1,6 +1,6 @@
 import random
 import test_tabs { BoundingBox, BrowserTab, css }
-import ../browsing { open_at, phone, settle, totals }
+import ../browsing { open, open_at, phone, settle, totals }
 
 with test_tabs
 
@@ -24,6 +24,26 @@ fn touch(tab: BrowserTab, dial: Str, share: F64) -> (F64, F64) {
 
 fn readings(tab: BrowserTab) -> List<Text> {
   tab.texts(css(".reading")) + tab.texts(css(".dial > :first-child")).map(dial => tab.value(dial))
+}
+
+test "each dial says how it's set, on the first mountain and at either end" {
+  set_time_limit(2m)
+  (dials, words) = each(
+    ("5.6.5.4-16.3", "16%, if they help, alpine, ribbed, plenty, some"),
+    ("0.0.0.0-16.0", "16%, don’t mind, foothill, smooth, none, none"),
+    ("10.10.10.10-16.10", "16%, hate them, towering, deeply cut, all over, all over"),
+  )
+  expect open("/?plan=3.{dials}.0-22.96-52.62-98.62").texts(css(".reading")).join(", ") == words
+}
+
+test "another mountain changes the link's first number, and nothing else" {
+  rest = "7.2.1.9-22.8.direct-summit.nohut.lake-20.90-50.60-100.60"
+  tab = open("/?plan=miles-3.{rest}")
+  tab.click("Another mountain")
+  address = tab.address()
+  (start, after) = address.cut('.')
+  expect start.strip_prefix("/?plan=miles-")?.to_int() is some(seed) and seed != 3
+  expect after == rest
 }
 
 test "a swipe up from the end of any dial scrolls the page, and gives Back nothing to undo" {

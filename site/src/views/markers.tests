@@ -27,6 +27,19 @@ test "the arrow keys move a stop, and its trail follows" {
   expect end_of_trail(tab, :hut) == "19400,13400"
 }
 
+test "the arrow keys stop at the map's edge, and one Back undoes just them" {
+  tab = open("/?plan=3.5.6.5.4-16.3.0-22.96-52.62-148.62")
+  tab.click("Back the same way")
+  for key in ["shift+right", "right"] {
+    tab.press_in("Move the hut", key)
+    expect tab.address() == "/?plan=3.5.6.5.4-16.3.1-22.96-52.62-150.62"
+  }
+
+  tab.back()
+  expect tab.address() == "/?plan=3.5.6.5.4-16.3.1-22.96-52.62-148.62"
+  expect tab.is_checked("Back the same way")
+}
+
 test "the browser's shortcuts, such as Alt+Left for Back, move neither a stop nor the map" {
   tab = open("/")
   tab.click("Zoom in")
@@ -223,6 +236,18 @@ test "after a damaged link, the map stays still for the first drag, and then the
 
   hand.lift()
   expect hand.tab.address() == "/?plan=3.5.6.5.4-16.3.0-22.96-52.62-108.62"
+  expect hand.tab.count(css(".alert")) == 0
+}
+
+test "a canceled drag mends a damaged link, and the warning goes" {
+  hand = Hand(wide_page, "junk")
+  (x, y) = middle_of(hand.tab, :hut)
+  hand.press((x, y))
+  hand.move((x + 54.0, y))
+  expect hand.tab.count(css(".alert")) == 1
+  hand.tab.press("escape")
+  hand.lift()
+  expect hand.tab.address() == "/?plan=3.5.6.5.4-16.3.0-22.96-52.62-98.62"
   expect hand.tab.count(css(".alert")) == 0
 }
 

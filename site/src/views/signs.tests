@@ -131,3 +131,18 @@ test "a finger goes by the distances that are listed, so those 10 m make a tie i
   expect column(tab, 2) == ["2.94 mi", "2.94 mi"]
   expect finger(tab, "trailhead", "lake") == "onward, leg 1, 2.94 mi, 1 h 40 min"
 }
+
+test "where the two ways round are nearly equal, the units can change a finger's way and time" {
+  (units, words) = each(
+    ("", "back, legs 1 + 4, 2.06 km, 1 h 15 min"),
+    ("miles-", "onward, legs 2 + 3, 1.28 mi, 1 h 20 min"),
+  )
+  tab = open("/?plan={units}556393.2.0.0.0-26.10.direct-99.42-97.40-23.17")
+  expect finger(tab, "hut", "summit") == words
+}
+
+test "a finger takes the way out back, where the direct way home is longer" {
+  tab = open("/?plan=650684.0.10.4.10-33.10.direct-nosummit.nohut.lake-143.65-46.96-134.68")
+  expect column(tab, 2) == ["2.23 km", "2.39 km"]
+  expect finger(tab, "lake", "trailhead") == "back, leg 1, 2.23 km, 1 h 25 min"
+}

@@ -101,6 +101,18 @@ test "a walk with no legs is no miles long, and is offered the same grade" {
   expect units_shown(tab) == [:miles]
 }
 
+test "choosing the units lets go of the legs, and takes the hiker off the profile" {
+  set_time_limit(2m)
+  tab = open("/")
+  tab.click(css("[data-at=trailhead] .finger[data-to=hut]"))
+  go_to_the_end(tab)
+  expect tab.count(css(".casing.picked")) == 2 and tab.count(css(".hiker")) == 2
+
+  choose(tab, "Miles")
+  expect tab.count(css(".picked")) == 0 and tab.count(css(".hiker")) == 0
+  expect tab.texts(css(".readout")) == ["Point at it to find the place on the map."]
+}
+
 test "the units are never mixed, before the first map or while the trails regrow" {
   set_time_limit(3m)
   tab = open_tab("/?plan=miles-3.5.6.5.4-16.3.0-22.96-52.62-98.62")

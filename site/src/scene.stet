@@ -1,5 +1,5 @@
 // Works out all that the page shows for a plan. This is the slow part, so it runs in a worker.
-import ./drawing/captions
+import ./layout/captions
 import ./drawing/contour_lines { are_all_contours }
 import ./drawing/paths
 import ./drawing/sheet { Sheet }

@@ -1,11 +1,11 @@
 // The map, with the trails and the stops laid over the printed sheet.
 import browser
 import extra/zoomable { Zoom, Zoomable }
-import ../drawing/captions { Caption }
+import ../layout/captions { Caption }
 import ../drawing/contour_lines { label_reach }
-import ../drawing/leg_numbers { Clutter }
+import ../layout/leg_numbers { Clutter }
 import ../drawing/paths { map_height, map_width }
-import ../drawing/patches { Extent }
+import ../layout/patches { Extent }
 import ../rules/grid { columns }
 import ../rules/legs { Leg }
 import ../rules/stops { Stop }

@@ -4,8 +4,8 @@ import icons { Icon }
 import page
 import ../rules/grid { Point, columns, rows }
 import ../rules/stops { Stop }
-import ../drawing/captions { Side }
-import ../drawing/patches { Extent }
+import ../layout/captions { Side }
+import ../layout/patches { Extent }
 import ../hiker
 import ../holding
 import ../names

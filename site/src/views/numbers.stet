@@ -1,7 +1,7 @@
 // Each leg's number on the map, with an arrow for the way that it's walked.
 import page
-import ../drawing/captions { Side }
-import ../drawing/leg_numbers { Marker, Number, Screen }
+import ../layout/captions { Side }
+import ../layout/leg_numbers { Marker, Number, Screen }
 import ../rules/stops { Stop }
 import ../scene { Scene }
 import ../spotlight

@@ -5,6 +5,7 @@ import ../rules/legs { Leg }
 import ../rules/route { Route }
 import ../rules/stops { Places, Stop }
 import ../rules/terrain { Terrain }
+import ./markers { Marker, Screen }
 import ./patches { Extent, Patch, map_size, position_of, square }
 
 // Each side's offset is to the middle of the caption, in survey points, on a map of ordinary size.
@@ -51,9 +52,6 @@ pub fn rank(terrain: Terrain, places: Places, route: Route, legs: [Leg]) -> Map<
   ranked
 }
 
-// Its sides are best first.
-pub data Caption { stop: Stop, place: Point, sides: List<Side>, extent: Extent }
-
 // Sides for some of the captions, and what's wrong with them.
 type Draft {
   sides: Map<Stop, Side> = Map(),
@@ -65,15 +63,24 @@ type Draft {
 
 // Tries every choice of sides, since one caption may have to give up its best to make room for
 // another. Staying on the map comes first, then overlapping nothing, and only then the ranking.
-// `handle` is the radius of a marker's circle.
-pub fn arrange(captions: [Caption], handle: F64, scale: F64) -> Map<Stop, Side> {
-  markers = captions.map(
-    it => square(position_of(it.place, scale), if it.stop is :summit { peak_reach } else { handle })
+pub fn arrange(
+  markers: [Marker],
+  measures: Map<Stop, Extent>,
+  screen: Screen,
+  scale: F64,
+) -> Map<Stop, Side> {
+  symbols = markers.map(
+    marker => square(
+      position_of(marker.place, scale),
+      if marker.stop is :summit { peak_reach } else { screen.handle },
+    )
   )
   var drafts: List<Draft> = [Draft {}]
-  for caption in captions {
+  for marker in markers {
+    // A caption takes no room until it has been measured.
+    extent = measures.get(marker.stop) else Extent { width: 0.0, height: 0.0 }
     drafts = drafts.flat_map(
-      draft => caption.sides.map(side => draft.adding(caption, side, markers, scale))
+      draft => marker.sides.map(side => draft.adding(marker, side, extent, symbols, scale))
     )
   }
 
@@ -81,15 +88,22 @@ pub fn arrange(captions: [Caption], handle: F64, scale: F64) -> Map<Stop, Side> 
     else panic("every caption has a side")
 }
 
-fn Draft.adding(self, caption: Caption, side: Side, markers: [Patch], scale: F64) -> Draft {
-  box = side.patch(caption.place, caption.extent, scale)
+fn Draft.adding(
+  self,
+  marker: Marker,
+  side: Side,
+  extent: Extent,
+  symbols: [Patch],
+  scale: F64,
+) -> Draft {
+  box = side.patch(marker.place, extent, scale)
   var draft = self
-  draft.sides[caption.stop] = side
+  draft.sides[marker.stop] = side
   draft.taken.push(box)
   draft.overhang += box.overhang(scale).round()  // One that has slid may be a hair over.
-  draft.overlap += marker_weight * markers.sum(marker => box.shared_area(marker))
+  draft.overlap += marker_weight * symbols.sum(symbol => box.shared_area(symbol))
     + @taken.sum(other => box.shared_area(other))
-  draft.ranks += caption.sides.find(side) else panic("it's one of the caption's own")
+  draft.ranks += marker.sides.find(side) else panic("it's one of the marker's own")
   draft
 }
 

@@ -1,36 +1,31 @@
 // The map, with the trails and the stops laid over the printed sheet.
 import browser
 import extra/zoomable { Zoom, Zoomable }
-import ../layout/captions { Caption }
-import ../drawing/contour_lines { label_reach }
-import ../layout/leg_numbers { Clutter }
 import ../drawing/paths { map_height, map_width }
+import ../layout/captions
+import ../layout/map_layout { MapLayout, markers_on }
 import ../layout/patches { Extent }
 import ../rules/grid { columns }
 import ../rules/legs { Leg }
 import ../rules/stops { Stop }
 import ../scene { Scene }
 import ../spotlight
+import ../viewport
 import ./base_map { BaseMap }
-import ./markers { Hiker, Marker }
-import ./numbers { LegNumbers, markers_on }
+import ./markers { Hiker, StopMarker }
+import ./numbers { LegNumbers }
 
 pub view HikingMap(scene: Scene) {
   var zoom = Zoom.new()
 
   // These are measured, since they depend on the window and on its fonts.
   var width = 0.0
-  var extents = Map<Stop, Extent>()
+  var measures = Map<Stop, Extent>()
 
-  live sides = captions.arrange(
-    captions_on(scene, @extents),
-    numbers.screen.handle,
-    @width * @zoom.scale / F64(columns - 1),
-  )
-  live footprints = markers_on(scene, @sides)
-  live placed = leg_numbers.arrange(scene.trails(), @footprints, numbers.screen)
-  live clutter = Clutter(@footprints, @placed.values(), numbers.screen)
-  live labels = scene.sheet.contours.clear_labels(spot => @clutter.hides(spot, label_reach))
+  live scale = @width * @zoom.scale / F64(columns - 1)
+  live markers = markers_on(scene)
+  live sides = captions.arrange(@markers, @measures, viewport.screen, @scale)
+  live layout = MapLayout(scene, @markers, @sides, viewport.screen)
 
   <figure class="map">
     <Zoomable label="Hiking map" most={4.0} zoom={edit @zoom}>
@@ -41,7 +36,7 @@ pub view HikingMap(scene: Scene) {
         style.--zoom={@zoom.scale}
         on.mount={ResizeObserver(_ => @width = F64(element.offset_width)).observe(element)}
       >
-        <BaseMap sheet={scene.sheet} labels={@labels} units={scene.plan.units}/>
+        <BaseMap sheet={scene.sheet} labels={@layout.labels} units={scene.plan.units}/>
         <svg class="overlay" viewBox="0 0 {map_width} {map_height}" role="img" aria-label="Trails">
           <pattern
             id="hatching"
@@ -56,9 +51,14 @@ pub view HikingMap(scene: Scene) {
           <path class="beyond" fill="url(#hatching)" d={scene.beyond_reach}/>
           <Trails scene={scene}/>
         </svg>
-        <LegNumbers scene={scene} numbers={@placed}/>
-        for stop, side in @sides {
-          <Marker scene={scene} stop={stop} side={side} on.measure={@extents[stop] = value}/>
+        <LegNumbers scene={scene} numbers={@layout.numbers}/>
+        for marker in @markers {
+          <StopMarker
+            scene={scene}
+            marker={marker}
+            side={@sides[marker.stop]}
+            on.measure={@measures[marker.stop] = value}
+          />
         }
         <Hiker/>
       </div>
@@ -67,16 +67,6 @@ pub view HikingMap(scene: Scene) {
       "Drag the trailhead, the lake or the hut to move it, or select one and use the arrow keys."
     </figcaption>
   </figure>
-}
-
-// A caption takes no room until it has been measured.
-fn captions_on(scene: Scene, extents: Map<Stop, Extent>) -> List<Caption> {
-  scene.captions.map((stop, sides) => Caption {
-    stop,
-    place: scene.places.at(stop),
-    sides,
-    extent: extents.get(stop) else Extent { width: 0.0, height: 0.0 },
-  })
 }
 
 // The direct way home is drawn under the way out, and is wider, so both show where they share

@@ -5,10 +5,10 @@ import page
 import ../rules/grid { Point, columns, rows }
 import ../rules/stops { Stop }
 import ../layout/captions { Side }
+import ../layout/markers { Marker }
 import ../layout/patches { Extent }
 import ../hiker
 import ../holding
-import ../names
 import ../scene { Scene }
 import ../session
 import ../wording
@@ -16,9 +16,11 @@ import ../wording
 // How many points a marker moves for an arrow key while Shift is held.
 const long_nudge = 5
 
-pub view Marker(scene: Scene, stop: Stop, side: Side, on.measure: Extent) {
+pub view StopMarker(scene: Scene, marker: Marker, side: Side, on.measure: Extent) {
   // A marker follows the plan, and not the scene, so that it never lags behind the pointer.
-  live place = session.plan.place_of(stop) else scene.places.summit
+  live place = session.plan.place_of(marker.stop) else marker.place
+
+  stop = marker.stop
 
   <div
     class="marker marker-{stop.name}"
@@ -33,11 +35,11 @@ pub view Marker(scene: Scene, stop: Stop, side: Side, on.measure: Extent) {
         class="caption caption-{side.name}"
         on.mount={ResizeObserver(_ => on.measure(extent_of(element))).observe(element)}
       >
-        <b>{name_of(scene, stop)}</b>
+        <b>{marker.name}</b>
         <span class="altitude">
           {wording.altitude(scene.plan.units, scene.terrain.heights.at(@place))}
         </span>
-        for note in notes_on(scene, stop) { <i>{note}</i> }
+        for note in marker.notes { <i>{note}</i> }
       </span>
     </span>
   </div>
@@ -46,17 +48,6 @@ pub view Marker(scene: Scene, stop: Stop, side: Side, on.measure: Extent) {
 // The browser rounds these, so a pixel is added to be safe.
 fn extent_of(caption: HTMLElement) -> Extent {
   Extent { width: F64(caption.offset_width + 1), height: F64(caption.offset_height + 1) }
-}
-
-pub fn name_of(scene: Scene, stop: Stop) -> Text {
-  if stop is :summit { names.of_mountain(scene.plan.shape.seed) } else { stop.label }
-}
-
-pub fn notes_on(scene: Scene, stop: Stop) -> List<Text> {
-  var notes = List<Text>()
-  if scene.plan.route.skips(stop) { notes.push("skipped") }
-  if scene.is_missed(stop) { notes.push("out of reach") }
-  notes
 }
 
 pub view Hiker() {

@@ -1,33 +1,8 @@
 // Each leg's number on the map, with an arrow for the way that it's walked.
-import page
-import ../layout/captions { Side }
-import ../layout/leg_numbers { Marker, Number, Screen }
-import ../rules/stops { Stop }
+import ../layout/leg_numbers { Number }
 import ../scene { Scene }
 import ../spotlight
-import ./markers { name_of, notes_on, percent_across, percent_down }
-
-fn current_screen() -> Screen {
-  if Window.matches_media("(width < 40rem)") { :phone } else { :wide }
-}
-
-pub var screen = current_screen()
-
-task follow_window {
-  loop {
-    await Window.wait_for(["resize"])
-    @screen = current_screen()
-  }
-}
-
-pub fn markers_on(scene: Scene, sides: Map<Stop, Side>) -> List<Marker> {
-  sides.map((stop, side) => Marker {
-    place: scene.places.at(stop),
-    side,
-    name: name_of(scene, stop),
-    notes: notes_on(scene, stop).size,
-  })
-}
+import ./markers { percent_across, percent_down }
 
 pub view LegNumbers(scene: Scene, numbers: Map<Size, Number>) {
   for position, leg in scene.trails() key position {

@@ -1,8 +1,9 @@
 // Works out all that the page shows for a plan. This is the slow part, so it runs in a worker.
-import ./layout/captions
 import ./drawing/contour_lines { are_all_contours }
 import ./drawing/paths
 import ./drawing/sheet { Sheet }
+import ./layout/captions
+import ./layout/markers { Side }
 import ./rules/grid { Point }
 import ./rules/itinerary { is_itinerary }
 import ./rules/legs { Leg }
@@ -29,7 +30,7 @@ pub data Scene {
   signposts: List<Signpost>,
   profile: Profile?,
   sheet: Sheet,
-  captions: Map<Stop, List<captions.Side>>,
+  captions: Map<Stop, List<Side>>,
   beyond_reach: Text,
 }
 

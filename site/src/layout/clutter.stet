@@ -2,12 +2,9 @@
 // several sizes of map at once, so that what's put in the clear stays there as the map is resized.
 import ../rules/contours { Spot, cell_size }
 import ../rules/stops { Stop }
-import ./captions { Side }
-import ./markers { Marker, Screen }
-import ./patches { Extent, Patch, position_of, square }
-
-const note_width = 76.0
-const note_height = 13.5
+import ./caption_sizes { estimated }
+import ./markers { Marker, Screen, Side }
+import ./patches { Patch, position_of, square }
 
 pub type Clutter { maps: List<SizedMap> }
 type SizedMap { scale: F64, taken: List<Patch> }
@@ -22,8 +19,8 @@ pub fn Clutter.new(markers: [Marker], sides: Map<Stop, Side>, screen: Screen) ->
   var clutter = Clutter { maps: scales(screen).map(scale => SizedMap { scale, taken: [] }) }
   for marker in markers {
     extent = estimated(marker, screen)
-    clutter.add(scale => square(position_of(marker.place, scale), screen.handle))
-    clutter.add(scale => sides[marker.stop].patch(marker.place, extent, scale))
+    clutter.add(scale => square(position_of(marker.place, scale), screen.marker_radius))
+    clutter.add(scale => marker.caption_patch(sides[marker.stop], extent, scale))
   }
 
   clutter
@@ -49,14 +46,4 @@ pub fn Clutter.hides(self, spot: Spot, decimeters: Int) -> Bool {
     patch = square((F64(spot.x) * pixels, F64(spot.y) * pixels), F64(decimeters) * pixels)
     map.taken.any(other => patch.shared_area(other) > 0.0)
   })
-}
-
-fn estimated(marker: Marker, screen: Screen) -> Extent {
-  Extent {
-    width: max(
-      10.0 + screen.letter_width * F64(max(marker.name.size, 6)),
-      if marker.notes.is_empty() { 0.0 } else { note_width },
-    ),
-    height: screen.bare_caption_height + note_height * F64(marker.notes.size),
-  }
 }

@@ -1,7 +1,6 @@
 import ../rules/landscapes { at, plain }
 import ../rules/stops { Stop }
-import ./captions { Side }
-import ./markers { Marker, Screen }
+import ./markers { Marker, Screen, Side }
 
 fn eastward(west: Int, east: Int) -> Leg {
   Leg(plain(), :kilometers, :lake, :hut, List.filled_by(east - west + 1, i => at(west + i, 50)))

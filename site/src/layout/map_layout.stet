@@ -11,10 +11,9 @@ import ../drawing/contour_lines { Label, label_reach }
 import ../names
 import ../rules/stops { Stop }
 import ../scene { Scene }
-import ./captions { Side }
 import ./clutter { Clutter }
 import ./leg_numbers { Number }
-import ./markers { Marker, Screen }
+import ./markers { Marker, Screen, Side }
 
 pub fn markers_on(scene: Scene) -> List<Marker> {
   scene.captions.map((stop, sides) => Marker {

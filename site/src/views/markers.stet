@@ -4,8 +4,7 @@ import icons { Icon }
 import page
 import ../rules/grid { Point, columns, rows }
 import ../rules/stops { Stop }
-import ../layout/captions { Side }
-import ../layout/markers { Marker }
+import ../layout/markers { Marker, Side }
 import ../layout/patches { Extent }
 import ../hiker
 import ../holding

@@ -1,5 +1,5 @@
 import test_tabs { css }
-import ./browsing { open, settle, turn }
+import ./browsing { click_and_settle, open, settle, turn }
 
 with test_tabs
 
@@ -37,8 +37,7 @@ test "a flurry of changes ends on the map for the last of them" {
 test "Back returns from another mountain to the one before, whether it was clicked or keyed" {
   tab = open("/")
   first = tab.texts(css(".marker-summit"))
-  tab.click("Another mountain")
-  settle(tab)
+  click_and_settle(tab, "Another mountain")
   second = tab.texts(css(".marker-summit"))
   tab.press_in("Another mountain", "enter")
   settle(tab)

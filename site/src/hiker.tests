@@ -1,7 +1,6 @@
 import test_tabs { BrowserTab, css, wait }
-import ./browsing { column, drawn_trail, open, open_plan, totals, turn }
+import ./browsing { column, drawn_trail, first_land, middle, open, open_plan, totals, turn }
 import ./rules/grid
-import ./rules/mountain
 import ./rules/plan { Plan }
 
 with test_tabs
@@ -10,9 +9,10 @@ fn readout(tab: BrowserTab) -> List<Text> {
   tab.texts(css(".readout"))[0].split_text(" · ").list().map(part => Text(part))
 }
 
-fn middle(tab: BrowserTab, selector: Str) -> (F64, F64) {
-  box = tab.bounding_box(css(selector))
-  ((box.x + box.width / 2.0).round(), (box.y + box.height / 2.0).round())
+// The pixel that's at the middle of something.
+fn pixel(tab: BrowserTab, selector: Str) -> (F64, F64) {
+  (x, y) = middle(tab, css(selector))
+  (x.round(), y.round())
 }
 
 test "after the first leg, she's at the lake on the map and on the profile" {
@@ -21,14 +21,14 @@ test "after the first leg, she's at the lake on the map and on the profile" {
   tab.type("Place along the walk", distance.replace(".", "").replace(" km", "0"))
   expect readout(tab)[..3]
     == [distance, column(tab, 7)[0], tab.texts(css(".marker-lake .altitude"))[0]]
-  expect middle(tab, "#map .hiker") == middle(tab, ".marker-lake .handle")
-  expect middle(tab, ".chart .hiker") == middle(tab, ".stop-lake")
+  expect pixel(tab, "#map .hiker") == pixel(tab, ".marker-lake .handle")
+  expect pixel(tab, ".chart .hiker") == pixel(tab, ".stop-lake")
 }
 
 test "she gives the grade of the step that took her to the summit" {
   tab = open("/")
   [top, below, ..] = drawn_trail(tab, :summit).reversed() else panic("there's a trail")
-  rise = mountain.raise(Plan {}.shape, Plan {}.lake).rise(below, top)
+  rise = first_land().rise(below, top)
   percent = (100.0 * F64(rise) / F64(grid.distance_cm(below, top))).to_fixed(0)
   tab.type("Place along the walk", tab.attribute("Place along the walk", "max") else "")
   expect readout(tab)[3] == "{percent}% up"
@@ -37,7 +37,7 @@ test "she gives the grade of the step that took her to the summit" {
 test "pointing at the profile puts her under the pointer" {
   tab = open("/")
   tab.point_at(css(".chart"), 200.0, 20.0)
-  expect middle(tab, ".chart .hiker").0.is_near(tab.bounding_box(css(".chart")).x + 200.0, 1.0)
+  expect pixel(tab, ".chart .hiker").0.is_near(tab.bounding_box(css(".chart")).x + 200.0, 1.0)
 }
 
 test "she walks, rests, arrives at the totals, and starts again from the trailhead" {

@@ -1,5 +1,5 @@
 import test_tabs { BrowserTab, css }
-import ./browsing { open_plan, turn }
+import ./browsing { finger, open_plan, turn }
 import ./rules/plan { Plan }
 import ./rules/stops { Stop }
 
@@ -13,8 +13,6 @@ fn picked(tab: BrowserTab) -> List<Stop> {
 fn bright_numbers(tab: BrowserTab) -> Text {
   tab.texts(css(".leg-number:not(.faded) text")).join(" ")
 }
-
-fn finger(post: Str, to: Str) -> Text { css("[data-at={post}] .finger[data-to={to}]") }
 
 fn row(number: Int, part: Str) -> Text { css(".logbook tbody tr:nth-child({number}) {part}") }
 

@@ -1,6 +1,8 @@
 import random
 import test_tabs { BrowserTab, css, wait }
-import ../browsing { open, open_at, open_plan, pairs, totals, wide_page }
+import ../browsing {
+  first_land, first_mountain, open, open_at, open_plan, pairs, totals, wide_page,
+}
 import ../drawing/contour_lines { Contours }
 import ../drawing/crossings { find_crossing }
 import ../rules/grid { Point }
@@ -24,7 +26,7 @@ test "a drawn contour keeps to its height, and passes each place once" {
     (Units.miles, [5_500, 6_300, 7_300], 0.3048),
   )
   tab = open_plan(Plan { units })
-  land = mountain.raise(Plan {}.shape, Plan {}.lake)
+  land = first_land()
   for height in heights {
     path = tab.attribute(css(".contour[data-height='{height}']"), "d") else ""
     spots = path[1..].split('M').list().flat_map(ring => pairs("M{ring}")[1..].map(spot => spot))
@@ -51,7 +53,7 @@ test "every contour is drawn once and unchanged, and none crosses another" {
 
 test "each layer of the sheet is drawn in its own style" {
   tab = open("/")
-  sheet = Sheet(mountain.raise(Plan {}.shape, Plan {}.lake), Plan {}.shape.seed, :kilometers)
+  sheet = Sheet(first_land(), Plan {}.shape.seed, :kilometers)
   drawn = ["cliffs", "hachures", "stones", "water", "brooks", "woods"].map(
     layer => tab.attribute(css(".{layer}"), "d") else ""
   )
@@ -60,7 +62,7 @@ test "each layer of the sheet is drawn in its own style" {
 }
 
 test "the markers give their heights, and the summit's is the greatest on the map" {
-  land = mountain.raise(Plan {}.shape, Plan {}.lake)
+  land = first_land()
   heights = [Plan {}.trailhead, Plan {}.lake, Plan {}.hut].map(point => land.heights.at(point))
   highest = land.heights.values.max() else 0
   expect open("/").texts(css(".altitude"))
@@ -93,7 +95,7 @@ fn hidden_labels(tab: BrowserTab) -> Int {
 }
 
 test "in kilometers, nothing hides a label on the first mountain, and each height still has one" {
-  tab = open_at(wide_page, "3.5.6.5.4-16.3.0-22.96-52.62-98.62")
+  tab = open_at(wide_page, first_mountain)
   expect hidden_labels(tab) == 0
   labels = tab.texts(css(".contour-label"))
   expect ["1600", "1700", "1800", "1900", "2000", "2100"].all(height => labels.has(height))

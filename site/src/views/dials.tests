@@ -1,10 +1,9 @@
 import random
 import test_tabs { BoundingBox, BrowserTab, css }
-import ../browsing { open, open_at, phone, settle, totals }
+import ../browsing { click_and_settle, first_mountain, open, open_at, phone, settle, totals }
 
 with test_tabs
 
-const first_mountain = "3.5.6.5.4-16.3.0-22.96-52.62-98.62"
 const grade = "Steepest grade"
 
 // Scrolls a control to the middle of the window, so that a finger has room all round it.
@@ -109,8 +108,7 @@ test "no scroll changes the plan, whichever control it starts on, and the dials 
   set_time_limit(5m)
   var rng = random.new(u64(each(0..3)))
   tab = open_at(phone, first_mountain)
-  tab.click("Back the same way")
-  settle(tab)
+  click_and_settle(tab, "Back the same way")
   (address, before) = (tab.address(), readings(tab))
   dials = tab.texts(css(".dial > :first-child"))
   others: List<Text> = [

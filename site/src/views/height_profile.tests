@@ -1,7 +1,6 @@
 import test_tabs { BrowserTab, css }
-import ../browsing { drawn_trail, open, open_plan, pairs }
+import ../browsing { drawn_trail, first_land, open, open_plan, pairs }
 import ../rules/grid { Point }
-import ../rules/mountain
 import ../rules/plan { Plan }
 
 with test_tabs
@@ -12,7 +11,7 @@ fn ticks(tab: BrowserTab, selector: Str) -> List<F64> {
 
 test "read against its axes, the profile has the height and distance of each point on the map" {
   tab = open("/")
-  land = mountain.raise(Plan {}.shape, Plan {}.lake)
+  land = first_land()
   trail = drawn_trail(tab, :lake) + drawn_trail(tab, :hut)[1..] + drawn_trail(tab, :summit)[1..]
   steps = List.filled_by(trail.size - 1, i => F64(grid.distance_cm(trail[i], trail[i + 1])))
   expect ticks(tab, ".height-tick") == [1_600.0, 1_800.0, 2_000.0, 2_200.0, 2_400.0]
@@ -36,7 +35,7 @@ test "read against its axes, the profile has the height and distance of each poi
 
 test "in miles, its scales are at round miles and feet, and are true to the map" {
   tab = open_plan(Plan { units: :miles })
-  land = mountain.raise(Plan {}.shape, Plan {}.lake)
+  land = first_land()
   trail = drawn_trail(tab, :lake) + drawn_trail(tab, :hut)[1..] + drawn_trail(tab, :summit)[1..]
   expect tab.texts(css(".height-tick"))
     == ["5,000 ft", "5,500 ft", "6,000 ft", "6,500 ft", "7,000 ft", "7,500 ft"]

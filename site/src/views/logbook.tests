@@ -1,8 +1,7 @@
 // These work out each figure afresh, from the line that's drawn on the map.
 import test_tabs { css }
-import ../browsing { column, drawn_trail, open, open_plan, settle, turn }
+import ../browsing { click_and_settle, column, drawn_trail, first_land, open, open_plan, turn }
 import ../rules/grid { Point }
-import ../rules/mountain
 import ../rules/plan { Plan }
 import ../rules/stops { Stop }
 import ../rules/terrain { Terrain }
@@ -41,7 +40,7 @@ fn whole(amount: F64) -> Int { amount.round().to_int_clamped() }
 
 fn in_fives(minutes: F64) -> Int { 5 * whole((minutes / 5.0).ceil()) }
 
-fn totals(legs: [Tally]) -> List<Text> {
+fn summed(legs: [Tally]) -> List<Text> {
   [
     wording.distance(:kilometers, legs.sum(leg => whole(leg.length / 10.0))),
     "{legs.sum(leg => whole(leg.up))} m",
@@ -54,7 +53,7 @@ test "the table and the totals describe the trails that are drawn" {
   grade = each(13, 27)
   tab = open("/")
   turn(tab, "Steepest grade", grade)
-  land = mountain.raise(Plan {}.shape, Plan {}.lake)
+  land = first_land()
   legs = [Stop.lake, Stop.hut, Stop.summit].map(stop => tally(land, drawn_trail(tab, stop)))
 
   expect legs.all(leg => 0.0 < leg.steepest <= F64(grade))
@@ -65,28 +64,27 @@ test "the table and the totals describe the trails that are drawn" {
   expect column(tab, 5) == legs.map(leg => "{leg.steepest.to_fixed(1)}%")
   expect column(tab, 6) == legs.map(leg => "{leg.turns}")
   expect column(tab, 7) == legs.map(leg => wording.walking_time(in_fives(leg.minutes)))
-  expect tab.texts(css(".totals dd")) == totals(legs)
+  expect tab.texts(css(".totals dd")) == summed(legs)
 }
 
 test "the way back is listed and profiled, and takes as long as the signposts say" {
   tab = open("/")
-  tab.click("Back the same way")
-  settle(tab)
+  click_and_settle(tab, "Back the same way")
   expect column(tab, 1)[3..] == ["4. Summit → Hut", "5. Hut → Lake", "6. Lake → Trailhead"]
   expect column(tab, 2) == column(tab, 2).reversed() and column(tab, 3) == column(tab, 4).reversed()
   expect column(tab, 7)[3] == tab.texts(css("[data-at=summit] .time"))[0]
   expect tab.count(css(".chart .stop")) == 7
 
-  land = mountain.raise(Plan {}.shape, Plan {}.lake)
+  land = first_land()
   trails = [Stop.lake, Stop.hut, Stop.summit].map(stop => drawn_trail(tab, stop))
   legs = (trails + trails.map(trail => trail.reversed())).map(trail => tally(land, trail))
-  expect tab.texts(css(".totals dd")) == totals(legs)
+  expect tab.texts(css(".totals dd")) == summed(legs)
 }
 
 test "in miles, the table describes the trails that are drawn, and the totals add up its rows" {
   set_time_limit(2m)
   tab = open_plan(Plan { grade: each(13, 27), ending: :same_way, units: :miles })
-  land = mountain.raise(Plan {}.shape, Plan {}.lake)
+  land = first_land()
   trails = [Stop.lake, Stop.hut, Stop.summit].map(stop => drawn_trail(tab, stop))
   legs =
     (trails + trails.reversed().map(trail => trail.reversed())).map(trail => tally(land, trail))

@@ -1,18 +1,16 @@
 import random
 import test_tabs { BrowserTab, css }
-import ../browsing { is_within, open, open_at, open_plan, phone, settle, wide_page }
+import ../browsing {
+  drawn_trail, first_mountain, is_within, middle, open, open_at, open_plan, phone, settle,
+  wide_page,
+}
 import ../link
+import ../rules/landscapes { at }
 import ../rules/mountain { Shape }
 import ../rules/plan { Plan }
 import ../rules/route { Route }
 
 with test_tabs
-
-fn end_of_trail(tab: BrowserTab, stop: Stop) -> Text {
-  settle(tab)
-  course = tab.attribute(css(".trail[data-to={stop.name}]"), "d") else ""
-  course.cut_last(' ').1 else ""
-}
 
 fn point_at_place(tab: BrowserTab, x: F64, y: F64) {
   map = tab.bounding_box(css("#map"))
@@ -21,10 +19,10 @@ fn point_at_place(tab: BrowserTab, x: F64, y: F64) {
 
 test "the arrow keys move a stop, and its trail follows" {
   tab = open("/")
-  expect end_of_trail(tab, :hut) == "19600,12400"
+  expect drawn_trail(tab, :hut).last() == at(98, 62)
   tab.press_in("Move the hut", "left")
   tab.press_in("Move the hut", "shift+down")
-  expect end_of_trail(tab, :hut) == "19400,13400"
+  expect drawn_trail(tab, :hut).last() == at(97, 67)
 }
 
 test "the arrow keys stop at the map's edge, and one Back undoes just them" {
@@ -62,7 +60,7 @@ test "a stop is dragged, and stays where it's dropped" {
   point_at_place(tab, 40.0, 80.0)
   tab.pointer_up()
   point_at_place(tab, 41.0, 81.0)
-  expect end_of_trail(tab, :lake) == "8000,16000"
+  expect drawn_trail(tab, :lake).last() == at(40, 80)
 }
 
 test "Escape puts a dragged stop back" {
@@ -70,20 +68,20 @@ test "Escape puts a dragged stop back" {
   point_at_place(tab, 52.0, 62.0)
   tab.pointer_down()
   point_at_place(tab, 40.0, 80.0)
-  expect end_of_trail(tab, :lake) == "8000,16000"
+  expect drawn_trail(tab, :lake).last() == at(40, 80)
   tab.press("escape")
   point_at_place(tab, 30.0, 80.0)
   tab.pointer_up()
-  expect end_of_trail(tab, :lake) == "10400,12400"
+  expect drawn_trail(tab, :lake).last() == at(52, 62)
 }
 
 test "a touch that's interrupted puts the stop back" {
   tab = open("/")
   tab.finger_down("Move the lake", 14.0, 14.0)
   tab.finger_move(css("#map"), 200.0, 400.0)
-  expect end_of_trail(tab, :lake) != "10400,12400"
+  expect drawn_trail(tab, :lake).last() != at(52, 62)
   tab.cancel_touch()
-  expect end_of_trail(tab, :lake) == "10400,12400"
+  expect drawn_trail(tab, :lake).last() == at(52, 62)
 }
 
 test "on a zoomed map, a stop stays under the pointer and the map stays still" {
@@ -95,7 +93,7 @@ test "on a zoomed map, a stop stays under the pointer and the map stays still" {
   tab.pointer_down()
   point_at_place(tab, 60.0, 75.0)
   tab.pointer_up()
-  expect end_of_trail(tab, :lake) == "12000,15000"
+  expect drawn_trail(tab, :lake).last() == at(60, 75)
   expect tab.bounding_box(css("#map")) == before
 }
 
@@ -111,13 +109,7 @@ test "a stop that's dragged off the map stays in the corner, and can be picked u
   tab.pointer_down()
   point_at_place(tab, 51.0, 61.0)
   tab.pointer_up()
-  expect end_of_trail(tab, :lake) == "10400,12400"
-}
-
-// In pixels from the window's corner.
-fn middle_of(tab: BrowserTab, stop: Stop) -> (F64, F64) {
-  box = tab.bounding_box("Move the {stop.name}")
-  (box.x + box.width / 2.0, box.y + box.height / 2.0)
+  expect drawn_trail(tab, :lake).last() == at(52, 62)
 }
 
 // A finger on a phone, or else the mouse. Its positions are in the window, whatever the page does.
@@ -127,13 +119,13 @@ fn Hand.new(width: Int, code: Str) -> Hand {
   Hand { tab: open_at(width, code), is_finger: width <= phone }
 }
 
-fn Hand.on_map(self, at: (F64, F64)) -> (F64, F64) {
+fn Hand.on_map(self, position: (F64, F64)) -> (F64, F64) {
   map = @tab.bounding_box(css("#map"))
-  (at.0 - map.x, at.1 - map.y)
+  (position.0 - map.x, position.1 - map.y)
 }
 
-fn Hand.press(self, at: (F64, F64)) {
-  (x, y) = @on_map(at)
+fn Hand.press(self, position: (F64, F64)) {
+  (x, y) = @on_map(position)
   if @is_finger {
     @tab.finger_down(css("#map"), x, y)
   } else {
@@ -165,7 +157,7 @@ test "a drag from the middle of a marker takes it, though another is close by" {
   if not hand.is_finger { hand.tab.hover("Move the hut") }
   test_tabs.wait(1s)
 
-  (x, y) = middle_of(hand.tab, stop)
+  (x, y) = middle(hand.tab, "Move the {stop.name}")
   hand.press((x, y + below))
   hand.move((x, y + below - rise))
   hand.lift()
@@ -195,12 +187,12 @@ test "among huddled markers, a press takes the circle that shows there, or else 
   if is_zoomed { hand.tab.click("Zoom in") }
   test_tabs.wait(1s)
 
-  middles = Map.of(movable, stop => (stop, middle_of(hand.tab, stop)))
+  middles = Map.of(movable, stop => (stop, middle(hand.tab, "Move the {stop.name}")))
   for _ in 0..30 {
     around = middles[movable[rng.below(3)]]
-    at = (around.0 + scatter(radius + 2.0, edit rng), around.1 + scatter(radius + 2.0, edit rng))
+    aim = (around.0 + scatter(radius + 2.0, edit rng), around.1 + scatter(radius + 2.0, edit rng))
     gaps = Map.of(movable, stop => {
-      (stop, (middles[stop].0 - at.0).hypot(middles[stop].1 - at.1) - radius)
+      (stop, (middles[stop].0 - aim.0).hypot(middles[stop].1 - aim.1) - radius)
     })
 
     // The browser rounds a press to a pixel, so one that's right on an edge could go either way.
@@ -210,7 +202,7 @@ test "among huddled markers, a press takes the circle that shows there, or else 
     showing = movable
       .filter(stop => gaps[stop] < 0.0)
       .max_by(stop => (hand.tab.is_focused("Move the {stop.name}"), Int(stop)))
-    hand.press(at)
+    hand.press(aim)
     taken = movable.filter(stop => hand.tab.count(css(".marker-{stop.name} .held")) == 1)
     hand.lift()
     expect taken.size == 1
@@ -226,7 +218,7 @@ test "after a damaged link, the map stays still for the first drag, and then the
   map = hand.tab.bounding_box(css("#map"))
   expect hand.tab.count(css(".alert")) == 1
 
-  (x, y) = middle_of(hand.tab, :hut)
+  (x, y) = middle(hand.tab, "Move the hut")
   hand.press((x, y))
   for share in [0.5, 1.0] {
     hand.move((x + share * distance, y))
@@ -241,13 +233,13 @@ test "after a damaged link, the map stays still for the first drag, and then the
 
 test "a canceled drag mends a damaged link, and the warning goes" {
   hand = Hand(wide_page, "junk")
-  (x, y) = middle_of(hand.tab, :hut)
+  (x, y) = middle(hand.tab, "Move the hut")
   hand.press((x, y))
   hand.move((x + 54.0, y))
   expect hand.tab.count(css(".alert")) == 1
   hand.tab.press("escape")
   hand.lift()
-  expect hand.tab.address() == "/?plan=3.5.6.5.4-16.3.0-22.96-52.62-98.62"
+  expect hand.tab.address() == "/?plan={first_mountain}"
   expect hand.tab.count(css(".alert")) == 0
 }
 
@@ -268,11 +260,11 @@ test "whatever a drag does to the page, the map stays still and the stop goes as
   for stop in movable {
     before = plan_of(hand.tab)
     from = before.place_of(stop) else panic("it can be moved")
-    hand.press(middle_of(hand.tab, stop))
+    hand.press(middle(hand.tab, "Move the {stop.name}"))
 
     // A test's tab only applies `text-transform` while it measures, so at 320 pixels the page may
     // be held with its totals on fewer lines than were measured before the press.
-    (start, map) = (middle_of(hand.tab, stop), hand.tab.bounding_box(css("#map")))
+    (start, map) = (middle(hand.tab, "Move the {stop.name}"), hand.tab.bounding_box(css("#map")))
     scale = map.width / 150.0
     always(
       () => hand.tab.bounding_box(css("#map")) == map,
@@ -293,12 +285,12 @@ test "whatever a drag does to the page, the map stays still and the stop goes as
 
 test "a stop that's held doesn't move when the page scrolls under it" {
   hand = Hand(wide_page, "junk")
-  (x, y) = middle_of(hand.tab, :hut)
+  (x, y) = middle(hand.tab, "Move the hut")
   hand.press((x, y))
   hand.tab.scroll_by("Move the hut", 0.0, 100.0)
   hand.move((x, y))
   hand.lift()
-  expect middle_of(hand.tab, :hut) == (x, y - 100.0)
+  expect middle(hand.tab, "Move the hut") == (x, y - 100.0)
   expect hand.tab.address() == "/?plan=junk" and hand.tab.count(css(".alert")) == 1
 }
 

@@ -1,5 +1,5 @@
 import test_tabs { css }
-import ../browsing { column, open, open_plan, settle, turn }
+import ../browsing { click_and_settle, column, first_land, open, open_plan, turn }
 import ../rules/grid { Point }
 import ../rules/mountain { Shape }
 import ../rules/outing { Obstacle }
@@ -9,7 +9,7 @@ import ../rules/terrain { Ground }
 with test_tabs
 
 fn somewhere_on(ground: Ground) -> Point {
-  land = mountain.raise(Plan {}.shape, Plan {}.lake)
+  land = first_land()
   grid.all_points().first_where(point => land.ground.at(point) == ground) else panic("there's none")
 }
 
@@ -45,8 +45,7 @@ test "the grade that's offered reaches the summit, and one percent less doesn't"
   expect tab.attribute(css(".beyond"), "d") != ""
 
   offer = tab.texts(css(".notice:last-child p"))
-  tab.click(css(".notice:last-child button"))
-  settle(tab)
+  click_and_settle(tab, css(".notice:last-child button"))
   expect offer
     == ["Every way there is steeper than 6%. The gentlest needs {tab.value("Steepest grade")}%."]
   expect tab.count(css(".notice")) == 0 and tab.count(css(".trail[data-to=summit]")) == 1

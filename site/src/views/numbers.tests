@@ -1,5 +1,5 @@
 import test_tabs { BrowserTab, css, wait }
-import ../browsing { drawn_trail, is_within, open, open_plan }
+import ../browsing { drawn_trail, first_mountain, is_within, middle, open, open_plan }
 import ../rules/itinerary { Ending }
 import ../rules/legs { steps_of }
 import ../rules/plan { Plan }
@@ -13,19 +13,14 @@ test "each leg that's drawn has its number" {
   expect open_plan(Plan { ending }).texts(css(".leg-number text")).join(" ") == numbers
 }
 
-fn middle(tab: BrowserTab, selector: Str) -> (F64, F64) {
-  box = tab.bounding_box(css(selector))
-  (box.x + box.width / 2.0, box.y + box.height / 2.0)
-}
-
 test "each number is on a step of its own trail, and its arrow points along that step" {
   set_time_limit(2m)
   tab = open_plan(Plan { grade: 8, ending: :direct_way })
   map = tab.bounding_box(css("#map"))
   scale = map.width / 150.0
   for i, stop in [Stop.lake, Stop.hut, Stop.summit, Stop.trailhead] {
-    (x, y) = middle(tab, ".leg-number[data-leg='{i + 1}'] circle")
-    (arrow_x, arrow_y) = middle(tab, ".leg-number[data-leg='{i + 1}'] .arrow")
+    (x, y) = middle(tab, css(".leg-number[data-leg='{i + 1}'] circle"))
+    (arrow_x, arrow_y) = middle(tab, css(".leg-number[data-leg='{i + 1}'] .arrow"))
     expect steps_of(drawn_trail(tab, stop)).any(((from, to)) => {
       heading = F64(to.y - from.y).atan2(F64(to.x - from.x))
       (map.x + scale * F64(from.x + to.x) / 2.0).is_near(x, 1.0)
@@ -38,7 +33,7 @@ test "each number is on a step of its own trail, and its arrow points along that
 test "at any width, the numbers are on the map, and clear of the markers and of each other" {
   set_time_limit(5m)
   code = each(
-    "3.5.6.5.4-16.3.0-22.96-52.62-98.62",
+    first_mountain,
     "3.5.6.5.4-8.3.direct-22.96-52.62-98.62",
     "3.5.6.5.4-16.3.direct-summit.nolake.nohut-22.96-52.62-80.42",
     "3.5.6.5.4-16.3.direct-46.70-52.62-55.68",   // Three stops are huddled together.

@@ -1,5 +1,5 @@
 import test_tabs { BrowserTab, css, wait }
-import ../browsing { column, open, open_plan, settle, totals, turn }
+import ../browsing { click_and_settle, column, open, open_plan, settle, totals, turn }
 import ../rules/grid { Point }
 
 with test_tabs
@@ -20,11 +20,6 @@ fn move_by_keys(tab: BrowserTab, stop: Str, arrows: Str) {
   settle(tab)
 }
 
-fn toggle(tab: BrowserTab, stop: Str) {
-  tab.click("Visit the {stop}")
-  settle(tab)
-}
-
 test "the opening walk visits all three stops, in the automatic order" {
   tab = open("/")
   expect listed(tab) == "Lake Hut Summit" and is_automatic(tab)
@@ -38,7 +33,7 @@ test "the opening walk visits all three stops, in the automatic order" {
 test "a skipped hut keeps its place in the list, and has no leg, post, finger or mark" {
   set_time_limit(2m)
   tab = open_plan(Plan { grade: 8 })
-  toggle(tab, "hut")
+  click_and_settle(tab, "Visit the hut")
   expect listed(tab) == "Lake Hut Summit" and is_automatic(tab)
   expect column(tab, 1) == ["1. Trailhead → Lake", "2. Lake → Summit"]
   expect column(tab, 2) == ["3.46 km", "8.41 km"] and totals(tab) == ("11.87 km", "4 h 35 min")
@@ -55,13 +50,13 @@ test "the last stop left can't be skipped, and skipping leaves the land alone" {
   set_time_limit(2m)
   tab = open("/")
   water = tab.attribute(css(".water"), "d")
-  toggle(tab, "lake")
+  click_and_settle(tab, "Visit the lake")
   expect tab.is_enabled("Visit the summit")
-  toggle(tab, "hut")
+  click_and_settle(tab, "Visit the hut")
   expect tab.is_disabled("Visit the summit") and column(tab, 2) == ["5.20 km"]
   expect tab.attribute(css(".water"), "d") == water
 
-  toggle(tab, "lake")
+  click_and_settle(tab, "Visit the lake")
   expect tab.is_enabled("Visit the summit") and column(tab, 2) == ["1.80 km", "3.74 km"]
 }
 
@@ -70,7 +65,7 @@ test "skipping a hut on a cliff takes away its notice and the hatching, but not 
   tab = open("/?plan=3.5.6.5.4-16.3.0-22.96-52.62-80.42")
   expect tab.count(css(".notice")) == 1 and tab.attribute(css(".beyond"), "d") != ""
   expect column(tab, 2) == ["1.80 km", "3.74 km"]
-  toggle(tab, "hut")
+  click_and_settle(tab, "Visit the hut")
   expect tab.count(css(".notice")) == 0 and tab.attribute(css(".beyond"), "d") == ""
   expect tab.texts(css(".marker-hut i")) == ["skipped", "out of reach"]
   expect column(tab, 2) == ["1.80 km", "3.74 km"]
@@ -87,7 +82,7 @@ test "the list follows the land until she moves a stop, and again once she asks"
   turn(tab, "Ridges", 2)
   expect column(tab, 1) == ["1. Trailhead → Lake", "2. Lake → Hut", "3. Hut → Summit"]
 
-  toggle(tab, "summit")
+  click_and_settle(tab, "Visit the summit")
   tab.click("Automatic order")
   expect listed(tab) == "Hut Lake Summit"
   expect column(tab, 1) == ["1. Trailhead → Hut", "2. Hut → Lake"]
@@ -124,11 +119,6 @@ test "a stop is skipped and moved by taps" {
   expect column(tab, 1) == ["1. Trailhead → Summit", "2. Summit → Lake"]
 }
 
-fn end_with(tab: BrowserTab, ending: Str) {
-  tab.click(ending)
-  settle(tab)
-}
-
 test "a link from before there were endings opens with the same way back" {
   tab = open("/?plan=3.5.6.5.4-8.3.1-22.96-52.62-98.62")
   expect tab.is_checked("Back the same way") and column(tab, 1).size == 6
@@ -138,13 +128,13 @@ test "a link from before there were endings opens with the same way back" {
 test "the direct way adds one leg, to the table, the totals, the map and the profile" {
   set_time_limit(2m)
   tab = open_plan(Plan { grade: 8 })
-  end_with(tab, "Back the direct way")
+  click_and_settle(tab, "Back the direct way")
   expect column(tab, 2) == ["3.46 km", "7.53 km", "11.60 km", "12.09 km"]
   expect totals(tab) == ("34.68 km", "12 h 10 min")
   expect tab.count(css(".trail")) == 4 and tab.count(css(".home[data-to=trailhead]")) == 1
   expect tab.count(css(".chart .stop")) == 5
 
-  toggle(tab, "hut")
+  click_and_settle(tab, "Visit the hut")
   expect (column(tab, 1)[2], column(tab, 2)[2]) == ("3. Summit → Trailhead", "12.09 km")
   expect totals(tab) == ("23.96 km", "8 h 25 min")
 }
@@ -178,7 +168,7 @@ test "the direct way starts from the last stop reached, and there's none if no s
   expect column(tab, 1) == ["1. Trailhead → Lake", "2. Lake → Trailhead"]
   expect column(tab, 2) == ["4.74 km", "4.73 km"]
 
-  toggle(tab, "lake")
+  click_and_settle(tab, "Visit the lake")
   expect tab.count(css(".trail")) == 0 and totals(tab) == ("0.00 km", "0 min")
   expect tab.texts(css(".notice h3")) == ["The hut is out of reach", "The summit is out of reach"]
   expect tab.is_visible("There are no legs, since none of the chosen stops is within reach.")

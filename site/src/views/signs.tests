@@ -1,5 +1,5 @@
 import test_tabs { BrowserTab, css }
-import ../browsing { column, open, open_plan }
+import ../browsing { column, finger, open, open_plan }
 import ../rules/grid { Point }
 import ../rules/plan { Plan }
 import ../rules/route { Order, Route }
@@ -91,45 +91,46 @@ test "a signpost gives its leg's time, a different one for the way down, and the
 }
 
 // All that a post's finger says, after the way that it points.
-fn finger(tab: BrowserTab, post: Str, to: Str) -> Text {
-  board = "[data-at={post}] .finger[data-to={to}]"
-  parts = ["legs", "distance", "time"].flat_map(part => tab.texts(css("{board} .{part}")))
-  "{if tab.count(css("{board}.back")) == 1 { "back" } else { "onward" }}, {parts.join(", ")}"
+fn finger_says(tab: BrowserTab, post: Str, to: Str) -> Text {
+  way = if tab.count(finger(post, to, more: ".back")) == 1 { "back" } else { "onward" }
+  parts =
+    [" .legs", " .distance", " .time"].flat_map(part => tab.texts(finger(post, to, more: part)))
+  "{way}, {parts.join(", ")}"
 }
 
 test "the same way back leaves the fingers on the way out" {
   tab = open("/?plan=3.5.6.5.4-8.3.1-22.96-52.62-98.62")
-  expect finger(tab, "trailhead", "summit") == "onward, legs 1 + 2 + 3, 22.59 km, 8 h 20 min"
+  expect finger_says(tab, "trailhead", "summit") == "onward, legs 1 + 2 + 3, 22.59 km, 8 h 20 min"
 }
 
 test "with the direct way, a finger takes the shorter way round, and is timed for its direction" {
   tab = open_plan(Plan { grade: 8, ending: :direct_way })
   expect tab.count(css(".post")) == 4 and tab.count(css(".finger")) == 12
-  expect finger(tab, "trailhead", "summit") == "back, leg 4, 12.09 km, 4 h 35 min"
-  expect finger(tab, "lake", "summit") == "back, legs 1 + 4, 15.55 km, 5 h 40 min"
-  expect finger(tab, "summit", "lake") == "onward, legs 1 + 4, 15.55 km, 5 h 10 min"
+  expect finger_says(tab, "trailhead", "summit") == "back, leg 4, 12.09 km, 4 h 35 min"
+  expect finger_says(tab, "lake", "summit") == "back, legs 1 + 4, 15.55 km, 5 h 40 min"
+  expect finger_says(tab, "summit", "lake") == "onward, legs 1 + 4, 15.55 km, 5 h 10 min"
 }
 
 test "the fingers follow her own order" {
   route = Route { own_order: Order.of([:summit, :hut, :lake]) }
   tab = open_plan(Plan { route, ending: :direct_way })
-  expect finger(tab, "trailhead", "hut") == "back, legs 3 + 4, 3.66 km, 1 h 45 min"
+  expect finger_says(tab, "trailhead", "hut") == "back, legs 3 + 4, 3.66 km, 1 h 45 min"
 }
 
 test "on a tie a finger points onward, and 10 m less turns it back" {
   tied = open_plan(Plan { route: Route { skips_lake: true, skips_hut: true }, ending: :direct_way })
   expect column(tied, 2) == ["5.20 km", "5.20 km"] and tied.count(css(".finger")) == 2
-  expect finger(tied, "trailhead", "summit") == "onward, leg 1, 5.20 km, 2 h 35 min"
-  expect finger(tied, "summit", "trailhead") == "onward, leg 2, 5.20 km, 1 h 50 min"
+  expect finger_says(tied, "trailhead", "summit") == "onward, leg 1, 5.20 km, 2 h 35 min"
+  expect finger_says(tied, "summit", "trailhead") == "onward, leg 2, 5.20 km, 1 h 50 min"
 
   close = open_plan(Plan { grade: 6, ending: :direct_way })
-  expect finger(close, "trailhead", "lake") == "back, leg 2, 4.73 km, 1 h 40 min"
+  expect finger_says(close, "trailhead", "lake") == "back, leg 2, 4.73 km, 1 h 40 min"
 }
 
 test "a finger goes by the distances that are listed, so those 10 m make a tie in miles" {
   tab = open_plan(Plan { grade: 6, ending: :direct_way, units: :miles })
   expect column(tab, 2) == ["2.94 mi", "2.94 mi"]
-  expect finger(tab, "trailhead", "lake") == "onward, leg 1, 2.94 mi, 1 h 40 min"
+  expect finger_says(tab, "trailhead", "lake") == "onward, leg 1, 2.94 mi, 1 h 40 min"
 }
 
 test "where the two ways round are nearly equal, the units can change a finger's way and time" {
@@ -138,11 +139,11 @@ test "where the two ways round are nearly equal, the units can change a finger's
     ("miles-", "onward, legs 2 + 3, 1.28 mi, 1 h 20 min"),
   )
   tab = open("/?plan={units}556393.2.0.0.0-26.10.direct-99.42-97.40-23.17")
-  expect finger(tab, "hut", "summit") == words
+  expect finger_says(tab, "hut", "summit") == words
 }
 
 test "a finger takes the way out back, where the direct way home is longer" {
   tab = open("/?plan=650684.0.10.4.10-33.10.direct-nosummit.nohut.lake-143.65-46.96-134.68")
   expect column(tab, 2) == ["2.23 km", "2.39 km"]
-  expect finger(tab, "lake", "trailhead") == "back, leg 1, 2.23 km, 1 h 25 min"
+  expect finger_says(tab, "lake", "trailhead") == "back, leg 1, 2.23 km, 1 h 25 min"
 }

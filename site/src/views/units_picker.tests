@@ -1,14 +1,12 @@
 import test_tabs { BrowserTab, css, open_tab, wait }
-import ../browsing { column, drawn_trail, is_within, open, settle, totals, turn }
+import ../browsing {
+  click_and_settle, column, drawn_trail, finger, first_mountain, is_within, open, settle, totals,
+  turn,
+}
 
 with test_tabs
 
 const summit_alone = "/?plan=3.5.6.5.4-16.3.0-auto.nolake.nohut.summit-22.96-52.62-98.62"
-
-fn choose(tab: BrowserTab, units: Str) {
-  tab.click(units)
-  settle(tab)
-}
 
 fn go_to_the_end(tab: BrowserTab) {
   tab.type("Place along the walk", tab.attribute("Place along the walk", "max") else "")
@@ -35,7 +33,7 @@ test "Miles gives the same trail in miles and feet" {
   expect units_shown(tab) == [:kilometers]
   trail = drawn_trail(tab, :summit)
 
-  choose(tab, "Miles")
+  click_and_settle(tab, "Miles")
   expect tab.is_checked("Miles") and drawn_trail(tab, :summit) == trail
   expect [2, 3, 4, 5, 7].flat_map(number => column(tab, number))
     == ["3.23 mi", "2,019 ft", "24 ft", "16.0%", "2 h 35 min"]
@@ -53,7 +51,7 @@ test "Miles gives the same trail in miles and feet" {
 test "the choice is in the link, Back undoes it, and it lasts through other changes" {
   set_time_limit(2m)
   tab = open(summit_alone)
-  choose(tab, "Miles")
+  click_and_settle(tab, "Miles")
   turn(tab, "Steepest grade", 8)
   in_miles: List<Text> = ["7.36 mi", "2,040 ft", "4 h 35 min"]
   expect tab.texts(css(".totals dd"))[..3] == in_miles
@@ -62,7 +60,7 @@ test "the choice is in the link, Back undoes it, and it lasts through other chan
   other = open("/" + (tab.copied()?.cut_last('/').1 else ""))
   expect other.is_checked("Miles") and other.texts(css(".totals dd"))[..3] == in_miles
 
-  choose(tab, "Kilometers")
+  click_and_settle(tab, "Kilometers")
   expect totals(tab) == ("11.85 km", "4 h 35 min")
   tab.back()
   settle(tab)
@@ -93,29 +91,29 @@ test "the keyboard alone chooses Miles, and what's out of reach stays as it was"
 test "a walk with no legs is no miles long, and is offered the same grade" {
   set_time_limit(2m)
   tab = open("/?plan=3.5.6.5.4-6.3.direct-auto.nolake.hut.summit-22.96-52.62-98.62")
-  choose(tab, "Miles")
+  click_and_settle(tab, "Miles")
   expect tab.texts(css(".totals dd"))[..2] == ["0.00 mi", "0 ft"]
   expect tab.texts(css(".notice button")) == ["Allow 8% for the hut", "Allow 8% for the summit"]
 
-  choose(tab, "Allow 8% for the hut")
+  click_and_settle(tab, "Allow 8% for the hut")
   expect units_shown(tab) == [:miles]
 }
 
 test "choosing the units lets go of the legs, and takes the hiker off the profile" {
   set_time_limit(2m)
   tab = open("/")
-  tab.click(css("[data-at=trailhead] .finger[data-to=hut]"))
+  tab.click(finger("trailhead", "hut"))
   go_to_the_end(tab)
   expect tab.count(css(".casing.picked")) == 2 and tab.count(css(".hiker")) == 2
 
-  choose(tab, "Miles")
+  click_and_settle(tab, "Miles")
   expect tab.count(css(".picked")) == 0 and tab.count(css(".hiker")) == 0
   expect tab.texts(css(".readout")) == ["Point at it to find the place on the map."]
 }
 
 test "the units are never mixed, before the first map or while the trails regrow" {
   set_time_limit(3m)
-  tab = open_tab("/?plan=miles-3.5.6.5.4-16.3.0-22.96-52.62-98.62")
+  tab = open_tab("/?plan=miles-{first_mountain}")
   always(
     () => units_shown(tab).size == 1,
     () => {

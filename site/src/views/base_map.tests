@@ -102,6 +102,14 @@ test "in kilometers, nothing hides a label on the first mountain, and each heigh
   expect totals(tab) == ("5.56 km", "2 h 45 min")
 }
 
+fn expect_clear_labels(tab: BrowserTab, widths: [Int], height: Int) {
+  for width in widths {
+    tab.resize(width, height)
+    wait(1s)
+    expect tab.count(css(".contour-label")) > 10 and hidden_labels(tab) == 0
+  }
+}
+
 test "in either units and at any width, no label is under the scale, a marker, a caption or a number" {
   set_time_limit(5m)
   seed = each(0..4)
@@ -117,9 +125,12 @@ test "in either units and at any width, no label is under the scale, a marker, a
     units: each(Units.all),
   })
 
-  for width in [320, 390, 820, 1_440, 400 + rng.below(1_000)] {
-    tab.resize(width, 900)
-    wait(1s)
-    expect tab.count(css(".contour-label")) > 10 and hidden_labels(tab) == 0
-  }
+  expect_clear_labels(tab, [320, 390, 820, 1_440, 400 + rng.below(1_000)], 900)
+}
+
+test "no label in feet is hidden on a gentle walk, or on a towering mountain" {
+  set_time_limit(5m)
+  code =
+    each("3.5.6.5.4-8.3.direct-22.96-52.62-80.42", "8.10.10.10.0-30.3.direct-30.20-52.62-98.62")
+  expect_clear_labels(open("/?plan=miles-{code}"), [320, 390, 770, 1_280], 800)
 }

@@ -1,6 +1,6 @@
 import random
 import test_tabs { BoundingBox, BrowserTab, css, wait }
-import ../browsing { is_within, open_at, phone, settle, totals, wide_page }
+import ../browsing { is_within, open, open_at, open_plan, phone, settle, totals, wide_page }
 import ../link
 import ../rules/grid { Point }
 import ../rules/mountain { Shape }
@@ -129,4 +129,38 @@ test "at any width and zoom, the captions are clear wherever there's room beside
   }
 
   expect roomy >= 12
+}
+
+test "on a phone, a stop near the map's edge still says that it's out of reach" {
+  tab = open("/?plan=3.10.10.10.4-6.3.0-22.96-52.62-128.104")
+  tab.resize(360, 700)
+  expect is_within(tab.bounding_box(css(".marker-hut i")), tab.bounding_box(css("#map")))
+}
+
+// Over half of these are on an edge of the map.
+fn random_place(edit rng: random.Rng) -> Point {
+  Point.nearest(F64(rng.below(250) - 50), F64(rng.below(180) - 35))
+}
+
+test "wherever the stops are, each caption is all on the map, and clear of its own marker" {
+  set_time_limit(5m)
+  var rng = random.new(u64(each(0..8)))
+  route = each(Route {}, Route { skips_lake: true, skips_hut: true })
+  tab = open_plan(Plan {
+    shape: Shape { ..Plan {}.shape, seed: 11 },  // Thunder Crag is one of the longest names.
+    grade: 6,
+    route,
+    trailhead: random_place(edit rng),
+    lake: random_place(edit rng),
+    hut: random_place(edit rng),
+  })
+
+  for width in [320, 770, 1280] {
+    tab.resize(width, 800)
+    map = tab.bounding_box(css("#map"))
+    markers = tab.bounding_boxes(css(".handle, .peak"))
+    for i, caption in tab.bounding_boxes(css(".caption")) {
+      expect is_within(caption, map) and not caption.overlaps(markers[i])
+    }
+  }
 }

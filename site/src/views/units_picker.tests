@@ -155,17 +155,3 @@ test "on a phone, a tap chooses Miles, and no figure is cut off or overlaps anot
     expect is_within(figure, page) and not figures[..i].any(other => other.overlaps(figure))
   }
 }
-
-test "at any width, no label in feet is under the scale, a marker or a leg's number" {
-  set_time_limit(5m)
-  code =
-    each("3.5.6.5.4-8.3.direct-22.96-52.62-80.42", "8.10.10.10.0-30.3.direct-30.20-52.62-98.62")
-  tab = open("/?plan=miles-{code}")
-  for width in [320, 390, 770, 1280] {
-    tab.resize(width, 800)
-    wait(1s)
-    taken = tab.bounding_boxes(css(".plate, .handle, .peak, .caption, .tag"))
-    labels = tab.bounding_boxes(css(".contour-label"))
-    expect labels.size > 10 and not labels.any(label => taken.any(box => box.overlaps(label)))
-  }
-}

@@ -7,7 +7,8 @@ import ../rules/stops { Places, Stop }
 import ../rules/terrain { Terrain }
 import ./caption_sizes { measured, rough_cover, rough_marker_cover, roughly_fits }
 import ./markers { Marker, Screen, Side, peak_reach }
-import ./patches { Extent, Patch, position_of, square }
+import ./patches { Extent, Patch, square }
+import ./scaling { position_of }
 
 // It's this much worse for a caption to meet a marker than another caption.
 const marker_weight = 4.0

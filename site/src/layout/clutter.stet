@@ -4,7 +4,8 @@ import ../rules/contours { Spot, cell_size }
 import ../rules/stops { Stop }
 import ./caption_sizes { estimated }
 import ./markers { Marker, Screen, Side }
-import ./patches { Patch, position_of, square }
+import ./patches { Patch, square }
+import ./scaling { position_of }
 
 pub type Clutter { maps: List<SizedMap> }
 type SizedMap { scale: F64, taken: List<Patch> }

@@ -2,7 +2,8 @@
 // here are in pixels, and follow views/markers.css.
 import ../rules/grid { Point }
 import ../rules/stops { Stop }
-import ./patches { Extent, Patch, map_size, position_of }
+import ./patches { Extent, Patch }
+import ./scaling { map_size, position_of }
 
 pub type Side = right | left | above | below
 

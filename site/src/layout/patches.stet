@@ -1,6 +1,6 @@
 // Rectangles on the map, in pixels. Markers, captions and numbers keep their size while the map
 // shrinks, so room for them is found at a `scale`, which is the pixels between survey points.
-import ../rules/grid { Point, columns, rows }
+import ./scaling { map_size }
 
 pub data Extent { width: F64, height: F64 }
 pub data Patch { left: F64, top: F64, width: F64, height: F64 }
@@ -8,12 +8,6 @@ pub data Patch { left: F64, top: F64, width: F64, height: F64 }
 pub fn square(middle: (F64, F64), half: F64) -> Patch {
   Patch { left: middle.0 - half, top: middle.1 - half, width: 2.0 * half, height: 2.0 * half }
 }
-
-pub fn position_of(place: Point, scale: F64) -> (F64, F64) {
-  (F64(place.x) * scale, F64(place.y) * scale)
-}
-
-pub fn map_size(scale: F64) -> (F64, F64) { (F64(columns - 1) * scale, F64(rows - 1) * scale) }
 
 pub fn Patch.shared_area(self, other: Patch) -> F64 {
   across = min(@left + @width, other.left + other.width) - max(@left, other.left)

@@ -5,7 +5,7 @@ import ../drawing/paths { map_height, map_width }
 import ../layout/captions
 import ../layout/map_layout { MapLayout, markers_on }
 import ../layout/patches { Extent }
-import ../rules/grid { columns }
+import ../layout/scaling { scale_of }
 import ../rules/legs { Leg }
 import ../rules/stops { Stop }
 import ../scene { Scene }
@@ -22,9 +22,8 @@ pub view HikingMap(scene: Scene) {
   var width = 0.0
   var measures = Map<Stop, Extent>()
 
-  live scale = @width * @zoom.scale / F64(columns - 1)
   live markers = markers_on(scene)
-  live sides = captions.arrange(@markers, @measures, viewport.screen, @scale)
+  live sides = captions.arrange(@markers, @measures, viewport.screen, scale_of(@width * @zoom.scale))
   live layout = MapLayout(scene, @markers, @sides, viewport.screen)
 
   <figure class="map">

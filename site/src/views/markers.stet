@@ -2,10 +2,11 @@
 import browser
 import icons { Icon }
 import page
-import ../rules/grid { Point, columns, rows }
+import ../rules/grid { Point }
 import ../rules/stops { Stop }
 import ../layout/markers { Marker, Side }
 import ../layout/patches { Extent }
+import ../layout/scaling { percent_across, percent_down }
 import ../hiker
 import ../holding
 import ../scene { Scene }
@@ -59,10 +60,6 @@ pub view Hiker() {
   }
 }
 
-pub fn percent_across(x: F64) -> F64 { 100.0 * x / F64(columns - 1) }
-
-pub fn percent_down(y: F64) -> F64 { 100.0 * y / F64(rows - 1) }
-
 pub view StopIcon(stop: Stop) {
   match stop {
     :trailhead => <Icon name={icons.footprints}/>
@@ -94,8 +91,11 @@ view Handle(stop: Stop, place: Point) {
     held = @grip else return
     if event.id != held.last.id { return }
     map = page.rect("#map") else return
-    x = held.x + (event.client_x - held.last.client_x) / map.width * F64(columns - 1)
-    y = held.y + (event.client_y - held.last.client_y) / map.height * F64(rows - 1)
+    (dx, dy) = scaling.in_points(
+      (event.client_x - held.last.client_x) / map.width,
+      (event.client_y - held.last.client_y) / map.height,
+    )
+    (x, y) = (held.x + dx, held.y + dy)
     @grip = Grip { ..held, last: event, x, y }
     move_to(Point.nearest(x, y))
   }

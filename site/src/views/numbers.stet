@@ -1,8 +1,8 @@
 // Each leg's number on the map, with an arrow for the way that it's walked.
 import ../layout/leg_numbers { Number }
+import ../layout/scaling { percent_across, percent_down }
 import ../scene { Scene }
 import ../spotlight
-import ./markers { percent_across, percent_down }
 
 pub view LegNumbers(scene: Scene, numbers: Map<Size, Number>) {
   for position, leg in scene.trails() key position {

@@ -5,7 +5,7 @@ import ../hiker
 import ../rules/profile { Position, Profile }
 import ../rules/units { Units }
 import ../wording
-import ./markers { StopIcon }
+import ./stop_icon { StopIcon }
 
 pub view HeightProfile(profile: Profile?, units: Units) {
   <section class="profile" aria-label="Height profile">

@@ -2,17 +2,18 @@
 import browser
 import extra/zoomable { Zoom, Zoomable }
 import ../drawing/paths { map_height, map_width }
+import ../hiker
 import ../layout/captions
 import ../layout/map_layout { MapLayout, markers_on }
 import ../layout/patches { Extent }
-import ../layout/scaling { scale_of }
+import ../layout/scaling { percent_across, percent_down, scale_of }
 import ../rules/legs { Leg }
 import ../rules/stops { Stop }
 import ../scene { Scene }
 import ../spotlight
 import ../viewport
 import ./base_map { BaseMap }
-import ./markers { Hiker, StopMarker }
+import ./markers { StopMarker }
 import ./numbers { LegNumbers }
 
 pub view HikingMap(scene: Scene) {
@@ -102,5 +103,15 @@ view Trail(leg: Leg, position: Int) {
       pathLength="1"
       style.--position={position}
     />
+  }
+}
+
+view Hiker() {
+  if hiker.position is some(here) {
+    <span
+      class="hiker"
+      style.left="{percent_across(here.x)}%"
+      style.top="{percent_down(here.y)}%"
+    ></span>
   }
 }

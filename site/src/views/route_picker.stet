@@ -5,7 +5,7 @@ import ../rules/plan { Plan }
 import ../rules/route { Order, Route, lake_first }
 import ../rules/stops { Stop }
 import ../session
-import ./markers { StopIcon }
+import ./stop_icon { StopIcon }
 
 pub view StopList() {
   live route = session.plan.route

@@ -1,9 +1,6 @@
 import random
 import test_tabs { BrowserTab, css }
-import ../browsing {
-  drawn_trail, first_mountain, middle, open, open_at, phone, settle,
-  wide_page,
-}
+import ../browsing { drawn_trail, first_mountain, middle, open, open_at, phone, settle, wide_page }
 import ../link
 import ../rules/landscapes { at }
 import ../rules/plan { Plan }

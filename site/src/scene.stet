@@ -18,6 +18,8 @@ import ./rules/stops { Places, Stop }
 import ./rules/terrain { Terrain }
 import ./rules/units { Units }
 
+part proofs/marks_and_signs, proofs/same_walk
+
 // `itinerary` has the outing's legs, and then those of the way back if there is one.
 // `captions` has the sides of each marker, best first.
 // `beyond_reach` outlines the land that no trail can get to, but only if a chosen stop is there.
@@ -75,7 +77,7 @@ export fn survey(plan: Plan) -> Scene {
     steps.walkable_trails_are_safe(terrain, plan.grade, leg.trail)
   }
 
-  is_thwarted = outing.misses.any(miss => not plan.route.skips(miss.stop))
+  is_thwarted = not outing.chosen_misses(plan.route).is_empty()
   scene = Scene {
     signposts: signposts.along(walk[..plan.ending.trail_count(walk.size)]),
     profile: profile.unroll(terrain, plan.units, walk),
@@ -118,7 +120,7 @@ pub fn Scene.problems(self) -> List<Miss> {
 
   claim if @is_missed(:trailhead) { result.any(miss => miss.stop is :trailhead) }
 
-  misses = @outing.misses.filter(miss => not @plan.route.skips(miss.stop))
+  misses = @outing.chosen_misses(@plan.route)
   obstacle = bad_footing(@terrain, @places.trailhead) else return misses
   [Miss { stop: :trailhead, obstacle }] + misses
 }
@@ -130,153 +132,4 @@ pub fn Scene.is_missed(self, stop: Stop) -> Bool {
   } else {
     @outing.misses.any(miss => miss.stop == stop)
   }
-}
-
-// Changing the units never changes the land, a trail, which stops are in reach, or a leg's time.
-pub proof fn the_units_leave_the_walk_alone(plan: Plan, units: Units) {
-  claim if survey(plan) returns before {
-    if survey(Plan { ..plan, units }) returns after {
-      identical(after.terrain, before.terrain)
-        and after.places == before.places
-        and (every stop: Stop { after.is_missed(stop) == before.is_missed(stop) })
-        and are_same_walk(before.itinerary, after.itinerary)
-    }
-  }
-
-  if survey(plan) returns before {
-    if survey(Plan { ..plan, units }) returns after { the_walk_is_the_same(before, after) }
-  }
-}
-
-// The rest of this file is for the claims above.
-
-spec fn is_same_leg(one: Leg, other: Leg) -> Bool {
-  one.from == other.from
-    and one.to == other.to
-    and one.trail == other.trail
-    and one.minutes == other.minutes
-}
-
-spec fn are_same_walk(one: [Leg], other: [Leg]) -> Bool {
-  one.size == other.size and every i in 0..one.size { is_same_leg(one[i], other[i]) }
-}
-
-spec fn follows_its_plan(scene: Scene) -> Bool {
-  is_honest(
-    scene.terrain, scene.plan.grade, scene.places, scene.plan.route, scene.plan.units, scene.outing,
-  )
-    and is_itinerary(scene.outing.legs, scene.plan.ending, scene.itinerary)
-    and owes_nothing_to_the_units(scene)
-}
-
-proof fn the_walk_is_the_same(one: Scene, other: Scene) {
-  require follows_its_plan(one) and follows_its_plan(other)
-  require other.plan == Plan { ..one.plan, units: other.plan.units } and other.places == one.places
-  claim are_same_walk(one.itinerary, other.itinerary)
-
-  (a, b) = (one.outing.legs, other.outing.legs)
-  trails_are_the_outing(one)
-  trails_are_the_outing(other)
-  prove a.map(leg => leg.to) == b.map(leg => leg.to)
-  prove a.size == b.size and every i in 0..a.size { a[i].to == b[i].to }
-  prove every i in 0..a.size { a[i].from == b[i].from }
-  prove every i in 0..a.size {
-    is_same_leg(a[i], b[i]) and a[i].minutes_back == b[i].minutes_back
-  }
-}
-
-spec fn owes_nothing_to_the_units(scene: Scene) -> Bool {
-  identical(scene.terrain, mountain.raise(scene.plan.shape, scene.plan.lake))
-    and scene.places.summit == scene.terrain.summit()
-    and every leg in scene.trails() {
-      is_found(scene.terrain, scene.plan.grade, scene.plan.dislike, scene.places, leg)
-    }
-}
-
-spec fn marks_just_those_out_of_reach(scene: Scene) -> Bool {
-  every stop: Stop {
-    scene.is_missed(stop) != reach.is_in_reach(
-      scene.terrain,
-      scene.plan.grade,
-      scene.places.trailhead,
-      scene.places.at(stop),
-    )
-  }
-}
-
-// Each stop on the walk has one post, and one finger on each of the other posts. A stop that's
-// missed or skipped has neither.
-spec fn signs_each_stop_once(scene: Scene) -> Bool {
-  every stop: Stop {
-    expected = if stop is :trailhead
-        or not (scene.is_missed(stop) or scene.plan.route.skips(stop)) {
-      1
-    } else {
-      0
-    }
-
-    scene.signposts.count(post => post.at == stop) == expected and every post in scene.signposts {
-      post.fingers.count(finger => finger.to == stop) == if post.at == stop { 0 } else { expected }
-    }
-  }
-}
-
-proof fn is_walked_to_or_marked(scene: Scene, stop: Stop) {
-  require is_honest(
-    scene.terrain, scene.plan.grade, scene.places, scene.plan.route, scene.plan.units, scene.outing,
-  )
-  claim scene.is_missed(stop) != reach.is_in_reach(
-    scene.terrain,
-    scene.plan.grade,
-    scene.places.trailhead,
-    scene.places.at(stop),
-  )
-  claim scene.outing.legs.count(leg => leg.to == stop)
-    == if stop is :trailhead or scene.is_missed(stop) or scene.plan.route.skips(stop) {
-      0
-    } else {
-      1
-    }
-}
-
-proof fn trails_are_the_outing(scene: Scene) {
-  spec there = scene.outing.legs
-  spec trails = scene.trails()
-
-  require is_itinerary(there, scene.plan.ending, scene.itinerary)
-
-  claim if scene.plan.ending is :direct_way and there.size > 0 {
-    trails.size == there.size + 1
-      and identical(trails[..there.size], there[..])
-      and trails[there.size].to is :trailhead
-  } else {
-    identical(trails, there[..])
-  }
-}
-
-proof fn marks_and_signs_follow_the_outing(scene: Scene) {
-  require is_honest(
-    scene.terrain, scene.plan.grade, scene.places, scene.plan.route, scene.plan.units, scene.outing,
-  )
-  require is_itinerary(scene.outing.legs, scene.plan.ending, scene.itinerary)
-  require signposts.are_complete(scene.trails(), scene.signposts)
-  claim marks_just_those_out_of_reach(scene) and signs_each_stop_once(scene)
-
-  trails_are_the_outing(scene)
-  is_walked_to_or_marked(scene, :lake)
-  is_walked_to_or_marked(scene, :hut)
-  is_walked_to_or_marked(scene, :summit)
-}
-
-proof fn signs_show_the_shortest_ways(scene: Scene) {
-  require is_honest(
-    scene.terrain, scene.plan.grade, scene.places, scene.plan.route, scene.plan.units, scene.outing,
-  )
-  require is_itinerary(scene.outing.legs, scene.plan.ending, scene.itinerary)
-    and is_chain(scene.itinerary)
-  require signposts.are_direct(scene.trails(), scene.signposts)
-  claim signposts.are_shortest(scene.itinerary, scene.signposts)
-
-  trails_are_the_outing(scene)
-  signposts.there_is_no_shortcut(scene.trails(), scene.itinerary, scene.signposts)
 }

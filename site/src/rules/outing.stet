@@ -16,6 +16,11 @@ pub data Miss { key stop: Stop, obstacle: Obstacle }
 // `misses` has every stop that's out of reach, even if it's skipped.
 pub data Outing { legs: List<Leg>, misses: List<Miss> }
 
+// The misses that count, which leaves out the stops that she skips anyway.
+pub fn Outing.chosen_misses(self, route: Route) -> List<Miss> {
+  @misses.filter(miss => not route.skips(miss.stop))
+}
+
 pub spec fn is_sound(
   terrain: Terrain,
   grade: Grade,

@@ -45,16 +45,16 @@ spec fn gap(legs: [Leg], here: Int, there: Int) -> Int {
 }
 
 // Its distance is the gap between its post and its stop.
-spec fn is_direct(legs: [Leg], here: Size, finger: Finger) -> Bool {
+spec fn spans_the_gap(legs: [Leg], here: Size, finger: Finger) -> Bool {
   any there in 0..post_count(legs) {
     finger.to == stop_after(legs, there) and finger.hundredths == gap(legs, here, there)
   }
 }
 
-pub spec fn are_direct(legs: [Leg], posts: [Signpost]) -> Bool {
+pub spec fn span_the_gaps(legs: [Leg], posts: [Signpost]) -> Bool {
   posts.size == post_count(legs) and every here in 0..posts.size {
     posts[here].at == stop_after(legs, here)
-      and every finger in posts[here].fingers { is_direct(legs, here, finger) }
+      and every finger in posts[here].fingers { spans_the_gap(legs, here, finger) }
   }
 }
 
@@ -116,7 +116,7 @@ proof fn posts_are_apart(legs: [Leg]) {
 
 pub proof fn there_is_no_shortcut(legs: [Leg], listed: [Leg], posts: [Signpost]) {
   require outing.is_chain(legs) and every stop: Stop { times_at(legs, stop) <= 1 }
-  require are_direct(legs, posts) and every leg in listed { runs_along(legs, leg) }
+  require span_the_gaps(legs, posts) and every leg in listed { runs_along(legs, leg) }
   claim are_shortest(listed, posts)
 
   posts_are_apart(legs)

@@ -89,14 +89,14 @@ pub spec fn are_complete(legs: [Leg], posts: [Signpost]) -> Bool {
 
 pub fn along(legs: [Leg]) -> List<Signpost> {
   proved require outing.is_chain(legs)
-  claim are_exact(legs, result) and are_complete(legs, result) and are_direct(legs, result)
+  claim are_exact(legs, result) and are_complete(legs, result) and span_the_gaps(legs, result)
 
   var posts = List<Signpost>()
   for here in 0..post_count(legs) {
     invariant posts.size == here
     invariant every i in 0..here {
       posts[i].at == stop_after(legs, i)
-        and every finger in posts[i].fingers { is_direct(legs, i, finger) }
+        and every finger in posts[i].fingers { spans_the_gap(legs, i, finger) }
     }
 
     invariant every stop: Stop {
@@ -116,7 +116,7 @@ fn signpost(legs: [Leg], here: Size) -> Signpost {
   claim every finger in result.fingers {
     is_exact(legs, result.at, finger)
       and settles_ties(legs, finger)
-      and is_direct(legs, here, finger)
+      and spans_the_gap(legs, here, finger)
   }
 
   claim every stop: Stop { result.mentions(stop) == times_at(legs, stop) }

@@ -24,7 +24,8 @@ pub view HikingMap(scene: Scene) {
   var measures = Map<Stop, Extent>()
 
   live markers = markers_on(scene)
-  live sides = captions.arrange(@markers, @measures, viewport.screen, scale_of(@width * @zoom.scale))
+  live sides =
+    captions.arrange(@markers, @measures, viewport.screen, scale_of(@width * @zoom.scale))
   live layout = MapLayout(scene, @markers, @sides, viewport.screen)
 
   <figure class="map">

@@ -43,7 +43,7 @@ export fn survey(plan: Plan) -> Scene {
   }
 
   claim every point: Point { result.terrain.rise(point, result.places.summit) >= 0 }
-  claim are_all_contours(result.terrain.heights, plan.units, result.sheet.contours.lines)
+  claim are_all_contours(result.terrain.heights, plan.units, result.sheet.contours)
   claim is_honest(result.terrain, plan.grade, result.places, plan.route, plan.units, result.outing)
   claim marks_just_those_out_of_reach(result)
   claim signposts.are_exact(result.trails(), result.signposts) and signs_each_stop_once(result)

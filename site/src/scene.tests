@@ -91,12 +91,13 @@ test "the units change a leg's distance, climb and descent, and nothing else abo
   expect after.terrain == before.terrain and after.outing.misses == before.outing.misses
   expect after.itinerary.map(without_figures) == before.itinerary.map(without_figures)
   expect after.beyond_reach == before.beyond_reach and after.captions == before.captions
-  expect Sheet { ..after.sheet, contours: before.sheet.contours } == before.sheet
+  expect Sheet { ..after.sheet, contours: before.sheet.contours, labels: before.sheet.labels }
+    == before.sheet
 }
 
 test "no two contours cross on any of these mountains" {
   set_time_limit(2m)
-  lines = survey(Plan { ..random_plan(each(0..8)), units: each(Units.all) }).sheet.contours.lines
+  lines = survey(Plan { ..random_plan(each(0..8)), units: each(Units.all) }).sheet.contours
   expect lines.size > 10 and find_crossing(lines.map(line => line.path)) is none
 }
 

@@ -1,26 +1,15 @@
-// The map's contour lines, and where their heights are written.
+// The map's contour lines, which are proved to be just those that the land has.
 import ../rules/contours { Spot }
 import ../rules/grid { Grid, Point }
 import ../rules/terrain { Height }
 import ../rules/units { Units }
-import ./paths { map_height, map_width }
+import ./paths
 
-// These heights are in meters or feet.
+// Its height is in meters or feet.
 pub data Contour { key height: Int, path: Text }
-pub data Label { height: Int, spot: Spot, degrees: F64 }
 
-// `choices` has every label that could be written, and `labels` has a few that are well spread out.
-pub data Contours { lines: List<Contour>, choices: List<Label>, labels: List<Label> }
-
-// Labels keep this far from one another, and from the map's edge.
-const label_gap = 4_200
-const label_margin = 900
-
-// How far a label reaches from its middle, at any angle.
-pub const label_reach = 550
-
-// The far corner of the scale's plate, which views/legend.stet draws in the northwest.
-const plate_corner = Spot { x: 8_000, y: 2_000 }
+// `rings` has the spots that each line passes through, by its height, for finding its labels.
+pub data Contours { lines: List<Contour>, rings: Map<Int, List<List<Spot>>> }
 
 // How far one contour is above the last, in meters or feet.
 pub table interval(units: Units) -> Int {
@@ -70,7 +59,7 @@ pub fn Contours.new(heights: Grid<Height>, units: Units) -> Contours {
 
   (lowest, highest) = (heights.values.min() else 0, heights.values.max() else 0)
   interval_cm = interval(units) * units.height_microns / 10_000
-  var drawn = Contours { lines: [], choices: [], labels: [] }
+  var drawn = Contours { lines: [], rings: Map() }
   for tier in lowest / interval_cm + 1..highest / interval_cm + 1 {
     invariant every line in drawn.lines {
       is_faithful(heights, units, line) and line.height < interval(units) * tier
@@ -85,59 +74,8 @@ pub fn Contours.new(heights: Grid<Height>, units: Units) -> Contours {
     height = tier * interval(units)
     rings = contours.rings(heights, tier * interval_cm)
     drawn.lines.push(Contour { height, path: paths.lines(rings) })
-    if is_index(units, height) {
-      for ring in rings { add_choices(edit drawn.choices, height, ring) }
-    }
-  }
-
-  for choice in drawn.choices {
-    if choice.is_apart(drawn.labels, label_gap) { drawn.labels.push(choice) }
+    drawn.rings[height] = rings
   }
 
   drawn
-}
-
-// The labels that nothing hides. A height that has none gets one wherever there's room.
-pub fn Contours.clear_labels(self, is_hidden: fn(Spot) -> Bool) -> List<Label> {
-  var clear = @labels.filter(label => not (label.is_on_plate() or is_hidden(label.spot)))
-  for choice in @choices {
-    if clear.all(label => label.height != choice.height)
-        and choice.is_apart(clear, 3 * label_reach)
-        and not (choice.is_on_plate() or is_hidden(choice.spot)) {
-      clear.push(choice)
-    }
-  }
-
-  clear
-}
-
-fn Label.is_apart(self, others: [Label], distance: Int) -> Bool {
-  others.all(other => gap(other.spot, @spot) > F64(distance))
-}
-
-fn Label.is_on_plate(self) -> Bool {
-  @spot.x < plate_corner.x + label_reach and @spot.y < plate_corner.y + label_reach
-}
-
-fn add_choices(edit choices: List<Label>, height: Int, ring: [Spot]) {
-  for i in 4..ring.size - 4 {
-    (before, spot, after) = (ring[i - 4], ring[i], ring[i + 4])
-    is_straight = gap(before, after) > 0.99 * (gap(before, spot) + gap(spot, after))
-    if is_straight and is_well_inside(spot) {
-      choices.push(Label { height, spot, degrees: upright_angle(before, after) })
-    }
-  }
-}
-
-fn gap(a: Spot, b: Spot) -> F64 { F64(b.x - a.x).hypot(F64(b.y - a.y)) }
-
-fn is_well_inside(spot: Spot) -> Bool {
-  label_margin < spot.x < map_width - label_margin
-    and label_margin < spot.y < map_height - label_margin
-}
-
-// A line's angle, turned if need be so that text along it isn't upside down.
-fn upright_angle(from: Spot, to: Spot) -> F64 {
-  degrees = F64(to.y - from.y).atan2(F64(to.x - from.x)).to_degrees()
-  ((degrees + 90.0).floor_mod(180.0) - 90.0).round()
 }

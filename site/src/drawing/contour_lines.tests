@@ -1,5 +1,5 @@
 import random
-import ../rules/landscapes { plain, ramp }
+import ../rules/landscapes { plain }
 import ./crossings { find_crossing }
 
 // Heights right on a level and a centimeter to either side, and the tallest wall there can be.
@@ -20,13 +20,3 @@ test "contours don't cross among saddles, ties and sheer walls in the map's corn
 }
 
 expect Contours(plain().heights, each(Units.all)).lines.is_empty()
-
-test "a hidden label is left out, and its height gets another if there's room for one" {
-  // The ramp's two heavier contours run from north to south, and the western one meets the plate.
-  drawn = Contours(ramp(9).heights, :miles)
-  expect drawn.clear_labels(_ => false) == drawn.labels
-  expect drawn.clear_labels(spot => spot.y != 3_000).map(label => (label.height, label.spot.y))
-    == [(3_500, 3_000), (4_000, 3_000)]
-  expect drawn.clear_labels(spot => spot.y != 1_000).map(label => label.height) == [4_000]
-  expect drawn.clear_labels(_ => true).is_empty()
-}

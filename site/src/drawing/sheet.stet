@@ -1,8 +1,9 @@
 // The printed map, before any trail is drawn on it. Each Text is an SVG path.
+import ../layout/contour_labels { Labels }
 import ../rules/mountain { Seed }
 import ../rules/terrain { Terrain }
 import ../rules/units { Units }
-import ./contour_lines { Contours }
+import ./contour_lines { Contour, Contours }
 import ./cover
 import ./paths
 import ./relief
@@ -12,7 +13,8 @@ pub data Sheet {
   tints: List<Text>,
   shadows: List<Text>,
   woods: Text,
-  contours: Contours,
+  contours: List<Contour>,
+  labels: Labels,
   stones: Text,
   cliffs: Text,
   hachures: Text,
@@ -21,13 +23,15 @@ pub data Sheet {
 }
 
 pub fn Sheet.new(terrain: Terrain, seed: Seed, units: Units) -> Sheet {
-  claim contour_lines.are_all_contours(terrain.heights, units, result.contours.lines)
+  claim contour_lines.are_all_contours(terrain.heights, units, result.contours)
 
+  traced = Contours(terrain.heights, units)
   Sheet {
     tints: relief.tints(terrain.heights),
     shadows: relief.shadows(terrain.heights),
     woods: cover.woods(terrain.heights, seed),
-    contours: Contours(terrain.heights, units),
+    labels: Labels(traced, units),
+    contours: traced.lines,
     stones: cover.stones(terrain),
     cliffs: paths.outline(point => terrain.ground.at(point) is :cliff),
     hachures: cover.hachures(terrain),

@@ -3,18 +3,18 @@ import ../rules/landscapes { at, plain, ramp }
 import ../rules/terrain { Height }
 
 test "a contour is drawn for every 20 m, and a label sits on the height that it names" {
-  drawn = Sheet(ramp(9), 1, :kilometers).contours
-  expect drawn.lines.map(line => line.height) == List.filled_by(13, i => 1_020 + 20 * i)
-  expect Set.of(drawn.labels.map(label => (label.height, label.spot.x)))
+  drawn = Sheet(ramp(9), 1, :kilometers)
+  expect drawn.contours.map(line => line.height) == List.filled_by(13, i => 1_020 + 20 * i)
+  expect Set.of(drawn.labels.spread.map(label => (label.height, label.spot.x)))
     == Set.of([(1_100, 11_111), (1_200, 22_223)])
 }
 
 test "in miles it's every 100 ft, and the labels are at every 500 ft" {
   // The ramp rises from 3,281 ft to 4,167 ft. 3,500 ft is 1,066.8 m, which it reaches after 742.2
   // m.
-  drawn = Sheet(ramp(9), 1, :miles).contours
-  expect drawn.lines.map(line => line.height) == List.filled_by(9, i => 3_300 + 100 * i)
-  expect Set.of(drawn.labels.map(label => (label.height, label.spot.x)))
+  drawn = Sheet(ramp(9), 1, :miles)
+  expect drawn.contours.map(line => line.height) == List.filled_by(9, i => 3_300 + 100 * i)
+  expect Set.of(drawn.labels.spread.map(label => (label.height, label.spot.x)))
     == Set.of([(3_500, 7_423), (4_000, 24_355)])
 }
 

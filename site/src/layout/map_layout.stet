@@ -3,15 +3,15 @@
 // 1. A marker stands on its stop.
 // 2. Its caption takes one of its sides, in `captions.arrange`.
 // 3. Each leg's number keeps clear of those, in `leg_numbers.arrange`.
-// 4. A contour's label is left out if any of them would hide it.
+// 4. A contour's label is left out if any of them would hide it, in `Labels.in_the_clear`.
 //
 // The sides are chosen again whenever the map is resized or zoomed. The rest is slower, so it's a
 // step of its own, which the page only repeats for another scene, other sides or another screen.
-import ../drawing/contour_lines { Label, label_reach }
 import ../names
 import ../rules/stops { Stop }
 import ../scene { Scene }
 import ./clutter { Clutter }
+import ./contour_labels { Label, label_reach }
 import ./leg_numbers { Number }
 import ./markers { Marker, Screen, Side }
 
@@ -43,6 +43,6 @@ pub fn MapLayout.new(
 ) -> MapLayout {
   var clutter = Clutter(markers, sides, screen)
   numbers = leg_numbers.arrange(scene.trails(), edit clutter)
-  labels = scene.sheet.contours.clear_labels(spot => clutter.hides(spot, label_reach))
+  labels = scene.sheet.labels.in_the_clear(spot => clutter.hides(spot, label_reach))
   MapLayout { numbers, labels }
 }

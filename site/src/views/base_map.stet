@@ -1,7 +1,8 @@
 // Draws the printed sheet.
-import ../drawing/contour_lines { Contour, Label }
+import ../drawing/contour_lines { Contour }
 import ../drawing/paths { map_height, map_width }
 import ../drawing/sheet { Sheet }
+import ../layout/contour_labels { Label }
 import ../rules/units { Units }
 import ./legend { ScaleBar }
 
@@ -32,7 +33,7 @@ pub view BaseMap(sheet: Sheet, labels: [Label], units: Units) {
     <path class="stones" d={sheet.stones}/>
     <path class="hachures" d={sheet.hachures}/>
     <path class="brooks" d={sheet.brooks}/>
-    <ContourLines lines={sheet.contours.lines} labels={labels} units={units}/>
+    <ContourLines lines={sheet.contours} labels={labels} units={units}/>
     <path class="water" d={sheet.water}/>
     <path
       class="kilometers"

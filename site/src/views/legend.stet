@@ -1,5 +1,6 @@
 // The key to the map's symbols, and its scale.
 import ../drawing/contour_lines
+import ../drawing/scale_plate
 import ../rules/units { Units }
 import ../wording
 
@@ -28,18 +29,12 @@ view Entry(label: Str, children: view()) {
   <li><svg viewBox="0 0 28 16" aria-hidden="true">children()</svg>{label}</li>
 }
 
-// The bar's length in decimeters, and what it says.
-table scale_bar(units: Units) -> (F64, Str) {
-  :kilometers => (5_000.0, "500 m")
-  :miles      => (4_023.36, "0.25 mi")
-}
-
 // This is drawn on the map, in decimeters, so that it stays true at any zoom.
 pub view ScaleBar(units: Units) {
-  (length, label) = scale_bar(units)
+  (length, label) = scale_plate.bar(units)
 
-  <g class="scale" transform="translate(500 500)">
-    <rect class="plate" width={length + 2_500.0} height="1500" rx="100"/>
+  <g class="scale" transform="translate({scale_plate.inset} {scale_plate.inset})">
+    <rect class="plate" width={scale_plate.width(units)} height={scale_plate.height} rx="100"/>
     <path d="M650,700l220,620l-220,-170l-220,170z"/>
     <text x="650" y="600">"N"</text>
     <rect class="bar" x="1500" y="950" width={length} height="200"/>

@@ -1,5 +1,5 @@
 import test_tabs { css }
-import ./browsing { click_and_settle, open, settle, turn }
+import ./browsing { click_and_settle, open, settle, totals, turn }
 
 with test_tabs
 
@@ -9,6 +9,18 @@ test "the page opens on a map with three trails, which regrow when the grade cha
   before = tab.attribute(css(".trail[data-to=summit]"), "d")
   turn(tab, "Steepest grade", 30)
   expect tab.attribute(css(".trail[data-to=summit]"), "d") != before
+}
+
+test "the walk in README.md goes as it's shown there" {
+  set_time_limit(2m)
+  tab = open("/")
+  expect tab.texts(css(".totals dd")) is ["5.56 km", _, _, "17"]
+  turn(tab, "Steepest grade", 8)
+  expect tab.texts(css(".totals dd")) is ["22.59 km", _, _, "112"]
+  click_and_settle(tab, "Visit the hut")
+  expect totals(tab).0 == "11.87 km"
+  click_and_settle(tab, "Back the direct way")
+  expect totals(tab).0 == "23.96 km"
 }
 
 test "each dial changes the map, and the change survives a reload" {

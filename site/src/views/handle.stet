@@ -1,5 +1,4 @@
-// The button by which a stop is dragged, or moved with the arrow keys. Its marker gives it its
-// look.
+// The button that moves a stop, by a drag or the arrow keys. Its styles are in markers.css.
 import page
 import ../holding
 import ../layout/scaling
